@@ -1,0 +1,24 @@
+# Notes
+
+## Open questions about the spec
+- **After a split, may a rule apply to each part separately?** SPEC.md says that each rule applies
+  "at most once", to an event "or to anything derived from it". We take that at its word: once in
+  the whole resolution. That one application changes every part that the rule matches just then,
+  for one charge, so a split neither dodges a rule nor drains it. A part that only comes to match
+  later is left alone. The looser reading, once along each branch, would let a rule appear twice in
+  a trail and spend several charges on one proposed event.
+- **Is an amount of 0 an event?** We say no, so that no shield is spent on a blow that armor has
+  already stopped. A program that needs "set the dial to 0" has to put that number in the kind.
+
+## Rules that must always hold
+1. No rule applies twice to an event or to anything derived from it, so resolution always ends.
+2. A rule spends one charge when it applies, and at no other time. One that no longer matches
+   spends nothing, and one with no charges left doesn't apply.
+3. Previewing never uses up a charge, and shows just what resolving would do. Nor does a resolution
+   that's paused or refused use one up.
+4. Lower tiers go first, the rules are checked again after each change, and none that could still
+   apply is left out.
+5. Among equals, the caller chooses. The package never picks for them, and never asks when there's
+   only one rule to pick.
+6. The trail tells the whole story, from the proposed event to the events that happen.
+7. A split neither makes nor loses any of the amount.
