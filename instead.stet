@@ -2,6 +2,6 @@
 
 pub module
 
-part src/events
+part src/events, src/effects
 
 must only panic explicitly

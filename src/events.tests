@@ -1,6 +1,4 @@
-fn blow(target: Str, amount: Amount) -> Event<Text, Text> {
-  Event { kind: "damage", target, amount }
-}
+import ../tests/helpers { blow }
 
 test "an empty pattern matches every event" (event: Event<u8, Bool>) {
   expect Pattern<u8, Bool> {}.matches(event)

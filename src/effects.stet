@@ -1,0 +1,94 @@
+// What a rule does to an event that it matches.
+
+part of instead
+
+pub type Denominator = Int where it >= 1
+
+pub data Fraction { numerator: Amount, denominator: Denominator, rounds_up: Bool = false }
+
+// How a new amount is worked out from an event's.
+pub type Formula =
+  | same
+  | plus(Amount)
+  // This stops at 0.
+  | minus(Amount)
+  | times(Amount)
+  | scale(Fraction)
+  | up_to(Amount)
+  | exactly(Amount)
+
+// The answer is exact, so it may be too large for an Amount.
+fn Formula.of(self, amount: Amount) -> i128 {
+  claim result >= 0
+
+  wide = i128(amount)
+  match self {
+    :same => wide
+    :plus(more) => wide + more
+    :minus(less) => max(wide - less, 0)
+    :times(factor) => wide * factor
+    :scale(Fraction { numerator, denominator, rounds_up }) => {
+      extra = if rounds_up { denominator - 1 } else { 0 }
+      (wide * numerator + extra) / denominator
+    }
+    :up_to(limit) => min(amount, limit)
+    :exactly(fixed) => fixed
+  }
+}
+
+// An event that's derived from another. A field that's left out stays as it was.
+pub data Part<K: Owned + Copy + Equal, T: Owned + Copy + Equal> {
+  kind: K? = none,
+  target: T? = none,
+  amount: Formula = :same,
+}
+
+fn Part.derive(self, event: Event<K, T>, amount: Amount) -> Event<K, T> {
+  Event { kind: @kind else event.kind, target: @target else event.target, amount }
+}
+
+pub type Effect<K: Owned + Copy + Equal, T: Owned + Copy + Equal> =
+  | prevent
+  | alter(Formula)
+  | redirect(T)
+  // Shares the amount out. Each part in turn takes what its formula makes of the whole amount, or
+  // all that's left if that's less. What no part takes stays with the original event, which is
+  // last.
+  | split(List<Part<K, T>>)
+  // These happen in the event's place, and needn't add up to it.
+  | replace(List<Part<K, T>>)
+
+// Returns the events that take this one's place, or none if an amount would be too large to hold.
+fn Effect.apply(self, event: Event<K, T>) -> List<Event<K, T>>? {
+  var events: List<Event<K, T>> = match self {
+    :prevent => []
+    :alter(formula) => [Event { ..event, amount: try Amount.of(formula.of(event.amount)) }]
+    :redirect(target) => [Event { ..event, target }]
+    :split(parts) => event.split(parts)
+    :replace(parts) => try event.replace(parts)
+  }
+
+  events.retain(derived => derived.amount > 0)
+  events
+}
+
+fn Event.split(self, parts: [Part<K, T>]) -> List<Event<K, T>> {
+  var shares = List<Event<K, T>>(), left = @amount
+  for part in parts {
+    share = Amount(min(part.amount.of(@amount), left))
+    shares.push(part.derive(self, share))
+    left -= share
+  }
+
+  shares.push(Event { ..self, amount: left })
+  shares
+}
+
+fn Event.replace(self, parts: [Part<K, T>]) -> List<Event<K, T>>? {
+  var events = List<Event<K, T>>()
+  for part in parts {
+    events.push(part.derive(self, try Amount.of(part.amount.of(@amount))))
+  }
+
+  events
+}
