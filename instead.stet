@@ -2,6 +2,51 @@
 
 pub module
 
-part src/events, src/effects
+part src/events, src/effects, src/resolution
 
 must only panic explicitly
+
+// If an event that matches `when` would happen, `instead` says what happens in its place.
+pub data Rule<K: Owned + Copy + Equal, T: Owned + Copy + Equal> {
+  when: Pattern<K, T>,
+  instead: Effect<K, T>,
+  // Lower tiers go first.
+  tier: Int = 0,
+}
+
+// Rules by name. It's plain data, which you can copy, compare, save and edit.
+pub data Rulebook<K: Owned + Copy + Equal, T: Owned + Copy + Equal> {
+  rules: Map<Text, Rule<K, T>> = Map(),
+}
+
+// A call that fails has changed nothing.
+pub type Problem =
+  | name_taken(Text)
+  // This rule would make an amount too large for an Int.
+  | too_large(Text)
+
+Problem is Shown {
+  fn text(self) -> Text {
+    match self {
+      :name_taken(name) => "there's already a rule called {name}"
+      :too_large(name) => "the rule {name} would make an amount too large"
+    }
+  }
+}
+
+pub fn Rulebook.add(edit self, name: Str, take rule: Rule<K, T>) fails Problem {
+  if @rules.has(name) { fail :name_taken(name) }
+  @rules[name] = rule
+}
+
+// Removes a rule and returns it, or returns none if no rule has that name.
+pub fn Rulebook.remove(edit self, name: Str) -> Rule<K, T>? {
+  rule = copy try @rules.get(name)
+
+  // A pause lists its options in the book's order, which swap_remove would disturb.
+  @rules.retain((other, _) => other != name)
+  rule
+}
+
+// Shows what the rules make of an event, as far as the first choice.
+pub fn Rulebook.preview(self, event: Event<K, T>) -> Progress<K, T> fails Problem { @play(event) }

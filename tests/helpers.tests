@@ -1,5 +1,33 @@
-import ../instead { Amount, Event }
+import ../instead { Amount, Effect, Event, Outcome, Pattern, Pause, Progress, Rule, Rulebook }
 
 pub fn blow(target: Str, amount: Amount) -> Event<Text, Text> {
   Event { kind: "damage", target, amount }
 }
+
+// A rule about every event.
+pub fn on_all(instead: Effect<Text, Text>, tier: Int = 0) -> Rule<Text, Text> {
+  Rule { when: Pattern {}, instead, tier }
+}
+
+// A rule about one target's events.
+pub fn on(target: Str, instead: Effect<Text, Text>, tier: Int = 0) -> Rule<Text, Text> {
+  Rule { when: Pattern { targets: :only([target]) }, instead, tier }
+}
+
+pub fn book_of(rules: [(Str, Rule<Text, Text>)]) -> Rulebook<Text, Text> {
+  var book = Rulebook<Text, Text> {}
+  for (name, rule) in rules { book.add(name, rule) }
+  book
+}
+
+pub fn done(progress: Progress<Text, Text>) -> Outcome<Text, Text> {
+  :done(outcome) = progress else panic("it paused")
+  outcome
+}
+
+pub fn paused(progress: Progress<Text, Text>) -> Pause<Text, Text> {
+  :paused(pause) = progress else panic("it didn't pause")
+  pause
+}
+
+pub fn applied(outcome: Outcome<Text, Text>) -> List<Text> { outcome.trail.map(step => step.rule) }

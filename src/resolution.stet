@@ -1,0 +1,89 @@
+// Applies a book's rules to an event, one at a time. Nothing in this file changes the book.
+
+part of instead
+
+// What a rule did to one event. `after` is empty if it prevented it.
+pub data Change<K: Owned + Copy + Equal, T: Owned + Copy + Equal> {
+  before: Event<K, T>,
+  after: List<Event<K, T>>,
+}
+
+// A rule's one application. After a split, that changes every part that the rule matches.
+pub data Step<K: Owned + Copy + Equal, T: Owned + Copy + Equal> {
+  rule: Text,
+  changes: List<Change<K, T>>,
+  // All that would happen after this step, including the events that it left alone.
+  events: List<Event<K, T>>,
+}
+
+pub data Outcome<K: Owned + Copy + Equal, T: Owned + Copy + Equal> {
+  // What actually happens.
+  events: List<Event<K, T>>,
+  trail: List<Step<K, T>>,
+}
+
+// A resolution that's waiting for someone to choose which rule goes next.
+pub data Pause<K: Owned + Copy + Equal, T: Owned + Copy + Equal> {
+  proposed: Event<K, T>,
+  trail: List<Step<K, T>>,
+  // What the trail has made of the proposed event so far.
+  events: List<Event<K, T>>,
+  // The names of the rules that tie, in the book's order. There are at least two.
+  options: List<Text>,
+}
+
+pub type Progress<K: Owned + Copy + Equal, T: Owned + Copy + Equal> =
+  | done(Outcome<K, T>)
+  | paused(Pause<K, T>)
+
+fn Rulebook.play(self, proposed: Event<K, T>) -> Progress<K, T> fails Problem {
+  var events: List<Event<K, T>> = if proposed.amount > 0 { [proposed] } else { [] }
+  var trail = List<Step<K, T>>(), is_used = List.filled(@rules.size, false)
+  loop {
+    tied = @next_rules(is_used, events)
+    if tied.is_empty() { return :done(Outcome { events, trail }) }
+    if tied.size > 1 {
+      options = tied.map(at => copy @rules.key_at(at))
+      return :paused(Pause { proposed, trail, events, options })
+    }
+
+    at = tied[0]
+    step = @rules.value_at(at).apply(@rules.key_at(at), events)
+    is_used[at] = true
+    events = step.events
+    trail.push(step)
+  }
+}
+
+// Returns the positions of the rules that could apply now, in the lowest tier that has any.
+fn Rulebook.next_rules(self, is_used: [Bool], events: [Event<K, T>]) -> List<Size> {
+  require is_used.size == @rules.size
+
+  var tied = List<Size>(), lowest_tier = Int.max_value()
+  for at in 0..@rules.size {
+    rule = @rules.value_at(at)
+    if is_used[at] or rule.tier > lowest_tier or not rule.can_apply(events) { continue }
+    if rule.tier < lowest_tier { tied.clear() }
+    lowest_tier = rule.tier
+    tied.push(at)
+  }
+
+  tied
+}
+
+fn Rule.can_apply(self, events: [Event<K, T>]) -> Bool { events.any(event => @when.matches(event)) }
+
+fn Rule.apply(self, name: Str, events: [Event<K, T>]) -> Step<K, T> fails Problem {
+  var step = Step<K, T> { rule: name, changes: [], events: [] }
+  for event in events {
+    if @when.matches(event) {
+      after = @instead.apply(event) else fail :too_large(name)
+      step.events.extend(after)
+      step.changes.push(Change { before: event, after })
+    } else {
+      step.events.push(event)
+    }
+  }
+
+  step
+}
