@@ -12,6 +12,8 @@ pub data Rule<K: Owned + Copy + Equal, T: Owned + Copy + Equal> {
   instead: Effect<K, T>,
   // Lower tiers go first.
   tier: Int = 0,
+  // How many more times the rule can apply, or none for no limit.
+  charges: Size? = none,
 }
 
 // Rules by name. It's plain data, which you can copy, compare, save and edit.
@@ -48,5 +50,21 @@ pub fn Rulebook.remove(edit self, name: Str) -> Rule<K, T>? {
   rule
 }
 
-// Shows what the rules make of an event, as far as the first choice.
+// Shows what the rules make of an event, as far as the first choice, and spends nothing.
 pub fn Rulebook.preview(self, event: Event<K, T>) -> Progress<K, T> fails Problem { @play(event) }
+
+// Passes an event through the rules. The charges are spent only once the resolution is done, so a
+// pause can be abandoned.
+pub fn Rulebook.resolve(edit self, event: Event<K, T>) -> Progress<K, T> fails Problem {
+  progress = @preview(event)
+  if progress is :done(outcome) { @spend(outcome.spent) }
+  progress
+}
+
+fn Rulebook.spend(edit self, names: [Text]) {
+  for name in names {
+    edit rule = @rules.get(name) else panic("a trail names only the book's rules")
+    left = rule.charges else panic("only a rule with charges is listed as spent")
+    rule.charges = Size.of(left - 1) else panic("a rule applies once, and only if it has a charge")
+  }
+}

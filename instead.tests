@@ -1,4 +1,4 @@
-import ./tests/helpers { book_of, on_all }
+import ./tests/helpers { applied, blow, book_of, charged, done, on, on_all, paused }
 
 test "a name can't be used twice" {
   var book = book_of([("ward", on_all(:prevent))])
@@ -11,4 +11,62 @@ test "removing a rule keeps the others in order" {
   expect book.remove("a") == on_all(:prevent, 1)
   expect book.remove("a") is none
   expect book.rules.keys() == ["b", "c"]
+}
+
+test "a rule works until its charges run out" {
+  var book = book_of([("shield", charged(on_all(:prevent), 2))])
+  for left in [1, 0] {
+    outcome = done(book.resolve(blow("knight", 5)))
+    expect outcome.events.is_empty() and outcome.spent == ["shield"]
+    expect book.rules["shield"].charges == left
+  }
+
+  outcome = done(book.resolve(blow("knight", 5)))
+  expect outcome.events == [blow("knight", 5)] and outcome.spent.is_empty()
+
+  book.rules["shield"].charges = 1
+  expect done(book.resolve(blow("knight", 5))).spent == ["shield"]
+}
+
+test "a rule that no longer matches spends nothing" {
+  first: Effect<Text, Text> = each(:prevent, :redirect("squire"), :alter(:minus(5)))
+  var book = book_of([("first", on_all(first)), ("shield", charged(on("knight", :prevent, 1), 1))])
+  outcome = done(book.resolve(blow("knight", 5)))
+  expect applied(outcome) == ["first"] and outcome.spent.is_empty()
+  expect book.rules["shield"].charges == 1
+}
+
+test "one charge covers every part of a split" {
+  var book = book_of([
+    ("guard", on_all(:split([Part { target: "squire", amount: :up_to(3) }]))),
+    ("shield", charged(on_all(:prevent, 1), 2)),
+  ])
+
+  expect done(book.resolve(blow("knight", 5))).events.is_empty()
+  expect book.rules["shield"].charges == 1
+}
+
+test "a rule with no charges left doesn't make a tie" {
+  book = book_of([("shield", charged(on_all(:prevent), 0)), ("rage", on_all(:alter(:plus(1))))])
+  expect applied(done(book.preview(blow("knight", 5)))) == ["rage"]
+}
+
+test "a preview spends nothing, and shows what resolving does" {
+  var book = book_of([("shield", charged(on_all(:prevent), 1))])
+  shown = book.preview(blow("knight", 5))
+  expect done(shown).spent == ["shield"] and book.rules["shield"].charges == 1
+  expect book.resolve(blow("knight", 5)) == shown
+}
+
+test "a resolution that pauses or fails spends nothing" {
+  var book = book_of([
+    ("fury", charged(on_all(:alter(:times(2))), 1)),
+    ("frenzy", on_all(:alter(:times(2)), 1)),
+    ("armor", on_all(:alter(:minus(2)), 2)),
+    ("shield", on_all(:prevent, 2)),
+  ])
+
+  expect paused(book.resolve(blow("knight", 5))).trail.size == 2
+  expect book.resolve(blow("knight", Int.max_value() / 2)) fails :too_large("frenzy")
+  expect book.rules["fury"].charges == 1
 }

@@ -19,6 +19,8 @@ pub data Step<K: Owned + Copy + Equal, T: Owned + Copy + Equal> {
 pub data Outcome<K: Owned + Copy + Equal, T: Owned + Copy + Equal> {
   // What actually happens.
   events: List<Event<K, T>>,
+  // The rules that spend a charge, one each, in the order that they applied.
+  spent: List<Text>,
   trail: List<Step<K, T>>,
 }
 
@@ -38,17 +40,19 @@ pub type Progress<K: Owned + Copy + Equal, T: Owned + Copy + Equal> =
 
 fn Rulebook.play(self, proposed: Event<K, T>) -> Progress<K, T> fails Problem {
   var events: List<Event<K, T>> = if proposed.amount > 0 { [proposed] } else { [] }
-  var trail = List<Step<K, T>>(), is_used = List.filled(@rules.size, false)
+  var trail = List<Step<K, T>>(), spent = List<Text>(), is_used = List.filled(@rules.size, false)
   loop {
     tied = @next_rules(is_used, events)
-    if tied.is_empty() { return :done(Outcome { events, trail }) }
+    if tied.is_empty() { return :done(Outcome { events, spent, trail }) }
     if tied.size > 1 {
       options = tied.map(at => copy @rules.key_at(at))
       return :paused(Pause { proposed, trail, events, options })
     }
 
     at = tied[0]
-    step = @rules.value_at(at).apply(@rules.key_at(at), events)
+    rule = @rules.value_at(at)
+    step = rule.apply(@rules.key_at(at), events)
+    if rule.charges is not none { spent.push(step.rule) }
     is_used[at] = true
     events = step.events
     trail.push(step)
@@ -71,7 +75,9 @@ fn Rulebook.next_rules(self, is_used: [Bool], events: [Event<K, T>]) -> List<Siz
   tied
 }
 
-fn Rule.can_apply(self, events: [Event<K, T>]) -> Bool { events.any(event => @when.matches(event)) }
+fn Rule.can_apply(self, events: [Event<K, T>]) -> Bool {
+  @charges != 0 and events.any(event => @when.matches(event))
+}
 
 fn Rule.apply(self, name: Str, events: [Event<K, T>]) -> Step<K, T> fails Problem {
   var step = Step<K, T> { rule: name, changes: [], events: [] }

@@ -14,6 +14,10 @@ pub fn on(target: Str, instead: Effect<Text, Text>, tier: Int = 0) -> Rule<Text,
   Rule { when: Pattern { targets: :only([target]) }, instead, tier }
 }
 
+pub fn charged(rule: Rule<Text, Text>, charges: Size) -> Rule<Text, Text> {
+  Rule { ..rule, charges }
+}
+
 pub fn book_of(rules: [(Str, Rule<Text, Text>)]) -> Rulebook<Text, Text> {
   var book = Rulebook<Text, Text> {}
   for (name, rule) in rules { book.add(name, rule) }
