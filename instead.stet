@@ -26,12 +26,18 @@ pub type Problem =
   | name_taken(Text)
   // This rule would make an amount too large for an Int.
   | too_large(Text)
+  // This choice isn't one of the pause's options.
+  | not_offered(Text)
+  // The book no longer leads to this pause. Propose its event again.
+  | stale
 
 Problem is Shown {
   fn text(self) -> Text {
     match self {
       :name_taken(name) => "there's already a rule called {name}"
       :too_large(name) => "the rule {name} would make an amount too large"
+      :not_offered(name) => "{name} isn't one of the rules to choose from"
+      :stale => "the rules have changed since this resolution paused"
     }
   }
 }
@@ -51,12 +57,35 @@ pub fn Rulebook.remove(edit self, name: Str) -> Rule<K, T>? {
 }
 
 // Shows what the rules make of an event, as far as the first choice, and spends nothing.
-pub fn Rulebook.preview(self, event: Event<K, T>) -> Progress<K, T> fails Problem { @play(event) }
+pub fn Rulebook.preview(self, event: Event<K, T>) -> Progress<K, T> fails Problem {
+  @play(event, [])
+}
+
+// Shows where a choice leads, as far as the next one, and spends nothing.
+pub fn Rulebook.preview_choice(self, pause: Pause<K, T>, choice: Str) -> Progress<K, T>
+    fails Problem {
+  // A pause holds no charges, and the book may have changed while it waited. So its choices are
+  // played again, and have to lead to the very question that was asked.
+  var choices = pause.choices()
+  replayed = @play(pause.proposed, choices) catch _ { fail :stale }
+  if replayed is not :paused(again) or again != pause { fail :stale }
+
+  choices.push(choice)
+  @play(pause.proposed, choices)
+}
 
 // Passes an event through the rules. The charges are spent only once the resolution is done, so a
 // pause can be abandoned.
 pub fn Rulebook.resolve(edit self, event: Event<K, T>) -> Progress<K, T> fails Problem {
   progress = @preview(event)
+  if progress is :done(outcome) { @spend(outcome.spent) }
+  progress
+}
+
+// Carries on from a pause, with the chosen rule going next. The other options are checked again
+// afterward, and may still apply.
+pub fn Rulebook.resume(edit self, pause: Pause<K, T>, choice: Str) -> Progress<K, T> fails Problem {
+  progress = @preview_choice(pause, choice)
   if progress is :done(outcome) { @spend(outcome.spent) }
   progress
 }

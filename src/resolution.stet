@@ -11,6 +11,8 @@ pub data Change<K: Owned + Copy + Equal, T: Owned + Copy + Equal> {
 // A rule's one application. After a split, that changes every part that the rule matches.
 pub data Step<K: Owned + Copy + Equal, T: Owned + Copy + Equal> {
   rule: Text,
+  // Whether the rule tied with others, and the caller picked it.
+  was_chosen: Bool,
   changes: List<Change<K, T>>,
   // All that would happen after this step, including the events that it left alone.
   events: List<Event<K, T>>,
@@ -38,20 +40,34 @@ pub type Progress<K: Owned + Copy + Equal, T: Owned + Copy + Equal> =
   | done(Outcome<K, T>)
   | paused(Pause<K, T>)
 
-fn Rulebook.play(self, proposed: Event<K, T>) -> Progress<K, T> fails Problem {
+// The choices that led to this pause, in order.
+fn Pause.choices(self) -> List<Text> {
+  @trail.filter(step => step.was_chosen).map(step => step.rule)
+}
+
+// Resolves an event from the start. Each tie takes the next of the choices, and it pauses at the
+// first tie that has none.
+fn Rulebook.play(self, proposed: Event<K, T>, choices: [Text]) -> Progress<K, T> fails Problem {
+  var answered: Size = 0
   var events: List<Event<K, T>> = if proposed.amount > 0 { [proposed] } else { [] }
   var trail = List<Step<K, T>>(), spent = List<Text>(), is_used = List.filled(@rules.size, false)
   loop {
     tied = @next_rules(is_used, events)
     if tied.is_empty() { return :done(Outcome { events, spent, trail }) }
+
+    var at = tied[0]
     if tied.size > 1 {
-      options = tied.map(at => copy @rules.key_at(at))
-      return :paused(Pause { proposed, trail, events, options })
+      choice = choices.get(answered) else {
+        options = tied.map(each => copy @rules.key_at(each))
+        return :paused(Pause { proposed, trail, events, options })
+      }
+
+      at = tied.first_where(each => @rules.key_at(each) == choice) else fail :not_offered(choice)
+      answered += 1
     }
 
-    at = tied[0]
     rule = @rules.value_at(at)
-    step = rule.apply(@rules.key_at(at), events)
+    step = rule.apply(@rules.key_at(at), events, was_chosen: tied.size > 1)
     if rule.charges is not none { spent.push(step.rule) }
     is_used[at] = true
     events = step.events
@@ -79,8 +95,9 @@ fn Rule.can_apply(self, events: [Event<K, T>]) -> Bool {
   @charges != 0 and events.any(event => @when.matches(event))
 }
 
-fn Rule.apply(self, name: Str, events: [Event<K, T>]) -> Step<K, T> fails Problem {
-  var step = Step<K, T> { rule: name, changes: [], events: [] }
+fn Rule.apply(self, name: Str, events: [Event<K, T>], was_chosen: Bool) -> Step<K, T>
+    fails Problem {
+  var step = Step<K, T> { rule: name, was_chosen, changes: [], events: [] }
   for event in events {
     if @when.matches(event) {
       after = @instead.apply(event) else fail :too_large(name)

@@ -1,0 +1,96 @@
+import json { Json }
+
+import ../instead { Pause, Rulebook }
+import ./helpers { applied, blow, book_of, charged, done, on, on_all, paused }
+
+fn fury_and_armor() -> Rulebook<Text, Text> {
+  book_of([
+    ("fury", charged(on("knight", :alter(:times(2))), 1)),
+    ("armor", charged(on_all(:alter(:minus(2))), 1)),
+  ])
+}
+
+test "the choice decides the order, and the other rule still applies" {
+  var book = fury_and_armor()
+  pause = paused(book.resolve(blow("knight", 5)))
+  expect done(book.preview_choice(pause, "fury")).events == [blow("knight", 8)]
+  expect done(book.preview_choice(pause, "armor")).events == [blow("knight", 6)]
+  expect book == fury_and_armor()
+
+  outcome = done(book.resume(pause, "armor"))
+  expect outcome.events == [blow("knight", 6)] and outcome.spent == ["armor", "fury"]
+  expect outcome.trail.map(step => step.was_chosen) == [true, false]
+  expect book.rules.all((_, rule) => rule.charges == 0)
+}
+
+test "an option that the choice leaves nothing to do spends nothing" {
+  var book = fury_and_armor()
+  expect done(book.resume(paused(book.resolve(blow("knight", 2))), "armor")).spent == ["armor"]
+  expect book.rules["fury"].charges == 1
+}
+
+test "a resolution can pause again, and spends only at the end" {
+  var book = fury_and_armor()
+  book.add("rage", on_all(:alter(:plus(1))))
+  second = paused(book.resume(paused(book.resolve(blow("knight", 5))), "armor"))
+  expect second.options == ["fury", "rage"] and book.rules["armor"].charges == 1
+  expect applied(done(book.resume(second, "rage"))) == ["armor", "rage", "fury"]
+  expect book.rules["armor"].charges == 0
+}
+
+test "a choice that wasn't offered is refused, and another can be made" {
+  var book = fury_and_armor()
+  book.add("late", on_all(:prevent, 1))
+  pause = paused(book.resolve(blow("knight", 5)))
+  name = each("late", "nobody", "")
+  expect book.resume(pause, name) fails :not_offered(refused) and refused == name
+  expect done(book.resume(pause, "fury")).spent == ["fury", "armor"]
+}
+
+test "two paused resolutions can't both have the last charge" {
+  var book = fury_and_armor()
+  first = paused(book.resolve(blow("knight", 5)))
+  second = paused(book.resolve(blow("knight", 7)))
+  expect done(book.resume(second, "fury")).spent == ["fury", "armor"]
+  expect book.resume(first, "fury") fails :stale
+  expect book.resume(second, "fury") fails :stale
+  expect done(book.resolve(first.proposed)).events == [blow("knight", 5)]
+}
+
+test "a pause goes stale if a change to the book alters its question" {
+  var book = fury_and_armor()
+  pause = paused(book.resolve(blow("knight", 5)))
+  match each(0..4) {
+    0 => _ = book.remove("armor")
+    1 => book.add("rival", on_all(:prevent))
+    2 => book.add("earlier", on_all(:alter(:plus(1)), -1))
+    else => book.add("overflows", on_all(:alter(:times(Int.max_value())), -1))
+  }
+
+  expect book.resume(pause, "fury") fails :stale
+}
+
+test "a pause outlasts a change that leaves its question alone" {
+  var book = fury_and_armor()
+  pause = paused(book.resolve(blow("knight", 5)))
+  book.add("ward", charged(on("squire", :prevent, -1), 1))
+  expect done(book.resolve(blow("squire", 1))).spent == ["ward"]
+
+  book.add("late", on_all(:alter(:plus(1)), 1))
+  expect done(book.resume(pause, "fury")).events == [blow("knight", 9)]
+}
+
+test "a pause that has been tampered with is refused" {
+  var book = fury_and_armor()
+  pause = paused(book.resolve(blow("knight", 5)))
+  expect book.resume(Pause { ..pause, events: [blow("knight", 1)] }, "fury") fails :stale
+}
+
+data SavedGame is Json { book: Rulebook<Text, Text>, pause: Pause<Text, Text> }
+
+test "a book and a pause can be saved, and resumed later" {
+  book = fury_and_armor()
+  text = json.encode(SavedGame { book, pause: paused(book.preview(blow("knight", 5))) })
+  var game = json.decode<SavedGame>(text)
+  expect done(game.book.resume(game.pause, "fury")).events == [blow("knight", 8)]
+}
