@@ -60,6 +60,13 @@ pub type Effect<K: Owned + Copy + Equal, T: Owned + Copy + Equal> =
 
 // Returns the events that take this one's place, or none if an amount would be too large to hold.
 fn Effect.apply(self, event: Event<K, T>) -> List<Event<K, T>>? {
+  // A split or a redirect is never refused, and neither makes nor loses any of the amount.
+  claim if self is :split(_) | :redirect(_) {
+    result is some(derived) and derived.sum(each => each.amount) == event.amount
+  }
+
+  claim if self is :prevent { result is some(derived) and derived.is_empty() }
+
   var events: List<Event<K, T>> = match self {
     :prevent => []
     :alter(formula) => [Event { ..event, amount: try Amount.of(formula.of(event.amount)) }]
@@ -73,6 +80,8 @@ fn Effect.apply(self, event: Event<K, T>) -> List<Event<K, T>>? {
 }
 
 fn Event.split(self, parts: [Part<K, T>]) -> List<Event<K, T>> {
+  claim result.sum(share => share.amount) == @amount
+
   var shares = List<Event<K, T>>(), left = @amount
   for part in parts {
     share = Amount(min(part.amount.of(@amount), left))

@@ -78,6 +78,7 @@ fn Rulebook.play(self, proposed: Event<K, T>, choices: [Text]) -> Progress<K, T>
 // Returns the positions of the rules that could apply now, in the lowest tier that has any.
 fn Rulebook.next_rules(self, is_used: [Bool], events: [Event<K, T>]) -> List<Size> {
   require is_used.size == @rules.size
+  claim every at in result { at < @rules.size }
 
   var tied = List<Size>(), lowest_tier = Int.max_value()
   for at in 0..@rules.size {
