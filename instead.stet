@@ -2,7 +2,7 @@
 
 pub module
 
-part src/events, src/effects, src/resolution
+part src/events, src/effects, src/resolution, src/laws
 
 must only panic explicitly
 

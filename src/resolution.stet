@@ -48,11 +48,33 @@ fn Pause.choices(self) -> List<Text> {
 // Resolves an event from the start. Each tie takes the next of the choices, and it pauses at the
 // first tie that has none.
 fn Rulebook.play(self, proposed: Event<K, T>, choices: [Text]) -> Progress<K, T> fails Problem {
+  claim terminates
+  claim if succeeds { has_no_repeats(result.steps()) }
+  claim if succeeds {
+    @allows(proposed, result.steps()) and @stops_rightly(proposed, result)
+  }
+
   var answered: Size = 0
   var events: List<Event<K, T>> = if proposed.amount > 0 { [proposed] } else { [] }
   var trail = List<Step<K, T>>(), spent = List<Text>(), is_used = List.filled(@rules.size, false)
   loop {
+    invariant is_used.size == @rules.size
+    invariant every at in 0..@rules.size { is_used[at] == has_applied(trail, @rules.key_at(at)) }
+    invariant has_no_repeats(trail)
+    invariant events == events_after(proposed, trail)
+    invariant @allows(proposed, trail)
+    decreases is_used.count(used => not used)
+
     tied = @next_rules(is_used, events)
+    prove every i in 0..@rules.size {
+      @is_able(i, is_used, events) == @is_ready(@rules.key_at(i), trail, events)
+    }
+
+    prove every i in tied { @may_go_next(@rules.key_at(i), trail, events) }
+    prove every i in 0..@rules.size {
+      if @may_go_next(@rules.key_at(i), trail, events) { tied.has(i) }
+    }
+
     if tied.is_empty() { return :done(Outcome { events, spent, trail }) }
 
     var at = tied[0]
@@ -68,6 +90,12 @@ fn Rulebook.play(self, proposed: Event<K, T>, choices: [Text]) -> Progress<K, T>
 
     rule = @rules.value_at(at)
     step = rule.apply(@rules.key_at(at), events, was_chosen: tied.size > 1)
+    spec rival = if tied.size > 1 and at == tied[0] { tied[1] } else { tied[0] }
+    prove if tied.size > 1 {
+      @rules.key_at(rival) != step.rule and @may_go_next(@rules.key_at(rival), trail, events)
+    }
+
+    prove @is_in_turn(step, trail, events)
     if rule.charges is not none { spent.push(step.rule) }
     is_used[at] = true
     events = step.events
@@ -78,10 +106,37 @@ fn Rulebook.play(self, proposed: Event<K, T>, choices: [Text]) -> Progress<K, T>
 // Returns the positions of the rules that could apply now, in the lowest tier that has any.
 fn Rulebook.next_rules(self, is_used: [Bool], events: [Event<K, T>]) -> List<Size> {
   require is_used.size == @rules.size
-  claim every at in result { at < @rules.size }
+  claim every at in result { at < @rules.size and @is_able(at, is_used, events) }
+  claim every j in 0..result.size {
+    every i in 0..j { result[i] < result[j] }
+  }
+
+  claim every i in 0..@rules.size {
+    if @is_able(i, is_used, events) {
+      result.size > 0 and every at in result {
+        @rules.value_at(at).tier <= @rules.value_at(i).tier
+          and if @rules.value_at(at).tier == @rules.value_at(i).tier { result.has(i) }
+      }
+    }
+  }
 
   var tied = List<Size>(), lowest_tier = Int.max_value()
   for at in 0..@rules.size {
+    invariant every i in tied {
+      i < at and @is_able(i, is_used, events) and @rules.value_at(i).tier == lowest_tier
+    }
+
+    invariant every j in 0..tied.size {
+      every i in 0..j { tied[i] < tied[j] }
+    }
+
+    invariant tied.size > 0 or lowest_tier == Int.max_value()
+    invariant every i in 0..at {
+      if @is_able(i, is_used, events) {
+        tied.size > 0 and (@rules.value_at(i).tier > lowest_tier or tied.has(i))
+      }
+    }
+
     rule = @rules.value_at(at)
     if is_used[at] or rule.tier > lowest_tier or not rule.can_apply(events) { continue }
     if rule.tier < lowest_tier { tied.clear() }
@@ -92,12 +147,22 @@ fn Rulebook.next_rules(self, is_used: [Bool], events: [Event<K, T>]) -> List<Siz
   tied
 }
 
+spec fn Rulebook.is_able(self, at: Int, is_used: [Bool], events: [Event<K, T>]) -> Bool {
+  0 <= at < min(@rules.size, is_used.size)
+    and not is_used[at]
+    and @rules.value_at(at).charges != 0
+    and any event in events { @rules.value_at(at).when.matches(event) }
+}
+
 fn Rule.can_apply(self, events: [Event<K, T>]) -> Bool {
   @charges != 0 and events.any(event => @when.matches(event))
 }
 
 fn Rule.apply(self, name: Str, events: [Event<K, T>], was_chosen: Bool) -> Step<K, T>
     fails Problem {
+  claim if succeeds { result.rule == name and result.was_chosen == was_chosen }
+  claim if succeeds { @explains(result, events) }
+
   var step = Step<K, T> { rule: name, was_chosen, changes: [], events: [] }
   for event in events {
     if @when.matches(event) {

@@ -1,0 +1,109 @@
+// The terms that the package's claims are written in. None of this is compiled.
+
+part of instead
+
+spec fn Progress.steps(self) -> [Step<K, T>] {
+  match self {
+    :done(outcome) => outcome.trail
+    :paused(pause) => pause.trail
+  }
+}
+
+spec fn has_applied<K: Owned + Copy + Equal, T: Owned + Copy + Equal>(
+  trail: [Step<K, T>],
+  name: Str,
+) -> Bool {
+  any step in trail { step.rule == name }
+}
+
+// No rule is in the trail twice.
+spec fn has_no_repeats<K: Owned + Copy + Equal, T: Owned + Copy + Equal>(
+  trail: [Step<K, T>],
+) -> Bool {
+  every j in 0..trail.size {
+    every i in 0..j { trail[i].rule != trail[j].rule }
+  }
+}
+
+// What would happen if the resolution stopped after this trail.
+spec fn events_after<K: Owned + Copy + Equal, T: Owned + Copy + Equal>(
+  proposed: Event<K, T>,
+  trail: [Step<K, T>],
+) -> [Event<K, T>] {
+  if trail.last() is some(last) {
+    last.events
+  } else if proposed.amount > 0 {
+    [proposed]
+  } else {
+    []
+  }
+}
+
+// The rule hasn't applied yet, has a charge if it needs one, and matches one of the events.
+spec fn Rulebook.is_ready(self, name: Str, trail: [Step<K, T>], events: [Event<K, T>]) -> Bool {
+  @rules.get(name) is some(rule)
+    and not has_applied(trail, name)
+    and rule.charges != 0
+    and any event in events { rule.when.matches(event) }
+}
+
+// The rule is ready, and none in a lower tier is.
+spec fn Rulebook.may_go_next(self, name: Str, trail: [Step<K, T>], events: [Event<K, T>]) -> Bool {
+  @is_ready(name, trail, events) and every other, rule in @rules {
+    if @is_ready(other, trail, events) { @rules[name].tier <= rule.tier }
+  }
+}
+
+// The step's rule could go next, and it's marked as chosen just if another could have.
+spec fn Rulebook.is_in_turn(
+  self,
+  step: Step<K, T>,
+  trail: [Step<K, T>],
+  events: [Event<K, T>],
+) -> Bool {
+  @may_go_next(step.rule, trail, events)
+    and step.was_chosen
+      == any other, _ in @rules { other != step.rule and @may_go_next(other, trail, events) }
+}
+
+// The step put the rule's effect in the place of each event that it matches, and kept the others.
+spec fn Rule.explains(self, step: Step<K, T>, events: [Event<K, T>]) -> Bool {
+  step.changes.map(change => change.before) == events.filter(event => @when.matches(event))
+    and (every change in step.changes { @instead.apply(change.before) == change.after })
+    and step.events == events.flat_map(event => @outcome_of(event))
+}
+
+spec fn Rule.outcome_of(self, event: Event<K, T>) -> [Event<K, T>] {
+  if not @when.matches(event) { return [event] }
+  if @instead.apply(event) is some(after) { after } else { [] }
+}
+
+// Each step was taken in its turn, and follows from the one before.
+spec fn Rulebook.allows(self, proposed: Event<K, T>, trail: [Step<K, T>]) -> Bool {
+  step = trail.last() else return true
+  earlier = trail[..trail.size - 1]
+  events = events_after(proposed, earlier)
+  @allows(proposed, earlier)
+    and @is_in_turn(step, earlier, events)
+    and @rules[step.rule].explains(step, events)
+}
+
+// It's done only if no rule is ready, and a pause offers just the rules that may go next.
+spec fn Rulebook.stops_rightly(self, proposed: Event<K, T>, progress: Progress<K, T>) -> Bool {
+  match progress {
+    :done(Outcome { events, trail, .. }) => {
+      events == events_after(proposed, trail)
+        and every name, _ in @rules { not @is_ready(name, trail, events) }
+    }
+    :paused(Pause { events, trail, options, proposed: kept }) => {
+      kept == proposed
+        and events == events_after(proposed, trail)
+        and options.size >= 2
+        and options[0] != options[1]
+        and (every name in options { @may_go_next(name, trail, events) })
+        and every name, _ in @rules {
+          if @may_go_next(name, trail, events) { options.has(name) }
+        }
+    }
+  }
+}
