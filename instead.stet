@@ -58,12 +58,21 @@ pub fn Rulebook.remove(edit self, name: Str) -> Rule<K, T>? {
 
 // Shows what the rules make of an event, as far as the first choice, and spends nothing.
 pub fn Rulebook.preview(self, event: Event<K, T>) -> Progress<K, T> fails Problem {
+  claim if succeeds {
+    @is_lawful(event, result) and chosen_in(result.steps()).is_empty()
+  }
+
   @play(event, [])
 }
 
 // Shows where a choice leads, as far as the next one, and spends nothing.
 pub fn Rulebook.preview_choice(self, pause: Pause<K, T>, choice: Str) -> Progress<K, T>
     fails Problem {
+  claim if succeeds { @is_lawful(pause.proposed, result) }
+  claim if succeeds {
+    chosen_in(result.steps()) == chosen_in(pause.trail) + [choice]
+  }
+
   // A pause holds no charges, and the book may have changed while it waited. So its choices are
   // played again, and have to lead to the very question that was asked.
   var choices = pause.choices()
@@ -77,6 +86,16 @@ pub fn Rulebook.preview_choice(self, pause: Pause<K, T>, choice: Str) -> Progres
 // Passes an event through the rules. The charges are spent only once the resolution is done, so a
 // pause can be abandoned.
 pub fn Rulebook.resolve(edit self, event: Event<K, T>) -> Progress<K, T> fails Problem {
+  claim terminates
+  claim never panics
+  claim succeeds == ((old self).preview(event) succeeds)
+  claim if succeeds { result == (old self).preview(event) }
+  claim if succeeds and result is :done(outcome) {
+    @has_spent(old self, outcome.spent)
+  } else {
+    identical(self, old self)
+  }
+
   progress = @preview(event)
   if progress is :done(outcome) { @spend(outcome.spent) }
   progress
@@ -85,13 +104,29 @@ pub fn Rulebook.resolve(edit self, event: Event<K, T>) -> Progress<K, T> fails P
 // Carries on from a pause, with the chosen rule going next. The other options are checked again
 // afterward, and may still apply.
 pub fn Rulebook.resume(edit self, pause: Pause<K, T>, choice: Str) -> Progress<K, T> fails Problem {
+  claim terminates
+  claim never panics
+  claim succeeds == ((old self).preview_choice(pause, choice) succeeds)
+  claim if succeeds { result == (old self).preview_choice(pause, choice) }
+  claim if succeeds and result is :done(outcome) {
+    @has_spent(old self, outcome.spent)
+  } else {
+    identical(self, old self)
+  }
+
   progress = @preview_choice(pause, choice)
   if progress is :done(outcome) { @spend(outcome.spent) }
   progress
 }
 
 fn Rulebook.spend(edit self, names: [Text]) {
-  for name in names {
+  proved require @can_spend(names)
+  claim never panics
+  claim @has_spent(old self, names)
+
+  for at, name in names {
+    invariant @has_spent(old self, names[..at])
+
     edit rule = @rules.get(name) else panic("a trail names only the book's rules")
     left = rule.charges else panic("only a rule with charges is listed as spent")
     rule.charges = Size.of(left - 1) else panic("a rule applies once, and only if it has a charge")

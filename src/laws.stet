@@ -107,3 +107,52 @@ spec fn Rulebook.stops_rightly(self, proposed: Event<K, T>, progress: Progress<K
     }
   }
 }
+
+// All that's claimed of a resolution, whether it's done or paused.
+spec fn Rulebook.is_lawful(self, proposed: Event<K, T>, progress: Progress<K, T>) -> Bool {
+  has_no_repeats(progress.steps())
+    and @allows(proposed, progress.steps())
+    and @stops_rightly(proposed, progress)
+    and if progress is :done(outcome) { outcome.spent == @limited_rules(outcome.trail) }
+}
+
+// The rules in the trail that have a limit on their charges.
+spec fn Rulebook.limited_rules(self, trail: [Step<K, T>]) -> [Text] {
+  trail.map(step => step.rule).filter(name => @has_limit(name))
+}
+
+spec fn Rulebook.has_limit(self, name: Str) -> Bool {
+  @rules.get(name) is some(rule) and rule.charges is not none
+}
+
+spec fn Rulebook.has_charge(self, name: Str) -> Bool {
+  @rules.get(name) is some(rule) and rule.charges is some(left) and left > 0
+}
+
+// Each of these rules has a charge, and none is listed twice.
+spec fn Rulebook.can_spend(self, names: [Text]) -> Bool {
+  (every name in names { @has_charge(name) }) and every j in 0..names.size {
+    every i in 0..j { names[i] != names[j] }
+  }
+}
+
+// This is the earlier book, with one charge less for each of these rules and no other change.
+spec fn Rulebook.has_spent(self, earlier: Rulebook<K, T>, names: [Text]) -> Bool {
+  @rules.size == earlier.rules.size and every at in 0..@rules.size {
+    name = earlier.rules.key_at(at)
+    was = earlier.rules.value_at(at)
+    now = @rules.value_at(at)
+    @rules.key_at(at) == name
+      and now == Rule { ..was, charges: now.charges }
+      and if names.has(name) {
+        was.charges is some(before) and now.charges is some(after) and after == before - 1
+      } else {
+        now.charges == was.charges
+      }
+  }
+}
+
+// The rules in the trail that the caller chose.
+spec fn chosen_in<K: Owned + Copy + Equal, T: Owned + Copy + Equal>(trail: [Step<K, T>]) -> [Text] {
+  trail.filter(step => step.was_chosen).map(step => step.rule)
+}

@@ -49,10 +49,11 @@ fn Pause.choices(self) -> List<Text> {
 // first tie that has none.
 fn Rulebook.play(self, proposed: Event<K, T>, choices: [Text]) -> Progress<K, T> fails Problem {
   claim terminates
-  claim if succeeds { has_no_repeats(result.steps()) }
   claim if succeeds {
-    @allows(proposed, result.steps()) and @stops_rightly(proposed, result)
+    @is_lawful(proposed, result) and chosen_in(result.steps()) == choices
   }
+
+  claim if succeeds and result is :done(outcome) { @can_spend(outcome.spent) }
 
   var answered: Size = 0
   var events: List<Event<K, T>> = if proposed.amount > 0 { [proposed] } else { [] }
@@ -63,6 +64,9 @@ fn Rulebook.play(self, proposed: Event<K, T>, choices: [Text]) -> Progress<K, T>
     invariant has_no_repeats(trail)
     invariant events == events_after(proposed, trail)
     invariant @allows(proposed, trail)
+    invariant answered <= choices.size and chosen_in(trail) == choices[..answered]
+    invariant spent == @limited_rules(trail)
+    invariant @can_spend(spent) and every name in spent { has_applied(trail, name) }
     decreases is_used.count(used => not used)
 
     tied = @next_rules(is_used, events)
@@ -75,7 +79,10 @@ fn Rulebook.play(self, proposed: Event<K, T>, choices: [Text]) -> Progress<K, T>
       if @may_go_next(@rules.key_at(i), trail, events) { tied.has(i) }
     }
 
-    if tied.is_empty() { return :done(Outcome { events, spent, trail }) }
+    if tied.is_empty() {
+      if choices.get(answered) is some(extra) { fail :not_offered(extra) }
+      return :done(Outcome { events, spent, trail })
+    }
 
     var at = tied[0]
     if tied.size > 1 {
