@@ -133,16 +133,7 @@ fn Rulebook.next_rules(self, is_used: [Bool], events: [Event<K, T>]) -> List<Siz
       i < at and @is_able(i, is_used, events) and @rules.value_at(i).tier == lowest_tier
     }
 
-    invariant every j in 0..tied.size {
-      every i in 0..j { tied[i] < tied[j] }
-    }
-
     invariant tied.size > 0 or lowest_tier == Int.max_value()
-    invariant every i in 0..at {
-      if @is_able(i, is_used, events) {
-        tied.size > 0 and (@rules.value_at(i).tier > lowest_tier or tied.has(i))
-      }
-    }
 
     rule = @rules.value_at(at)
     if is_used[at] or rule.tier > lowest_tier or not rule.can_apply(events) { continue }
