@@ -46,7 +46,7 @@ fn Pause.choices(self) -> List<Text> {
 }
 
 // Resolves an event from the start. Each tie takes the next of the choices, and it pauses at the
-// first tie that has none.
+// first tie that has none. A choice that's left over is refused.
 fn Rulebook.play(self, proposed: Event<K, T>, choices: [Text]) -> Progress<K, T> fails Problem {
   claim terminates
   claim if succeeds {
@@ -70,6 +70,8 @@ fn Rulebook.play(self, proposed: Event<K, T>, choices: [Text]) -> Progress<K, T>
     decreases is_used.count(used => not used)
 
     tied = @next_rules(is_used, events)
+
+    // The code goes by positions and the claims go by names, so these steps translate.
     prove every i in 0..@rules.size {
       @is_able(i, is_used, events) == @is_ready(@rules.key_at(i), trail, events)
     }
@@ -97,6 +99,8 @@ fn Rulebook.play(self, proposed: Event<K, T>, choices: [Text]) -> Progress<K, T>
 
     rule = @rules.value_at(at)
     step = rule.apply(@rules.key_at(at), events, was_chosen: tied.size > 1)
+
+    // A chosen step needs another rule that could have gone next.
     spec rival = if tied.size > 1 and at == tied[0] { tied[1] } else { tied[0] }
     prove if tied.size > 1 {
       @rules.key_at(rival) != step.rule and @may_go_next(@rules.key_at(rival), trail, events)
@@ -145,6 +149,7 @@ fn Rulebook.next_rules(self, is_used: [Bool], events: [Event<K, T>]) -> List<Siz
   tied
 }
 
+// The same as is_ready, but by position, as the code keeps it.
 spec fn Rulebook.is_able(self, at: Int, is_used: [Bool], events: [Event<K, T>]) -> Bool {
   0 <= at < min(@rules.size, is_used.size)
     and not is_used[at]
