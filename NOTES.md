@@ -22,3 +22,13 @@
    only one rule to pick.
 6. The trail tells the whole story, from the proposed event to the events that happen.
 7. A split neither makes nor loses any of the amount.
+
+## Other rules that a user would notice
+- A rule that matches applies and spends its charge, even if its effect leaves the event as it was,
+  as `:up_to(10)` does to 5. A pattern's `at_least` avoids that.
+- Every tie pauses, even if the order would make no difference.
+- A pause's options are in the order that the rules were added in.
+- Derived events take their original's place in the list, and equal events are never merged.
+- An amount that's too large refuses the whole call, even if a later rule would have reduced it.
+- A pause is stale only if its trail, events or options would now differ. If a rule that hasn't yet
+  applied was edited in some other way, resuming uses it as it is now.
