@@ -102,10 +102,20 @@ fn Model.advance(edit self) -> Progress<Int, Int> {
   :paused(Pause { proposed: @proposed, trail: @outcome.trail, events: @events, options })
 }
 
-// The package replays a pause's choices. The model takes each step of its trail instead.
+// The package replays a pause's choices. The model checks each step of its trail instead.
 fn Model.resumed(book: Book, pause: Pause<Int, Int>, choice: Str) -> Model {
   var model = Model(book, pause.proposed)
-  for step in pause.trail { model.apply(step.rule, step.was_chosen) }
+  for step in pause.trail {
+    options = model.options()
+    if not options.has(step.rule) { fail Problem.stale }
+    model.apply(step.rule, options.size > 1) catch _ { fail Problem.stale }
+  }
+
+  is_same_question = model.outcome.trail == pause.trail
+    and model.events == pause.events
+    and model.options() == pause.options
+  if not is_same_question or pause.options.size < 2 { fail Problem.stale }
+  if not pause.options.has(choice) { fail Problem.not_offered(choice) }
   model.apply(choice, true)
   model
 }
@@ -223,5 +233,108 @@ test "a run of events goes as the model says" (seed: u64) {
         answer = compare_resume(edit book, pause, pause.options[rng.below(pause.options.size)])
       }
     }
+  }
+}
+
+type Ending = done | paused | too_large | not_offered | stale
+
+fn Answer.ending(self) -> Ending {
+  match self {
+    :accepted(:done(_)) => :done
+    :accepted(:paused(_)) => :paused
+    :refused(:too_large(_)) => :too_large
+    :refused(:not_offered(_)) => :not_offered
+    :refused(:stale) => :stale
+    :refused(:name_taken(_)) => panic("only adding a rule can find its name taken")
+  }
+}
+
+// A pause, and the book as it was then.
+data Waiting { pause: Pause<Int, Int>, book: Book }
+
+// Several resolutions that wait at once, on a book that changes under them.
+data Game {
+  book: Book,
+  waiting: List<Waiting> = [],
+  // How each resume ended, and whether the book had changed since its pause.
+  endings: Set<(Ending, Bool)> = Set(),
+}
+
+fn change_book(edit book: Book, edit rng: random.Rng) {
+  name = "rule {rng.below(10)}"
+  drawn = draw_rule(edit rng)
+  if not book.rules.has(name) {
+    book.add(name, drawn)
+    return
+  }
+
+  match rng.below(6) {
+    0 => book.rules[name].charges = drawn.charges
+    1 => book.rules[name].tier = drawn.tier
+    2 => book.rules[name].when = drawn.when
+    3 => book.rules[name].instead = drawn.instead
+    4 => _ = book.remove(name)
+    // This only changes the book's order.
+    else => book.add(name, book.remove(name) else panic("the book has this rule"))
+  }
+}
+
+fn tamper(edit pause: Pause<Int, Int>, edit rng: random.Rng) {
+  match rng.below(8) {
+    0 => pause.proposed = draw_event(edit rng)
+    1 => pause.events.push(draw_event(edit rng))
+    2 => pause.options.reverse()
+    3 => pause.options.truncate(1)
+    4 => _ = pause.trail.pop()
+    5 => if not pause.trail.is_empty() { pause.trail[0].changes.clear() }
+    6 => if not pause.trail.is_empty() { pause.trail[0].events.clear() }
+    else => for edit step in pause.trail { step.was_chosen = not step.was_chosen }
+  }
+}
+
+// Resumes one of the pauses, usually as it was given and with one of its options. The pause may
+// stay, to be resumed again.
+fn Game.resume_one(edit self, edit rng: random.Rng) -> Answer {
+  at = rng.below(@waiting.size)
+  var pause = copy @waiting[at].pause
+  has_changed = @book != @waiting[at].book
+  if rng.below(3) > 0 { @waiting.remove(at) }
+
+  offered = copy pause.options[rng.below(pause.options.size)]
+  choice = if rng.below(5) == 0 { "rule {rng.below(11)}" } else { offered }
+  if rng.below(5) == 0 { tamper(edit pause, edit rng) }
+
+  answer = compare_resume(edit @book, pause, choice)
+  @endings.add((answer.ending(), has_changed))
+  answer
+}
+
+fn Game.take_turn(edit self, edit rng: random.Rng) {
+  if rng.below(4) == 0 { change_book(edit @book, edit rng) }
+  answer = if rng.below(4) < @waiting.size {
+    @resume_one(edit rng)
+  } else {
+    compare_resolve(edit @book, draw_event(edit rng))
+  }
+
+  if answer is :accepted(:paused(pause)) { @waiting.push(Waiting { pause, book: @book }) }
+}
+
+fn played_game(edit rng: random.Rng) -> Game {
+  var game = Game { book: draw_book(edit rng) }
+  for _ in 0..100 { game.take_turn(edit rng) }
+  game
+}
+
+test "pauses that wait on a changing book go as the model says" (seed: u64) {
+  var rng = random.new(seed)
+  _ = played_game(edit rng)
+}
+
+test "games end a resume in every way, both on a book that has changed and on one that hasn't" {
+  var rng = random.new(1), endings = Set<(Ending, Bool)>()
+  for _ in 0..50 { endings.add_all(played_game(edit rng).endings) }
+  for ending in Ending.all {
+    expect endings.has((ending, true)) and endings.has((ending, false))
   }
 }
