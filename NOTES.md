@@ -32,3 +32,5 @@
 - An amount that's too large refuses the whole call, even if a later rule would have reduced it.
 - A pause is stale only if its trail, events or options would now differ. If a rule that hasn't yet
   applied was edited in some other way, resuming uses it as it is now.
+- A kind or a target that isn't equal to itself, such as a NaN, is in no pattern's list. In deciding
+  whether a pause is stale, all such values count as the same.

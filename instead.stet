@@ -2,7 +2,7 @@
 
 pub module
 
-part src/events, src/effects, src/resolution, src/laws
+part src/events, src/effects, src/resolution, src/comparing, src/laws
 
 must only panic explicitly
 
@@ -77,7 +77,7 @@ pub fn Rulebook.preview_choice(self, pause: Pause<K, T>, choice: Str) -> Progres
   // played again, and have to lead to the very question that was asked.
   var choices = pause.choices()
   replayed = @play(pause.proposed, choices) catch _ { fail :stale }
-  if replayed is not :paused(again) or again != pause { fail :stale }
+  if replayed is not :paused(again) or not again.is_same_as(pause) { fail :stale }
 
   choices.push(choice)
   @play(pause.proposed, choices)

@@ -1,6 +1,6 @@
 import json { Json }
 
-import ../instead { Pause, Rulebook }
+import ../instead { Event, Part, Pattern, Pause, Rule, Rulebook }
 import ./helpers { applied, blow, book_of, charged, done, on, on_all, paused }
 
 fn fury_and_armor() -> Rulebook<Text, Text> {
@@ -84,6 +84,27 @@ test "a pause that has been tampered with is refused" {
   var book = fury_and_armor()
   pause = paused(book.resolve(blow("knight", 5)))
   expect book.resume(Pause { ..pause, events: [blow("knight", 1)] }, "fury") fails :stale
+}
+
+test "a pause can be resumed even if a kind or a target isn't equal to itself" {
+  nan = 0.0 / 0.0
+  (kind, target) = each((nan, 1.0), (1.0, nan))
+  var book = Rulebook<F64, F64> {}
+  book.add("rage", Rule { when: Pattern {}, instead: :alter(:plus(1)), tier: -1 })
+  book.add("fury", Rule { when: Pattern {}, instead: :alter(:times(2)) })
+  book.add("armor", Rule { when: Pattern {}, instead: :alter(:minus(2)) })
+  :paused(pause) = book.resolve(Event { kind, target, amount: 5 }) else panic("it didn't pause")
+  expect book.resume(pause, "fury") is :done(outcome) and outcome.events[0].amount == 10
+
+  // It still goes stale when it should.
+  match each(0..4) {
+    0 => book.rules["rage"].instead = :alter(:plus(2))
+    1 => book.rules["rage"].instead = :replace([Part { kind: 2.0, amount: :plus(1) }])
+    2 => book.rules["rage"].instead = :replace([Part { target: 2.0, amount: :plus(1) }])
+    else => book.add("rival", Rule { when: Pattern {}, instead: :prevent })
+  }
+
+  expect book.resume(pause, "fury") fails :stale
 }
 
 data SavedGame is Json { book: Rulebook<Text, Text>, pause: Pause<Text, Text> }
