@@ -2,7 +2,7 @@
 
 pub module
 
-part src/events, src/effects, src/resolution, src/comparing, src/laws
+part src/events, src/effects, src/resolution, src/comparing, src/meanings, src/laws
 
 must only panic explicitly
 

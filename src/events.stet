@@ -35,6 +35,8 @@ pub data Pattern<K: Owned + Copy + Equal, T: Owned + Copy + Equal> {
 }
 
 pub fn Pattern.matches(self, event: Event<K, T>) -> Bool {
+  claim result == @covers(event)
+
   @at_least <= event.amount <= @at_most
     and @kinds.allows(event.kind)
     and @targets.allows(event.target)

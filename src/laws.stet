@@ -44,7 +44,7 @@ spec fn Rulebook.is_ready(self, name: Str, trail: [Step<K, T>], events: [Event<K
   @rules.get(name) is some(rule)
     and not has_applied(trail, name)
     and rule.charges != 0
-    and any event in events { rule.when.matches(event) }
+    and any event in events { rule.when.covers(event) }
 }
 
 // The rule is ready, and none in a lower tier is.
@@ -68,13 +68,13 @@ spec fn Rulebook.is_in_turn(
 
 // The step put the rule's effect in the place of each event that it matches, and kept the others.
 spec fn Rule.explains(self, step: Step<K, T>, events: [Event<K, T>]) -> Bool {
-  step.changes.map(change => change.before) == events.filter(event => @when.matches(event))
+  step.changes.map(change => change.before) == events.filter(event => @when.covers(event))
     and (every change in step.changes { @instead.apply(change.before) == change.after })
     and step.events == events.flat_map(event => @outcome_of(event))
 }
 
 spec fn Rule.outcome_of(self, event: Event<K, T>) -> [Event<K, T>] {
-  if not @when.matches(event) { return [event] }
+  if not @when.covers(event) { return [event] }
   if @instead.apply(event) is some(after) { after } else { [] }
 }
 

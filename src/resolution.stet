@@ -154,7 +154,7 @@ spec fn Rulebook.is_able(self, at: Int, is_used: [Bool], events: [Event<K, T>]) 
   0 <= at < min(@rules.size, is_used.size)
     and not is_used[at]
     and @rules.value_at(at).charges != 0
-    and any event in events { @rules.value_at(at).when.matches(event) }
+    and any event in events { @rules.value_at(at).when.covers(event) }
 }
 
 fn Rule.can_apply(self, events: [Event<K, T>]) -> Bool {
