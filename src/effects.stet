@@ -19,7 +19,7 @@ pub type Formula =
 
 // The answer is exact, so it may be too large for an Amount.
 fn Formula.of(self, amount: Amount) -> i128 {
-  claim result >= 0
+  claim result >= 0 and result == @value_at(amount)
 
   wide = i128(amount)
   match self {
@@ -60,6 +60,9 @@ pub type Effect<K: Owned + Copy + Equal, T: Owned + Copy + Equal> =
 
 // Returns the events that take this one's place, or none if an amount would be too large to hold.
 fn Effect.apply(self, event: Event<K, T>) -> List<Event<K, T>>? {
+  claim (result is none) == @overflows(event)
+  claim if result is some(derived) { derived == @outcome_of(event) }
+
   // A split or a redirect is never refused, and neither makes nor loses any of the amount.
   claim if self is :split(_) | :redirect(_) {
     result is some(derived) and derived.sum(each => each.amount) == event.amount
@@ -75,15 +78,20 @@ fn Effect.apply(self, event: Event<K, T>) -> List<Event<K, T>>? {
     :replace(parts) => try event.replace(parts)
   }
 
+  // Dropping the events of amount 0 leaves the total alone.
+  proof filter_sum(events, derived => derived.amount > 0, derived => derived.amount)
   events.retain(derived => derived.amount > 0)
   events
 }
 
 fn Event.split(self, parts: [Part<K, T>]) -> List<Event<K, T>> {
   claim result.sum(share => share.amount) == @amount
+  claim result == @shares(parts) + [@resized(@left_after(parts))]
 
   var shares = List<Event<K, T>>(), left = @amount
-  for part in parts {
+  for at, part in parts {
+    invariant shares == @shares(parts[..at]) and left == @left_after(parts[..at])
+
     share = Amount(min(part.amount.of(@amount), left))
     shares.push(part.derive(self, share))
     left -= share
@@ -94,6 +102,11 @@ fn Event.split(self, parts: [Part<K, T>]) -> List<Event<K, T>> {
 }
 
 fn Event.replace(self, parts: [Part<K, T>]) -> List<Event<K, T>>? {
+  claim (result is none) == any part in parts { part.amount.value_at(@amount) > Int.max_value() }
+  claim if result is some(derived) {
+    derived == parts.map(part => @recast(part, part.amount.value_at(@amount)))
+  }
+
   var events = List<Event<K, T>>()
   for part in parts {
     events.push(part.derive(self, try Amount.of(part.amount.of(@amount))))

@@ -68,14 +68,19 @@ spec fn Rulebook.is_in_turn(
 
 // The step put the rule's effect in the place of each event that it matches, and kept the others.
 spec fn Rule.explains(self, step: Step<K, T>, events: [Event<K, T>]) -> Bool {
-  step.changes.map(change => change.before) == events.filter(event => @when.covers(event))
-    and (every change in step.changes { @instead.apply(change.before) == change.after })
+  not @overflows(events)
+    and step.changes.map(change => change.before) == events.filter(event => @when.covers(event))
+    and (every change in step.changes { change.after == @instead.outcome_of(change.before) })
     and step.events == events.flat_map(event => @outcome_of(event))
 }
 
 spec fn Rule.outcome_of(self, event: Event<K, T>) -> [Event<K, T>] {
-  if not @when.covers(event) { return [event] }
-  if @instead.apply(event) is some(after) { after } else { [] }
+  if @when.covers(event) { @instead.outcome_of(event) } else { [event] }
+}
+
+// The rule would make too large an amount from one of the events that it matches.
+spec fn Rule.overflows(self, events: [Event<K, T>]) -> Bool {
+  any event in events { @when.covers(event) and @instead.overflows(event) }
 }
 
 // Each step was taken in its turn, and follows from the one before.

@@ -16,3 +16,66 @@ spec fn Pattern.covers(self, event: Event<K, T>) -> Bool {
     or event.amount < @at_least
     or event.amount > @at_most)
 }
+
+// A proof's arithmetic is exact, so this may be too large for an Amount.
+spec fn Formula.value_at(self, amount: Amount) -> Int {
+  claim result >= 0
+
+  match self {
+    :same => amount
+    :plus(n) => amount + n
+    :minus(n) => if n < amount { amount - n } else { 0 }
+    :times(n) => amount * n
+    :scale(f) if f.rounds_up => (amount * f.numerator).ceil_div(f.denominator)
+    :scale(f) => (amount * f.numerator).floor_div(f.denominator)
+    :up_to(n) => if n < amount { n } else { amount }
+    :exactly(n) => n
+  }
+}
+
+// The effect would make an amount that doesn't fit in an Int.
+spec fn Effect.overflows(self, event: Event<K, T>) -> Bool {
+  match self {
+    :prevent | :redirect(_) | :split(_) => false
+    :alter(formula) => formula.value_at(event.amount) > Int.max_value()
+    :replace(parts) => any part in parts { part.amount.value_at(event.amount) > Int.max_value() }
+  }
+}
+
+// The events that take this one's place, unless the effect overflows.
+spec fn Effect.outcome_of(self, event: Event<K, T>) -> [Event<K, T>] {
+  made: [Event<K, T>] = match self {
+    :prevent => []
+    :alter(formula) => [event.resized(formula.value_at(event.amount))]
+    :redirect(target) => [Event { kind: event.kind, target, amount: event.amount }]
+    :split(parts) => event.shares(parts) + [event.resized(event.left_after(parts))]
+    :replace(parts) => parts.map(part => event.recast(part, part.amount.value_at(event.amount)))
+  }
+
+  made.filter(each => each.amount != 0)
+}
+
+// Each part gets what it asks for, as far as the parts before it have left enough.
+spec fn Event.shares(self, parts: [Part<K, T>]) -> [Event<K, T>] {
+  part = parts.last() else return []
+  earlier = parts[..parts.size - 1]
+  @shares(earlier) + [@recast(part, min(part.amount.value_at(@amount), @left_after(earlier)))]
+}
+
+spec fn Event.left_after(self, parts: [Part<K, T>]) -> Int {
+  max(@amount - parts.sum(part => part.amount.value_at(@amount)), 0)
+}
+
+// The event with this amount, and with the part's kind and target where it gives them.
+spec fn Event.recast(self, part: Part<K, T>, amount: Int) -> Event<K, T> {
+  Event {
+    ..@resized(amount),
+    kind: if part.kind is some(kind) { kind } else { @kind },
+    target: if part.target is some(target) { target } else { @target },
+  }
+}
+
+// A spec needs a value for every input. The claims only use this for an amount that fits.
+spec fn Event.resized(self, amount: Int) -> Event<K, T> {
+  if 0 <= amount <= Int.max_value() { Event { ..self, amount } } else { self }
+}

@@ -163,6 +163,7 @@ fn Rule.can_apply(self, events: [Event<K, T>]) -> Bool {
 
 fn Rule.apply(self, name: Str, events: [Event<K, T>], was_chosen: Bool) -> Step<K, T>
     fails Problem {
+  claim if @overflows(events) { fails :too_large(rule) and rule == name } else { succeeds }
   claim if succeeds { result.rule == name and result.was_chosen == was_chosen }
   claim if succeeds { @explains(result, events) }
 
