@@ -104,13 +104,24 @@ spec fn Rulebook.stops_rightly(self, proposed: Event<K, T>, progress: Progress<K
       kept == proposed
         and events == events_after(proposed, trail)
         and options.size >= 2
-        and options[0] != options[1]
+        and @is_in_order(options)
         and (every name in options { @may_go_next(name, trail, events) })
         and every name, _ in @rules {
           if @may_go_next(name, trail, events) { options.has(name) }
         }
     }
   }
+}
+
+// Each name is later in the book than those before it, so none is listed twice.
+spec fn Rulebook.is_in_order(self, names: [Text]) -> Bool {
+  every j in 0..names.size {
+    every i in 0..j { @is_before(names[i], names[j]) }
+  }
+}
+
+spec fn Rulebook.is_before(self, first: Str, second: Str) -> Bool {
+  @rules.position(first) is some(i) and @rules.position(second) is some(j) and i < j
 }
 
 // All that's claimed of a resolution, whether it's done or paused.
