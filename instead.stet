@@ -3,6 +3,7 @@
 pub module
 
 part src/events, src/effects, src/resolution, src/comparing, src/meanings, src/laws
+part proofs/ties
 
 must only panic explicitly
 
@@ -61,6 +62,9 @@ pub fn Rulebook.preview(self, event: Event<K, T>) -> Progress<K, T> fails Proble
   claim if succeeds {
     @is_lawful(event, result) and chosen_in(result.steps()).is_empty()
   }
+
+  // An event is only refused if a rule whose turn has come would make too large an amount.
+  claim if fails problem { problem is :too_large(_) and @runs_into(event, [], problem) }
 
   @play(event, [])
 }

@@ -61,9 +61,11 @@ spec fn Rulebook.is_in_turn(
   trail: [Step<K, T>],
   events: [Event<K, T>],
 ) -> Bool {
-  @may_go_next(step.rule, trail, events)
-    and step.was_chosen
-      == any other, _ in @rules { other != step.rule and @may_go_next(other, trail, events) }
+  @may_go_next(step.rule, trail, events) and step.was_chosen == @has_rival(step.rule, trail, events)
+}
+
+spec fn Rulebook.has_rival(self, name: Str, trail: [Step<K, T>], events: [Event<K, T>]) -> Bool {
+  any other, _ in @rules { other != name and @may_go_next(other, trail, events) }
 }
 
 // The step put the rule's effect in the place of each event that it matches, and kept the others.
@@ -130,6 +132,63 @@ spec fn Rulebook.is_lawful(self, proposed: Event<K, T>, progress: Progress<K, T>
     and @allows(proposed, progress.steps())
     and @stops_rightly(proposed, progress)
     and if progress is :done(outcome) { outcome.spent == @limited_rules(outcome.trail) }
+}
+
+// A resolution begins with this trail, if its ties are settled by these choices.
+spec fn Rulebook.leads_to(
+  self,
+  proposed: Event<K, T>,
+  choices: [Text],
+  trail: [Step<K, T>],
+) -> Bool {
+  @allows(proposed, trail) and chosen_in(trail).is_prefix_of(choices)
+}
+
+// After the trail it's this rule's turn, as the only one that may go next or as the next choice.
+spec fn Rulebook.is_due(
+  self,
+  name: Str,
+  proposed: Event<K, T>,
+  choices: [Text],
+  trail: [Step<K, T>],
+) -> Bool {
+  events = events_after(proposed, trail)
+  @may_go_next(name, trail, events)
+    and if @has_rival(name, trail, events) { is_next_choice(name, choices, trail) }
+}
+
+spec fn is_next_choice<K: Owned + Copy + Equal, T: Owned + Copy + Equal>(
+  name: Str,
+  choices: [Text],
+  trail: [Step<K, T>],
+) -> Bool {
+  choices.get(chosen_in(trail).size) is some(choice) and choice == name
+}
+
+// The resolution gets as far as this trail, and then has this problem.
+spec fn Rulebook.is_stuck(
+  self,
+  proposed: Event<K, T>,
+  choices: [Text],
+  trail: [Step<K, T>],
+  problem: Problem,
+) -> Bool {
+  @leads_to(proposed, choices, trail) and match problem {
+    :too_large(name) => {
+      @is_due(name, proposed, choices, trail)
+        and @rules[name].overflows(events_after(proposed, trail))
+    }
+    :not_offered(choice) => {
+      is_next_choice(choice, choices, trail)
+        and every name, _ in @rules { not @is_due(name, proposed, choices, trail) }
+    }
+    :name_taken(_) | :stale => false
+  }
+}
+
+// Following the rules and the choices really does run into this problem.
+spec fn Rulebook.runs_into(self, proposed: Event<K, T>, choices: [Text], problem: Problem) -> Bool {
+  any trail: List<Step<K, T>> { @is_stuck(proposed, choices, trail, problem) }
 }
 
 // The rules in the trail that have a limit on their charges.

@@ -11,6 +11,8 @@ spec fn Filter.excludes(self, value: V) -> Bool {
 
 // Nothing in the pattern rules the event out. An amount may be equal to either bound.
 spec fn Pattern.covers(self, event: Event<K, T>) -> Bool {
+  opaque
+
   not (@kinds.excludes(event.kind)
     or @targets.excludes(event.target)
     or event.amount < @at_least
@@ -35,6 +37,8 @@ spec fn Formula.value_at(self, amount: Amount) -> Int {
 
 // The effect would make an amount that doesn't fit in an Int.
 spec fn Effect.overflows(self, event: Event<K, T>) -> Bool {
+  opaque
+
   match self {
     :prevent | :redirect(_) | :split(_) => false
     :alter(formula) => formula.value_at(event.amount) > Int.max_value()
@@ -44,6 +48,8 @@ spec fn Effect.overflows(self, event: Event<K, T>) -> Bool {
 
 // The events that take this one's place, unless the effect overflows.
 spec fn Effect.outcome_of(self, event: Event<K, T>) -> [Event<K, T>] {
+  opaque
+
   made: [Event<K, T>] = match self {
     :prevent => []
     :alter(formula) => [event.resized(formula.value_at(event.amount))]

@@ -54,6 +54,7 @@ fn Rulebook.play(self, proposed: Event<K, T>, choices: [Text]) -> Progress<K, T>
   }
 
   claim if succeeds and result is :done(outcome) { @can_spend(outcome.spent) }
+  claim if fails problem { @runs_into(proposed, choices, problem) }
 
   var answered: Size = 0
   var events: List<Event<K, T>> = if proposed.amount > 0 { [proposed] } else { [] }
@@ -70,15 +71,12 @@ fn Rulebook.play(self, proposed: Event<K, T>, choices: [Text]) -> Progress<K, T>
     decreases is_used.count(used => not used)
 
     tied = @next_rules(is_used, events)
+    proof @ties_by_name(tied, is_used, trail, events)
 
-    // The code goes by positions and the claims go by names, so these steps translate.
-    prove every i in 0..@rules.size {
-      @is_able(i, is_used, events) == @is_ready(@rules.key_at(i), trail, events)
-    }
-
-    prove every i in tied { @may_go_next(@rules.key_at(i), trail, events) }
-    prove every i in 0..@rules.size {
-      if @may_go_next(@rules.key_at(i), trail, events) { tied.has(i) }
+    // The trail so far is the evidence for a refusal, here and below.
+    prove @leads_to(proposed, choices, trail)
+    prove if tied.size != 1 and choices.get(answered) is some(next) {
+      @may_go_next(next, trail, events) or @is_stuck(proposed, choices, trail, :not_offered(next))
     }
 
     if tied.is_empty() {
@@ -98,13 +96,12 @@ fn Rulebook.play(self, proposed: Event<K, T>, choices: [Text]) -> Progress<K, T>
     }
 
     rule = @rules.value_at(at)
-    step = rule.apply(@rules.key_at(at), events, was_chosen: tied.size > 1)
-
-    // A chosen step needs another rule that could have gone next.
-    spec rival = if tied.size > 1 and at == tied[0] { tied[1] } else { tied[0] }
-    prove if tied.size > 1 {
-      @rules.key_at(rival) != step.rule and @may_go_next(@rules.key_at(rival), trail, events)
+    prove @is_due(@rules.key_at(at), proposed, choices, trail)
+    prove if rule.overflows(events) {
+      @is_stuck(proposed, choices, trail, :too_large(@rules.key_at(at)))
     }
+
+    step = rule.apply(@rules.key_at(at), events, was_chosen: tied.size > 1)
 
     prove @is_in_turn(step, trail, events)
     if rule.charges is not none { spent.push(step.rule) }
@@ -117,19 +114,7 @@ fn Rulebook.play(self, proposed: Event<K, T>, choices: [Text]) -> Progress<K, T>
 // Returns the positions of the rules that could apply now, in the lowest tier that has any.
 fn Rulebook.next_rules(self, is_used: [Bool], events: [Event<K, T>]) -> List<Size> {
   require is_used.size == @rules.size
-  claim every at in result { at < @rules.size and @is_able(at, is_used, events) }
-  claim every j in 0..result.size {
-    every i in 0..j { result[i] < result[j] }
-  }
-
-  claim every i in 0..@rules.size {
-    if @is_able(i, is_used, events) {
-      result.size > 0 and every at in result {
-        @rules.value_at(at).tier <= @rules.value_at(i).tier
-          and if @rules.value_at(at).tier == @rules.value_at(i).tier { result.has(i) }
-      }
-    }
-  }
+  claim @are_next(result, is_used, events)
 
   var tied = List<Size>(), lowest_tier = Int.max_value()
   for at in 0..@rules.size {
@@ -147,6 +132,22 @@ fn Rulebook.next_rules(self, is_used: [Bool], events: [Event<K, T>]) -> List<Siz
   }
 
   tied
+}
+
+// These are the positions, in order, of all the able rules in the lowest tier that has any.
+spec fn Rulebook.are_next(self, tied: [Size], is_used: [Bool], events: [Event<K, T>]) -> Bool {
+  (every at in tied { at < @rules.size and @is_able(at, is_used, events) })
+    and (every j in 0..tied.size {
+      every i in 0..j { tied[i] < tied[j] }
+    })
+    and every i in 0..@rules.size {
+      if @is_able(i, is_used, events) {
+        tied.size > 0 and every at in tied {
+          @rules.value_at(at).tier <= @rules.value_at(i).tier
+            and if @rules.value_at(at).tier == @rules.value_at(i).tier { tied.has(i) }
+        }
+      }
+    }
 }
 
 // The same as is_ready, but by position, as the code keeps it.
