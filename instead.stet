@@ -3,7 +3,7 @@
 pub module
 
 part src/events, src/effects, src/resolution, src/comparing, src/meanings, src/laws
-part proofs/ties
+part proofs/ties, proofs/one_way
 
 must only panic explicitly
 
@@ -77,10 +77,20 @@ pub fn Rulebook.preview_choice(self, pause: Pause<K, T>, choice: Str) -> Progres
     chosen_in(result.steps()) == chosen_in(pause.trail) + [choice]
   }
 
+  claim (fails :stale) == not @would_ask(pause)
+
   // A pause holds no charges, and the book may have changed while it waited. So its choices are
   // played again, and have to lead to the very question that was asked.
   var choices = pause.choices()
-  replayed = @play(pause.proposed, choices) catch _ { fail :stale }
+  replayed = @play(pause.proposed, choices) catch problem {
+    proof if @would_ask(pause) {
+      @lawful_is_not_refused(pause.proposed, :paused(pause), problem)
+    }
+
+    fail :stale
+  }
+
+  proof if @would_ask(pause) { @lawful_is_unique(pause.proposed, :paused(pause), replayed) }
   if replayed is not :paused(again) or not again.is_same_as(pause) { fail :stale }
 
   choices.push(choice)

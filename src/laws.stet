@@ -134,6 +134,11 @@ spec fn Rulebook.is_lawful(self, proposed: Event<K, T>, progress: Progress<K, T>
     and if progress is :done(outcome) { outcome.spent == @limited_rules(outcome.trail) }
 }
 
+// The book as it is now leads to this very pause.
+spec fn Rulebook.would_ask(self, pause: Pause<K, T>) -> Bool {
+  @is_lawful(pause.proposed, :paused(pause))
+}
+
 // A resolution begins with this trail, if its ties are settled by these choices.
 spec fn Rulebook.leads_to(
   self,
