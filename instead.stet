@@ -3,7 +3,7 @@
 pub module
 
 part src/events, src/effects, src/resolution, src/comparing, src/meanings, src/laws
-part proofs/ties, proofs/one_way
+part proofs/ties, proofs/one_way, proofs/resuming
 
 must only panic explicitly
 
@@ -77,7 +77,17 @@ pub fn Rulebook.preview_choice(self, pause: Pause<K, T>, choice: Str) -> Progres
     chosen_in(result.steps()) == chosen_in(pause.trail) + [choice]
   }
 
+  claim if succeeds { @carries_on(pause, choice, result.steps()) }
   claim (fails :stale) == not @would_ask(pause)
+  claim if @would_ask(pause) and not pause.options.has(choice) {
+    fails :not_offered(name) and name == choice
+  }
+
+  // Any other choice is only refused if a rule whose turn has come would make too large an amount.
+  claim if @would_ask(pause) and pause.options.has(choice) and fails problem {
+    problem is :too_large(_)
+      and @runs_into(pause.proposed, chosen_in(pause.trail) + [choice], problem)
+  }
 
   // A pause holds no charges, and the book may have changed while it waited. So its choices are
   // played again, and have to lead to the very question that was asked.
@@ -94,6 +104,7 @@ pub fn Rulebook.preview_choice(self, pause: Pause<K, T>, choice: Str) -> Progres
   if replayed is not :paused(again) or not again.is_same_as(pause) { fail :stale }
 
   choices.push(choice)
+  proof @replay_passes_pause(pause, choice, choices)
   @play(pause.proposed, choices)
 }
 

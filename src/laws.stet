@@ -139,6 +139,17 @@ spec fn Rulebook.would_ask(self, pause: Pause<K, T>) -> Bool {
   @is_lawful(pause.proposed, :paused(pause))
 }
 
+// The trail is the pause's, then the choice applied to the events that the pause showed, and then
+// any later steps.
+spec fn Rulebook.carries_on(self, pause: Pause<K, T>, choice: Str, trail: [Step<K, T>]) -> Bool {
+  pause.trail.is_prefix_of(trail)
+    and trail.get(pause.trail.size) is some(step)
+    and step.rule == choice
+    and step.was_chosen
+    and @rules.get(choice) is some(rule)
+    and rule.explains(step, pause.events)
+}
+
 // A resolution begins with this trail, if its ties are settled by these choices.
 spec fn Rulebook.leads_to(
   self,
