@@ -44,12 +44,23 @@ Problem is Shown {
 }
 
 pub fn Rulebook.add(edit self, name: Str, take rule: Rule<K, T>) fails Problem {
+  claim if (old @rules).has(name) {
+    fails :name_taken(taken) and taken == name and identical(self, old self)
+  } else {
+    succeeds
+      and @rules.keys() == (old @rules).keys() + [name]
+      and @rules.values() == (old @rules).values() + [old rule]
+  }
+
   if @rules.has(name) { fail :name_taken(name) }
   @rules[name] = rule
 }
 
 // Removes a rule and returns it, or returns none if no rule has that name.
 pub fn Rulebook.remove(edit self, name: Str) -> Rule<K, T>? {
+  claim result == (old @rules).get(name)
+  claim @rules.entry_list() == (old @rules).entry_list().filter(entry => entry.key != name)
+
   rule = copy try @rules.get(name)
 
   // A pause lists its options in the book's order, which swap_remove would disturb.

@@ -70,3 +70,10 @@ test "a resolution that pauses or fails spends nothing" {
   expect book.resolve(blow("knight", Int.max_value() / 2)) fails :too_large("frenzy")
   expect book.rules["fury"].charges == 1
 }
+
+test "a problem says what went wrong" {
+  expect "{Problem.name_taken("ward")}" == "there's already a rule called ward"
+  expect "{Problem.too_large("fury")}" == "the rule fury would make an amount too large"
+  expect "{Problem.not_offered("late")}" == "late isn't one of the rules to choose from"
+  expect "{Problem.stale}" == "the rules have changed since this resolution paused"
+}
