@@ -3,7 +3,7 @@
 pub module
 
 part src/events, src/effects, src/resolution, src/comparing, src/meanings, src/laws
-part proofs/ties, proofs/one_way, proofs/resuming
+part proofs/ties, proofs/one_way, proofs/resuming, proofs/harms
 
 must only panic explicitly
 
@@ -74,8 +74,21 @@ pub fn Rulebook.preview(self, event: Event<K, T>) -> Progress<K, T> fails Proble
     @is_lawful(event, result) and chosen_in(result.steps()).is_empty()
   }
 
+  claim if succeeds { @is_harmless(event, result) } by { @lawful_is_harmless(event, result) }
+
   // An event is only refused if a rule whose turn has come would make too large an amount.
   claim if fails problem { problem is :too_large(_) and @runs_into(event, [], problem) }
+
+  // An event that no rule is about is never refused, held up, changed or charged for.
+  claim if event.amount > 0 and @ignores(event) {
+    succeeds and result is :done(outcome) and outcome.events == [event] and outcome.spent.is_empty()
+  }
+
+  prove every trail: List<Step<K, T>> {
+    if @ignores(event) and @allows(event, trail) { trail.is_empty() }
+  } by {
+    @ignored_has_no_trail(event, trail)
+  }
 
   @play(event, [])
 }
@@ -84,6 +97,10 @@ pub fn Rulebook.preview(self, event: Event<K, T>) -> Progress<K, T> fails Proble
 pub fn Rulebook.preview_choice(self, pause: Pause<K, T>, choice: Str) -> Progress<K, T>
     fails Problem {
   claim if succeeds { @is_lawful(pause.proposed, result) }
+  claim if succeeds { @is_harmless(pause.proposed, result) } by {
+    @lawful_is_harmless(pause.proposed, result)
+  }
+
   claim if succeeds {
     chosen_in(result.steps()) == chosen_in(pause.trail) + [choice]
   }

@@ -12,3 +12,22 @@ pub fn resolve(edit book: Book, event: Event<Text, Text>) -> Progress<Text, Text
 pub fn resume(edit book: Book, pause: Pause<Text, Text>, choice: Str) -> Progress<Text, Text> {
   book.resume(pause, choice)
 }
+
+// A caller is never asked a question and then told that one of its options is stale or unknown.
+pub proof fn a_fresh_pause_takes_each_option(book: Book, event: Event<Text, Text>, choice: Text) {
+  claim if book.preview(event) returns :paused(pause) and pause.options.has(choice) {
+    if book.preview_choice(pause, choice) fails problem { problem is :too_large(_) }
+  }
+}
+
+pub proof fn a_later_pause_takes_each_option(
+  book: Book,
+  earlier: Pause<Text, Text>,
+  answer: Text,
+  choice: Text,
+) {
+  claim if book.preview_choice(earlier, answer) returns :paused(pause)
+      and pause.options.has(choice) {
+    if book.preview_choice(pause, choice) fails problem { problem is :too_large(_) }
+  }
+}

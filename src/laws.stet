@@ -126,7 +126,7 @@ spec fn Rulebook.is_before(self, first: Str, second: Str) -> Bool {
   @rules.position(first) is some(i) and @rules.position(second) is some(j) and i < j
 }
 
-// All that's claimed of a resolution, whether it's done or paused.
+// The laws that a resolution keeps, whether it's done or paused.
 spec fn Rulebook.is_lawful(self, proposed: Event<K, T>, progress: Progress<K, T>) -> Bool {
   has_no_repeats(progress.steps())
     and @allows(proposed, progress.steps())
@@ -246,4 +246,27 @@ spec fn Rulebook.has_spent(self, earlier: Rulebook<K, T>, names: [Text]) -> Bool
 // The rules in the trail that the caller chose.
 spec fn chosen_in<K: Owned + Copy + Equal, T: Owned + Copy + Equal>(trail: [Step<K, T>]) -> [Text] {
   trail.filter(step => step.was_chosen).map(step => step.rule)
+}
+
+spec fn Rulebook.ignores(self, event: Event<K, T>) -> Bool {
+  every _, rule in @rules { not rule.when.covers(event) }
+}
+
+spec fn Rulebook.only_moves_amounts(self) -> Bool {
+  every _, rule in @rules { rule.instead is :split(_) | :redirect(_) }
+}
+
+// What must never happen to a caller. It uses none of the laws or meanings, so that it would catch
+// a mistake that they shared with the code. Each resume makes the trail longer, so the limit on its
+// size also ends a run of pauses.
+spec fn Rulebook.is_harmless(self, proposed: Event<K, T>, progress: Progress<K, T>) -> Bool {
+  events: [Event<K, T>] = match progress {
+    :done(outcome) => outcome.events
+    :paused(pause) => pause.events
+  }
+
+  (every event in events { event.amount > 0 })
+    and (if @only_moves_amounts() { events.sum(event => event.amount) == proposed.amount })
+    and progress.steps().size <= @rules.size
+    and if progress is :paused(pause) { pause.options.all_distinct(name => name) }
 }

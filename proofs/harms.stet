@@ -1,0 +1,70 @@
+// Shows that a lawful resolution does none of the harm that the claims rule out.
+
+part of instead
+
+proof fn Rulebook.trail_is_harmless(self, proposed: Event<K, T>, trail: [Step<K, T>]) {
+  require @allows(proposed, trail)
+  claim every event in events_after(proposed, trail) { event.amount > 0 }
+  claim every step in trail { @rules.has(step.rule) }
+  claim if @only_moves_amounts() {
+    events_after(proposed, trail).sum(event => event.amount) == proposed.amount
+  }
+
+  decreases trail.size
+
+  if trail.last() is some(step) {
+    earlier = trail[..trail.size - 1]
+    @trail_is_harmless(proposed, earlier)
+    @rules[step.rule].step_is_harmless(events_after(proposed, earlier))
+  }
+}
+
+proof fn Rule.step_is_harmless(self, events: [Event<K, T>]) {
+  require every event in events { event.amount > 0 }
+
+  spec after = events.flat_map(event => @outcome_of(event))
+  claim every event in after { event.amount > 0 }
+  claim if @instead is :split(_) | :redirect(_) {
+    after.sum(event => event.amount) == events.sum(event => event.amount)
+  }
+
+  decreases events.size
+
+  if events.last() is some(last) {
+    @step_is_harmless(events[..events.size - 1])
+    @instead.is_harmless(last)
+  }
+}
+
+proof fn Effect.is_harmless(self, event: Event<K, T>) {
+  claim every each in @outcome_of(event) { each.amount > 0 }
+  claim if self is :split(_) | :redirect(_) {
+    @outcome_of(event).sum(each => each.amount) == event.amount
+  }
+
+  if self is :split(parts) {
+    event.shares_add_up(parts)
+    made = event.shares(parts) + [event.resized(event.left_after(parts))]
+    filter_sum(made, each => each.amount != 0, each => each.amount)
+  }
+}
+
+proof fn Event.shares_add_up(self, parts: [Part<K, T>]) {
+  claim @shares(parts).sum(share => share.amount) + @left_after(parts) == @amount
+}
+
+proof fn Rulebook.lawful_is_harmless(self, proposed: Event<K, T>, progress: Progress<K, T>) {
+  require @is_lawful(proposed, progress)
+  claim @is_harmless(proposed, progress)
+
+  @trail_is_harmless(proposed, progress.steps())
+  pigeonhole(progress.steps(), step => step.rule, @rules.keys())
+}
+
+proof fn Rulebook.ignored_has_no_trail(self, proposed: Event<K, T>, trail: [Step<K, T>]) {
+  require @ignores(proposed), @allows(proposed, trail)
+  claim trail.size == 0
+  decreases trail.size
+
+  if trail.size > 0 { @ignored_has_no_trail(proposed, trail[..trail.size - 1]) }
+}
