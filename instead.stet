@@ -143,6 +143,7 @@ pub fn Rulebook.resolve(edit self, event: Event<K, T>) -> Progress<K, T> fails P
   claim never panics
   claim succeeds == ((old self).preview(event) succeeds)
   claim if succeeds { result == (old self).preview(event) }
+  claim if fails problem { (old self).preview(event) fails shown and shown == problem }
   claim if succeeds and result is :done(outcome) {
     @has_spent(old self, outcome.spent)
   } else {
@@ -161,6 +162,10 @@ pub fn Rulebook.resume(edit self, pause: Pause<K, T>, choice: Str) -> Progress<K
   claim never panics
   claim succeeds == ((old self).preview_choice(pause, choice) succeeds)
   claim if succeeds { result == (old self).preview_choice(pause, choice) }
+  claim if fails problem {
+    (old self).preview_choice(pause, choice) fails shown and shown == problem
+  }
+
   claim if succeeds and result is :done(outcome) {
     @has_spent(old self, outcome.spent)
   } else {

@@ -5,6 +5,10 @@ import ./instead { Event, Pause, Progress, Rule, Rulebook }
 
 pub type Book = Rulebook<Text, Text>
 
+pub fn add(edit book: Book, name: Str, rule: Rule<Text, Text>) { book.add(name, rule) }
+
+pub fn remove(edit book: Book, name: Str) -> Rule<Text, Text>? { book.remove(name) }
+
 pub fn resolve(edit book: Book, event: Event<Text, Text>) -> Progress<Text, Text> {
   book.resolve(event)
 }
