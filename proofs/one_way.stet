@@ -29,22 +29,6 @@ spec fn Rulebook.follows(
     and @rules[step.rule].explains(step, events)
 }
 
-proof fn Rulebook.last_step_follows(
-  self,
-  proposed: Event<K, T>,
-  choices: [Text],
-  trail: [Step<K, T>],
-) {
-  require trail.size > 0, @leads_to(proposed, choices, trail)
-
-  spec earlier = trail[..trail.size - 1]
-  spec step = trail[trail.size - 1]
-  claim @leads_to(proposed, choices, earlier) and @follows(step, proposed, choices, earlier)
-
-  prove identical(trail, earlier + [step])
-  prove chosen_in(trail) == chosen_in(earlier) + if step.was_chosen { [step.rule] } else { [] }
-}
-
 proof fn Rulebook.each_step_follows(
   self,
   proposed: Event<K, T>,
@@ -57,28 +41,9 @@ proof fn Rulebook.each_step_follows(
   claim @follows(trail[at], proposed, choices, trail[..at])
   decreases trail.size
 
-  @last_step_follows(proposed, choices, trail)
   if at < trail.size - 1 {
     @each_step_follows(proposed, choices, trail[..trail.size - 1], at)
   }
-}
-
-proof fn Rulebook.one_step_follows(
-  self,
-  proposed: Event<K, T>,
-  choices: [Text],
-  trail: [Step<K, T>],
-  a: Step<K, T>,
-  b: Step<K, T>,
-) {
-  require @follows(a, proposed, choices, trail), @follows(b, proposed, choices, trail)
-  claim a == b
-
-  prove a.rule == b.rule
-  prove a.changes.map(change => change.before) == b.changes.map(change => change.before)
-  prove a.changes.size == b.changes.size
-  prove every i in 0..a.changes.size { a.changes[i].before == b.changes[i].before }
-  prove a.changes == b.changes
 }
 
 proof fn Rulebook.trails_agree(
@@ -98,7 +63,9 @@ proof fn Rulebook.trails_agree(
     @trails_agree(proposed, choices, a, b, size - 1)
     @each_step_follows(proposed, choices, a, size - 1)
     @each_step_follows(proposed, choices, b, size - 1)
-    @one_step_follows(proposed, choices, a[..size - 1], a[size - 1], b[size - 1])
+
+    // Only one rule can be due after the same trail, and the rule decides the rest of its step.
+    prove a[size - 1].rule == b[size - 1].rule
   }
 }
 
@@ -123,10 +90,7 @@ proof fn Rulebook.lawful_halts(self, proposed: Event<K, T>, progress: Progress<K
     not @is_due(name, proposed, chosen_in(progress.steps()), progress.steps())
   }
 
-  if progress is :paused(pause) {
-    prove pause.options[0] != pause.options[1]
-    prove every name, _ in @rules { @has_rival(name, pause.trail, pause.events) }
-  }
+  if progress is :paused(pause) { prove pause.options[0] != pause.options[1] }
 }
 
 // Choices that have a lawful answer run into no problem.
@@ -167,7 +131,6 @@ proof fn Rulebook.lawful_is_unique(
   @lawful_halts(proposed, b)
   @none_goes_further(proposed, chosen_in(a.steps()), a.steps(), b.steps())
   @none_goes_further(proposed, chosen_in(a.steps()), b.steps(), a.steps())
-  prove a.steps() == b.steps()
   if a is :paused(first) and b is :paused(second) {
     prove every name in first.options { second.options.has(name) }
     prove every name in second.options { first.options.has(name) }

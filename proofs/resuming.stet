@@ -23,8 +23,6 @@ proof fn Rulebook.passes_pause(
   if trail.size > pause.trail.size {
     at = pause.trail.size
     @each_step_follows(pause.proposed, choices, trail, at)
-    prove trail[at].rule == choice and trail[at].was_chosen
-    prove identical(trail, pause.trail + [trail[at]] + trail[at + 1..])
     prove chosen_in(trail).size >= choices.size
   }
 }
@@ -38,7 +36,6 @@ proof fn Rulebook.choice_is_due(self, pause: Pause<K, T>, choice: Str, choices: 
   }
 
   prove pause.options[0] != pause.options[1]
-  prove every name, _ in @rules { @has_rival(name, pause.trail, pause.events) }
 }
 
 // What each way that the replay can end says about the pause and the choice.
@@ -61,7 +58,6 @@ proof fn Rulebook.replay_passes_pause(self, pause: Pause<K, T>, choice: Str, cho
     } by {
       prove @halts_at(pause.proposed, choices, trail)
       @choice_is_due(pause, choice, choices)
-      @passes_pause(pause, choice, choices, trail)
     }
   }
 }

@@ -27,17 +27,11 @@ proof fn Rulebook.ties_by_name(
     every name, _ in @rules { @has_rival(name, trail, events) }
   }
 
+  // The two ways of saying that a rule could apply agree.
   prove every at in 0..@rules.size {
     @is_able(at, is_used, events) == @is_ready(@rules.key_at(at), trail, events)
   }
 
-  prove every at in tied { @may_go_next(@rules.key_at(at), trail, events) }
-
-  // No rule in a higher tier than the first may go next, and each has one of the first two as a
-  // rival.
+  // The first of them keeps out every rule in a higher tier.
   if tied.size > 0 { prove @may_go_next(@rules.key_at(tied[0]), trail, events) }
-  if tied.size > 1 {
-    prove @may_go_next(@rules.key_at(tied[1]), trail, events)
-    prove @rules.key_at(tied[0]) != @rules.key_at(tied[1])
-  }
 }
