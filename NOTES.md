@@ -22,6 +22,9 @@
    only one rule to pick.
 6. The trail tells the whole story, from the proposed event to the events that happen.
 7. A split neither makes nor loses any of the amount.
+8. A resumed resolution carries on from the trail and the events that its pause showed.
+9. A call is refused only for one of README.md's reasons. So a pause is never stale on a book that
+   hasn't changed.
 
 ## Other rules that a user would notice
 - A rule that matches applies and spends its charge, even if its effect leaves the event as it was,

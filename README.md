@@ -86,26 +86,62 @@ rules take about 0.1 ms. Choosing through 100 rules that all tie takes 3 ms, and
 
 ## What's proved
 
-These hold for every book, event and choice. The proofs are checked with Text kinds and targets.
+These hold for every book, event, pause and choice.
 
-- Resolution always ends, without a panic, and no rule is in its trail twice.
+**What a call returns**
+- Every call ends, without a panic, and no rule is in a trail twice. Each resume makes the trail
+  longer, and it's never longer than the book, so the pauses end too.
 - Each rule in the trail matched an event when it applied, had a charge if it needed one, and had no
   such rule waiting in a lower tier. It's done only when no rule could still apply.
-- It pauses only at a tie, and offers exactly the rules that tie. Each tie in a trail was settled by
-  the caller's choice.
+- It pauses only at a tie, and offers exactly the rules that tie, once each, in the book's order.
+  Each tie in a trail was settled by the caller's choice.
 - Each step follows from the one before: it puts its rule's effect in the place of the events that
   match, and keeps the others. The last step leaves the events that are returned.
+- A resume keeps the trail that its pause showed, and its next step applies the chosen rule to the
+  events that the pause showed.
+- None of the events that happen, or that a pause is waiting with, has an amount of 0. Any other
+  event that no rule matches happens as it was proposed, and spends nothing.
+
+**Patterns and effects**
+- A pattern matches just the events that pass both of its filters and both of its bounds. An amount
+  may be equal to a bound.
+- Each effect produces exactly the kinds, targets and amounts, rounding included, that
+  [src/meanings.stet](src/meanings.stet) sets out. That file calls none of the package's code.
+- A split or a redirect keeps the whole amount, and so does a whole resolution in a book that has
+  only those. A prevented event leaves nothing.
+
+**When a call is refused**
+- A resume fails with `:stale` just if the book doesn't lead to that very pause. If it does, the
+  resume fails with `:not_offered` just if the choice isn't one of the options.
+- Apart from that, a resolve or a resume succeeds, unless a rule whose turn has come would make an
+  amount that doesn't fit in an Int. Then it fails with `:too_large` and that rule's name.
+
+**What changes the book**
 - A finished `resolve` or `resume` takes one charge from each limited rule in its trail, lists just
   those as spent, and changes nothing else. One that pauses or fails changes nothing.
-- `resolve` and `resume` return what their previews do. A preview can't change the book at all,
-  which the compiler checks.
-- A split or a redirect keeps the whole amount, and a prevented event leaves nothing.
+- `resolve` and `resume` return or fail as their previews do. A preview can't change the book at
+  all, which the compiler checks.
+- `add` puts its rule last, unless the name is taken, when it fails and changes nothing. `remove`
+  takes out and returns just the rule that's named. Both keep the others in order.
+
+**Where the proofs stop**
+- They're checked with Text kinds and targets, and take every kind and target to be equal to itself.
+- They assume that memory doesn't run out, and say nothing of how long a call takes.
+- They take a pause's word for the choices in its trail. One that's made by hand is accepted if the
+  book could have led to it.
 
 ## What's only tested
 
-- Which events a pattern matches, and the amounts, kinds and targets that an effect produces.
-- When a call is refused: a name that's taken, an amount that's too large, a choice that wasn't
-  offered or a pause that's stale.
-- Adding and removing rules, and saving a book or a pause.
+- Other types of kind and target, including floats that are NaN.
+- Saving a book or a pause, and the wording of a problem.
+- Large cases: 2,000 redirects in a ring, 60 rules that tie, and 4,096 parts.
 
 Beside the examples, the tests run random books, events and choices against a separate, plain model.
+Several pauses wait at once while the book changes, some are tampered with, some choices weren't
+offered and some amounts are near the limit. A test checks that those runs reach each way that a
+resume can be refused.
+
+## What's checked at run time
+
+An amount or a count of charges can't be negative, and a denominator is at least 1. Where the
+compiler can't see that of a number that you give, it's tested, and a bad one panics.
