@@ -99,8 +99,9 @@ These hold for every book, event, pause and choice.
   match, and keeps the others. The last step leaves the events that are returned.
 - A resume keeps the trail that its pause showed, and its next step applies the chosen rule to the
   events that the pause showed.
-- None of the events that happen, or that a pause is waiting with, has an amount of 0. Any other
-  event that no rule matches happens as it was proposed, and spends nothing.
+- None of the events that happen, or that a pause is waiting with, has an amount of 0.
+- A proposed event that no rule matches happens as it is, unless its amount is 0, and spends
+  nothing.
 
 **Patterns and effects**
 - A pattern matches just the events that pass both of its filters and both of its bounds. An amount
