@@ -2,7 +2,7 @@
 
 import tasks
 
-import ../instead { Part, Problem, Progress, Rulebook }
+import ../instead { Effect, Part, Problem, Progress, Rulebook }
 import ./helpers { blow, done, on }
 
 fn within_cpu(
@@ -29,4 +29,42 @@ test "a blast on 120 units that each have their own armor is quick to choose thr
   }
 
   expect done(progress).events == List.filled_by(120, n => blow("unit {n}", 4))
+}
+
+type Tiers = equal | rising | falling | alternating
+
+table tier_of(tiers: Tiers, n: Size) -> Int {
+  :equal       | _ => 0
+  :rising      | _ => n
+  :falling     | _ => -n
+  :alternating | _ => n % 2
+}
+
+test "a step that changes one part takes work for each rule and each part, not for each pair" {
+  units = 100
+  tiers = each(Tiers.all)
+  instead: Effect<Text, Text> = each(
+    :prevent,
+    :alter(:minus(1)),
+    :redirect("squire"),
+    :split([Part { target: "squire", amount: :up_to(1) }]),
+  )
+
+  // Some rules wait for their turn, and others are about units that the blast misses.
+  var book = blast_on(units)
+  for n in 0..units {
+    book.add("ward {n}", on("absent {n}", :prevent, tier_of(tiers, n)))
+    book.add("armor {n}", on("unit {n}", instead, tier_of(tiers, n)))
+  }
+
+  // No call has more steps than this, and no step more rules or parts.
+  (steps, rules, parts) = (units + 1, book.rules.size, units * 2)
+  limit = 1us * (steps * (rules + parts)) / 2
+
+  var progress = within_cpu(limit, () => book.preview(blow("army", 5)))
+  while progress is :paused(pause) {
+    progress = within_cpu(limit, () => book.preview_choice(pause, pause.options[0]))
+  }
+
+  expect done(progress).trail.size == steps
 }
