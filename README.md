@@ -80,9 +80,17 @@ can drop it, or resolve other events while it waits. If the book has changed so 
 longer ask the same question, resuming fails with `:stale`, and you resolve `pause.proposed` again.
 The book doesn't remember pauses, so finishing one twice is like proposing its event twice.
 
-Each step looks at every rule, and each choice replays the steps before it. Five steps among 10,000
-rules take about 0.1 ms. Choosing through 100 rules that all tie takes 3 ms, and through 1,000 about
-2 s. Parts multiply, so 20 rules that each double every event make a million events.
+Each step checks every rule against the events that it changed, and keeps a copy of all the events.
+Each choice replays the steps before it. So these take about:
+
+| Resolving | Time |
+|-|-|
+| Five steps among 10,000 rules | 0.3 ms |
+| Every choice among 100 rules that tie, or 1,000 | 10 ms, or 4 s |
+| Every choice for 100 parts that each have their own rule, all tied, or 400, or 1,000 | 50 ms, or 5 s, or 75 s |
+| 2,000 parts that each have their own rule, in tiers that leave no tie | 0.2 s |
+
+Parts multiply, so 20 rules that each double every event make a million events.
 
 ## What's proved
 
@@ -136,6 +144,7 @@ These hold for every book, event, pause and choice.
 - Other types of kind and target, including floats that are NaN.
 - Saving a book or a pause, and the wording of a problem.
 - Large cases: 2,000 redirects in a ring, 60 rules that tie, and 4,096 parts.
+- How much work a call takes when a hundred parts each have their own rules.
 
 Beside the examples, the tests run random books, events and choices against a separate, plain model.
 Several pauses wait at once while the book changes, some are tampered with, some choices weren't

@@ -3,7 +3,7 @@
 pub module
 
 part src/events, src/effects, src/resolution, src/comparing, src/meanings, src/laws
-part proofs/ties, proofs/one_way, proofs/resuming, proofs/harms
+part proofs/ties, proofs/matches, proofs/one_way, proofs/resuming, proofs/harms
 
 must only panic explicitly
 

@@ -59,8 +59,12 @@ fn Rulebook.play(self, proposed: Event<K, T>, choices: [Text]) -> Progress<K, T>
   var answered: Size = 0
   var events: List<Event<K, T>> = if proposed.amount > 0 { [proposed] } else { [] }
   var trail = List<Step<K, T>>(), spent = List<Text>(), is_used = List.filled(@rules.size, false)
+
+  // Whether each rule matches any of the events, where that's known. A step may change one part
+  // among hundreds, and it would be slow to check every rule against them all again.
+  var is_matched = List<Bool?>.filled(@rules.size, none)
   loop {
-    invariant is_used.size == @rules.size
+    invariant is_used.size == @rules.size and @is_up_to_date(is_matched, events)
     invariant every at in 0..@rules.size { is_used[at] == has_applied(trail, @rules.key_at(at)) }
     invariant has_no_repeats(trail)
     invariant events == events_after(proposed, trail)
@@ -70,7 +74,7 @@ fn Rulebook.play(self, proposed: Event<K, T>, choices: [Text]) -> Progress<K, T>
     invariant @can_spend(spent) and every name in spent { has_applied(trail, name) }
     decreases is_used.count(used => not used)
 
-    tied = @next_rules(is_used, events)
+    tied = @next_rules(is_used, events, edit is_matched)
     proof @ties_by_name(tied, is_used, trail, events)
 
     // The trail so far is the evidence for a refusal, here and below.
@@ -106,15 +110,25 @@ fn Rulebook.play(self, proposed: Event<K, T>, choices: [Text]) -> Progress<K, T>
     prove @is_in_turn(step, trail, events)
     if rule.charges is not none { spent.push(step.rule) }
     is_used[at] = true
+    @forget_matches(edit is_matched, step, events)
+    proof rule.keeps_matches(step, events)
+    prove @is_up_to_date(is_matched, step.events)
     events = step.events
     trail.push(step)
   }
 }
 
 // Returns the positions of the rules that could apply now, in the lowest tier that has any.
-fn Rulebook.next_rules(self, is_used: [Bool], events: [Event<K, T>]) -> List<Size> {
+fn Rulebook.next_rules(
+  self,
+  is_used: [Bool],
+  events: [Event<K, T>],
+  edit is_matched: [Bool?],
+) -> List<Size> {
   require is_used.size == @rules.size
+  proved require @is_up_to_date(is_matched, events)
   claim @are_next(result, is_used, events)
+  claim @is_up_to_date(is_matched, events)
 
   var tied = List<Size>(), lowest_tier = Int.max_value()
   for at in 0..@rules.size {
@@ -123,9 +137,13 @@ fn Rulebook.next_rules(self, is_used: [Bool], events: [Event<K, T>]) -> List<Siz
     }
 
     invariant tied.size > 0 or lowest_tier == Int.max_value()
+    invariant @is_up_to_date(is_matched, events)
 
     rule = @rules.value_at(at)
-    if is_used[at] or rule.tier > lowest_tier or not rule.can_apply(events) { continue }
+    if is_used[at] or rule.tier > lowest_tier or rule.charges == 0 { continue }
+    matches = is_matched[at] else events.any(event => rule.when.matches(event))
+    is_matched[at] = matches
+    if not matches { continue }
     if rule.tier < lowest_tier { tied.clear() }
     lowest_tier = rule.tier
     tied.push(at)
@@ -158,8 +176,41 @@ spec fn Rulebook.is_able(self, at: Int, is_used: [Bool], events: [Event<K, T>]) 
     and any event in events { @rules.value_at(at).when.covers(event) }
 }
 
-fn Rule.can_apply(self, events: [Event<K, T>]) -> Bool {
-  @charges != 0 and events.any(event => @when.matches(event))
+// Each answer that's known is right for these events.
+spec fn Rulebook.is_up_to_date(self, is_matched: [Bool?], events: [Event<K, T>]) -> Bool {
+  is_matched.size == @rules.size and every at in 0..@rules.size {
+    if is_matched[at] is some(known) { known == @rules.value_at(at).when.covers_any(events) }
+  }
+}
+
+// Forgets each answer that this step may have changed. `events` are those from before it.
+fn Rulebook.forget_matches(
+  self,
+  edit is_matched: [Bool?],
+  step: Step<K, T>,
+  events: [Event<K, T>],
+) {
+  require is_matched.size == @rules.size
+  claim is_matched.size == @rules.size and every at in 0..@rules.size {
+    if is_matched[at] is not none {
+      is_matched[at] == (old is_matched)[at] and @rules.value_at(at).when.misses_all(step.changes)
+    }
+  }
+
+  // If half of them have changed, it's no more work to start again.
+  if step.changes.size * 2 >= events.size { return is_matched.fill(none) }
+
+  for at in 0..@rules.size {
+    if is_matched[at] is not none and @rules.value_at(at).when.is_affected_by(step.changes) {
+      is_matched[at] = none
+    }
+  }
+}
+
+fn Pattern.is_affected_by(self, changes: [Change<K, T>]) -> Bool {
+  claim result == not @misses_all(changes)
+
+  changes.any(change => @matches(change.before) or change.after.any(event => @matches(event)))
 }
 
 fn Rule.apply(self, name: Str, events: [Event<K, T>], was_chosen: Bool) -> Step<K, T>
