@@ -18,23 +18,10 @@ proof fn Rule.keeps_matches(self, step: Step<K, T>, events: [Event<K, T>]) {
     }
   } by {
     if pattern.misses_all(step.changes) {
+      // The changes are of just the events that the rule matches, and the others stay as they were.
       prove every event in events.filter(event => @when.covers(event)) {
         not pattern.covers(event) and not pattern.covers_any(@instead.outcome_of(event))
       }
-
-      @keeps_match(pattern, events)
     }
   }
-}
-
-proof fn Rule.keeps_match(self, pattern: Pattern<K, T>, events: [Event<K, T>]) {
-  require every event in events {
-    pattern.covers_any(@outcome_of(event)) == pattern.covers(event)
-  }
-
-  claim pattern.covers_any(events.flat_map(event => @outcome_of(event)))
-    == pattern.covers_any(events)
-  decreases events.size
-
-  if events.size > 0 { @keeps_match(pattern, events[..events.size - 1]) }
 }

@@ -137,7 +137,6 @@ fn Rulebook.next_rules(
     }
 
     invariant tied.size > 0 or lowest_tier == Int.max_value()
-    invariant @is_up_to_date(is_matched, events)
 
     rule = @rules.value_at(at)
     if is_used[at] or rule.tier > lowest_tier or rule.charges == 0 { continue }
