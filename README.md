@@ -80,6 +80,9 @@ can drop it, or resolve other events while it waits. If the book has changed so 
 longer ask the same question, resuming fails with `:stale`, and you resolve `pause.proposed` again.
 The book doesn't remember pauses, so finishing one twice is like proposing its event twice.
 
+Keep the rules in order when you save a book. Two books that differ only in their order are `==`,
+but they list a tie's options differently, so a pause from one can be stale in the other.
+
 Each step checks every rule against the events that it changed, and keeps a copy of all the events.
 Each choice replays the steps before it. So these take about:
 
@@ -90,7 +93,8 @@ Each choice replays the steps before it. So these take about:
 | Every choice for 100 parts that each have their own rule, all tied, or 400, or 1,000 | 50 ms, or 5 s, or 75 s |
 | 2,000 parts that each have their own rule, in tiers that leave no tie | 0.2 s |
 
-Parts multiply, so 20 rules that each double every event make a million events.
+Parts multiply, so 20 rules that each double every event make a million events, which take
+about 600 MB. Nothing limits that, so be careful with rules that strangers write.
 
 ## What's proved
 

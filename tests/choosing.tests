@@ -70,6 +70,14 @@ test "a pause goes stale if a change to the book alters its question" {
   expect book.resume(pause, "fury") fails :stale
 }
 
+test "a pause goes stale if its options change places, though the books are equal" {
+  var book = fury_and_armor()
+  pause = paused(book.resolve(blow("knight", 5)))
+  book.add("fury", book.remove("fury") else panic("the book has this rule"))
+  expect book == fury_and_armor()
+  expect book.resume(pause, "fury") fails :stale
+}
+
 test "a pause outlasts a change that leaves its question alone" {
   var book = fury_and_armor()
   pause = paused(book.resolve(blow("knight", 5)))
