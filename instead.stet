@@ -2,8 +2,10 @@
 
 pub module
 
-part src/events, src/effects, src/resolution, src/comparing, src/meanings, src/laws
-part proofs/ties, proofs/matches, proofs/one_way, proofs/resuming, proofs/harms
+part src/events, src/effects, src/resolution, src/branches, src/comparing, src/meanings, src/laws
+part proofs/one_way, proofs/resuming, proofs/harms
+
+import bitset { BitSet }
 
 must only panic explicitly
 
@@ -13,7 +15,7 @@ pub data Rule<K: Owned + Copy + Equal, T: Owned + Copy + Equal> {
   instead: Effect<K, T>,
   // Lower tiers go first.
   tier: Int = 0,
-  // How many more times the rule can apply, or none for no limit.
+  // How many more events the rule can apply to, or none for no limit.
   charges: Size? = none,
 }
 
@@ -187,6 +189,6 @@ fn Rulebook.spend(edit self, names: [Text]) {
 
     edit rule = @rules.get(name) else panic("a trail names only the book's rules")
     left = rule.charges else panic("only a rule with charges is listed as spent")
-    rule.charges = Size.of(left - 1) else panic("a rule applies once, and only if it has a charge")
+    rule.charges = Size.of(left - 1) else panic("a rule uses no more charges than it has")
   }
 }

@@ -36,14 +36,14 @@ test "a rule that no longer matches spends nothing" {
   expect book.rules["shield"].charges == 1
 }
 
-test "one charge covers every part of a split" {
+test "each part of a split costs a charge" {
   var book = book_of([
     ("guard", on_all(:split([Part { target: "squire", amount: :up_to(3) }]))),
     ("shield", charged(on_all(:prevent, 1), 2)),
   ])
 
   expect done(book.resolve(blow("knight", 5))).events.is_empty()
-  expect book.rules["shield"].charges == 1
+  expect book.rules["shield"].charges == 0
 }
 
 test "a rule with no charges left doesn't make a tie" {

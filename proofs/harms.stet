@@ -15,24 +15,28 @@ proof fn Rulebook.trail_is_harmless(self, proposed: Event<K, T>, trail: [Step<K,
   if trail.last() is some(step) {
     earlier = trail[..trail.size - 1]
     @trail_is_harmless(proposed, earlier)
-    @rules[step.rule].step_is_harmless(events_after(proposed, earlier))
+    @rules[step.rule].step_is_harmless(
+      step.rule,
+      step.changes.size,
+      @parts_after(proposed, earlier),
+    )
   }
 }
 
-proof fn Rule.step_is_harmless(self, events: [Event<K, T>]) {
-  require every event in events { event.amount > 0 }
+proof fn Rule.step_is_harmless(self, name: Str, count: Int, parts: [Lineage<K, T>]) {
+  require every part in parts { part.event.amount > 0 }
 
-  spec after = events.flat_map(event => @outcome_of(event))
-  claim every event in after { event.amount > 0 }
+  spec after = @applied_to(name, count, parts)
+  claim every part in after { part.event.amount > 0 }
   claim if @instead is :split(_) | :redirect(_) {
-    after.sum(event => event.amount) == events.sum(event => event.amount)
+    after.sum(part => part.event.amount) == parts.sum(part => part.event.amount)
   }
 
-  decreases events.size
+  decreases parts.size
 
-  if events.last() is some(last) {
-    @step_is_harmless(events[..events.size - 1])
-    @instead.is_harmless(last)
+  if parts.last() is some(last) {
+    @step_is_harmless(name, count, parts[..parts.size - 1])
+    @instead.is_harmless(last.event)
   }
 }
 

@@ -11,7 +11,9 @@ spec fn Rulebook.halts_at(
   trail: [Step<K, T>],
 ) -> Bool {
   @leads_to(proposed, choices, trail) and every name, rule in @rules {
-    if @is_due(name, proposed, choices, trail) { rule.overflows(events_after(proposed, trail)) }
+    if @is_due(name, proposed, choices, trail) {
+      rule.overflows(rule.reached(name, trail, @parts_after(proposed, trail)))
+    }
   }
 }
 
@@ -23,10 +25,10 @@ spec fn Rulebook.follows(
   choices: [Text],
   trail: [Step<K, T>],
 ) -> Bool {
-  events = events_after(proposed, trail)
+  parts = @parts_after(proposed, trail)
   @is_due(step.rule, proposed, choices, trail)
-    and @is_in_turn(step, trail, events)
-    and @rules[step.rule].explains(step, events)
+    and @is_in_turn(step, trail, parts)
+    and @rules[step.rule].explains(step, trail, parts)
 }
 
 proof fn Rulebook.each_step_follows(

@@ -9,20 +9,12 @@ spec fn Progress.steps(self) -> [Step<K, T>] {
   }
 }
 
-spec fn has_applied<K: Owned + Copy + Equal, T: Owned + Copy + Equal>(
-  trail: [Step<K, T>],
+// How many events the rule has applied to.
+spec fn uses_of<K: Owned + Copy + Equal, T: Owned + Copy + Equal>(
   name: Str,
-) -> Bool {
-  any step in trail { step.rule == name }
-}
-
-// No rule is in the trail twice.
-spec fn has_no_repeats<K: Owned + Copy + Equal, T: Owned + Copy + Equal>(
   trail: [Step<K, T>],
-) -> Bool {
-  every j in 0..trail.size {
-    every i in 0..j { trail[i].rule != trail[j].rule }
-  }
+) -> Int {
+  trail.sum(step => if step.rule == name { step.changes.size } else { 0 })
 }
 
 // What would happen if the resolution stopped after this trail.
@@ -39,18 +31,59 @@ spec fn events_after<K: Owned + Copy + Equal, T: Owned + Copy + Equal>(
   }
 }
 
-// The rule hasn't applied yet, has a charge if it needs one, and matches one of the events.
-spec fn Rulebook.is_ready(self, name: Str, trail: [Step<K, T>], events: [Event<K, T>]) -> Bool {
+// An event, and the rules that have applied to it or to any that it was derived from.
+spec data Lineage<K: Owned + Copy + Equal, T: Owned + Copy + Equal> {
+  event: Event<K, T>,
+  applied: List<Text>,
+}
+
+// The events that this trail leaves, each with the rules that made it.
+spec fn Rulebook.parts_after(self, proposed: Event<K, T>, trail: [Step<K, T>]) -> [Lineage<K, T>] {
+  step = trail.last() else {
+    return if proposed.amount > 0 { [Lineage { event: proposed, applied: [] }] } else { [] }
+  }
+
+  parts = @parts_after(proposed, trail[..trail.size - 1])
+  rule = @rules.get(step.rule) else return parts
+  rule.applied_to(step.rule, step.changes.size, parts)
+}
+
+// The rule matches the part, and has applied neither to it nor to any that it was derived from.
+spec fn Rule.fits(self, name: Str, part: Lineage<K, T>) -> Bool {
+  @when.covers(part.event) and not part.applied.has(name)
+}
+
+// The rule's effect takes the place of the first `count` parts that it fits, and the others stay.
+spec fn Rule.applied_to(self, name: Str, count: Int, parts: [Lineage<K, T>]) -> [Lineage<K, T>] {
+  part = parts.last() else return []
+  earlier = parts[..parts.size - 1]
+  is_changed = @fits(name, part) and @fitting(name, earlier).size < count
+  @applied_to(name, count, earlier) + if is_changed { @derived_from(name, part) } else { [part] }
+}
+
+spec fn Rule.fitting(self, name: Str, parts: [Lineage<K, T>]) -> [Event<K, T>] {
+  parts.filter(part => @fits(name, part)).map(part => part.event)
+}
+
+spec fn Rule.derived_from(self, name: Str, part: Lineage<K, T>) -> [Lineage<K, T>] {
+  @instead.outcome_of(part.event).map(event => Lineage { event, applied: part.applied + [name] })
+}
+
+// The rule fits the part, and the trail has left it a charge if it needs one.
+spec fn Rulebook.is_open(self, name: Str, trail: [Step<K, T>], part: Lineage<K, T>) -> Bool {
   @rules.get(name) is some(rule)
-    and not has_applied(trail, name)
-    and rule.charges != 0
-    and any event in events { rule.when.covers(event) }
+    and rule.fits(name, part)
+    and if rule.charges is some(limit) { uses_of(name, trail) < limit }
+}
+
+spec fn Rulebook.is_ready(self, name: Str, trail: [Step<K, T>], parts: [Lineage<K, T>]) -> Bool {
+  any part in parts { @is_open(name, trail, part) }
 }
 
 // The rule is ready, and none in a lower tier is.
-spec fn Rulebook.may_go_next(self, name: Str, trail: [Step<K, T>], events: [Event<K, T>]) -> Bool {
-  @is_ready(name, trail, events) and every other, rule in @rules {
-    if @is_ready(other, trail, events) { @rules[name].tier <= rule.tier }
+spec fn Rulebook.may_go_next(self, name: Str, trail: [Step<K, T>], parts: [Lineage<K, T>]) -> Bool {
+  @is_ready(name, trail, parts) and every other, rule in @rules {
+    if @is_ready(other, trail, parts) { @rules[name].tier <= rule.tier }
   }
 }
 
@@ -59,57 +92,66 @@ spec fn Rulebook.is_in_turn(
   self,
   step: Step<K, T>,
   trail: [Step<K, T>],
-  events: [Event<K, T>],
+  parts: [Lineage<K, T>],
 ) -> Bool {
-  @may_go_next(step.rule, trail, events) and step.was_chosen == @has_rival(step.rule, trail, events)
+  @may_go_next(step.rule, trail, parts) and step.was_chosen == @has_rival(step.rule, trail, parts)
 }
 
-spec fn Rulebook.has_rival(self, name: Str, trail: [Step<K, T>], events: [Event<K, T>]) -> Bool {
-  any other, _ in @rules { other != name and @may_go_next(other, trail, events) }
+spec fn Rulebook.has_rival(self, name: Str, trail: [Step<K, T>], parts: [Lineage<K, T>]) -> Bool {
+  any other, _ in @rules { other != name and @may_go_next(other, trail, parts) }
 }
 
-// The step put the rule's effect in the place of each event that it matches, and kept the others.
-spec fn Rule.explains(self, step: Step<K, T>, events: [Event<K, T>]) -> Bool {
-  not @overflows(events)
-    and step.changes.map(change => change.before) == events.filter(event => @when.covers(event))
+// The events that the rule fits, in order, as far as the charges that the trail has left it go.
+spec fn Rule.reached(
+  self,
+  name: Str,
+  trail: [Step<K, T>],
+  parts: [Lineage<K, T>],
+) -> [Event<K, T>] {
+  events = @fitting(name, parts)
+  limit = @charges else return events
+  events[..max(0, min(events.size, limit - uses_of(name, trail)))]
+}
+
+// The step put the rule's effect in the place of each event that it reached, and kept the others.
+spec fn Rule.explains(self, step: Step<K, T>, trail: [Step<K, T>], parts: [Lineage<K, T>]) -> Bool {
+  not @overflows(@reached(step.rule, trail, parts))
+    and step.changes.map(change => change.before) == @reached(step.rule, trail, parts)
     and (every change in step.changes { change.after == @instead.outcome_of(change.before) })
-    and step.events == events.flat_map(event => @outcome_of(event))
+    and step.events == @applied_to(step.rule, step.changes.size, parts).map(part => part.event)
 }
 
-spec fn Rule.outcome_of(self, event: Event<K, T>) -> [Event<K, T>] {
-  if @when.covers(event) { @instead.outcome_of(event) } else { [event] }
-}
-
-// The rule would make too large an amount from one of the events that it matches.
+// The rule would make too large an amount from one of these events.
 spec fn Rule.overflows(self, events: [Event<K, T>]) -> Bool {
-  any event in events { @when.covers(event) and @instead.overflows(event) }
+  any event in events { @instead.overflows(event) }
 }
 
 // Each step was taken in its turn, and follows from the one before.
 spec fn Rulebook.allows(self, proposed: Event<K, T>, trail: [Step<K, T>]) -> Bool {
   step = trail.last() else return true
   earlier = trail[..trail.size - 1]
-  events = events_after(proposed, earlier)
+  parts = @parts_after(proposed, earlier)
   @allows(proposed, earlier)
-    and @is_in_turn(step, earlier, events)
-    and @rules[step.rule].explains(step, events)
+    and @is_in_turn(step, earlier, parts)
+    and @rules[step.rule].explains(step, earlier, parts)
 }
 
 // It's done only if no rule is ready, and a pause offers just the rules that may go next.
 spec fn Rulebook.stops_rightly(self, proposed: Event<K, T>, progress: Progress<K, T>) -> Bool {
+  parts = @parts_after(proposed, progress.steps())
   match progress {
     :done(Outcome { events, trail, .. }) => {
       events == events_after(proposed, trail)
-        and every name, _ in @rules { not @is_ready(name, trail, events) }
+        and every name, _ in @rules { not @is_ready(name, trail, parts) }
     }
     :paused(Pause { events, trail, options, proposed: kept }) => {
       kept == proposed
         and events == events_after(proposed, trail)
         and options.size >= 2
         and @is_in_order(options)
-        and (every name in options { @may_go_next(name, trail, events) })
+        and (every name in options { @may_go_next(name, trail, parts) })
         and every name, _ in @rules {
-          if @may_go_next(name, trail, events) { options.has(name) }
+          if @may_go_next(name, trail, parts) { options.has(name) }
         }
     }
   }
@@ -128,10 +170,9 @@ spec fn Rulebook.is_before(self, first: Str, second: Str) -> Bool {
 
 // The laws that a resolution keeps, whether it's done or paused.
 spec fn Rulebook.is_lawful(self, proposed: Event<K, T>, progress: Progress<K, T>) -> Bool {
-  has_no_repeats(progress.steps())
-    and @allows(proposed, progress.steps())
+  @allows(proposed, progress.steps())
     and @stops_rightly(proposed, progress)
-    and if progress is :done(outcome) { outcome.spent == @limited_rules(outcome.trail) }
+    and if progress is :done(outcome) { outcome.spent == @spent_in(outcome.trail) }
 }
 
 // The book as it is now leads to this very pause.
@@ -147,7 +188,7 @@ spec fn Rulebook.carries_on(self, pause: Pause<K, T>, choice: Str, trail: [Step<
     and step.rule == choice
     and step.was_chosen
     and @rules.get(choice) is some(rule)
-    and rule.explains(step, pause.events)
+    and rule.explains(step, pause.trail, @parts_after(pause.proposed, pause.trail))
 }
 
 // A resolution begins with this trail, if its ties are settled by these choices.
@@ -168,9 +209,9 @@ spec fn Rulebook.is_due(
   choices: [Text],
   trail: [Step<K, T>],
 ) -> Bool {
-  events = events_after(proposed, trail)
-  @may_go_next(name, trail, events)
-    and if @has_rival(name, trail, events) { is_next_choice(name, choices, trail) }
+  parts = @parts_after(proposed, trail)
+  @may_go_next(name, trail, parts)
+    and if @has_rival(name, trail, parts) { is_next_choice(name, choices, trail) }
 }
 
 spec fn is_next_choice<K: Owned + Copy + Equal, T: Owned + Copy + Equal>(
@@ -192,7 +233,7 @@ spec fn Rulebook.is_stuck(
   @leads_to(proposed, choices, trail) and match problem {
     :too_large(name) => {
       @is_due(name, proposed, choices, trail)
-        and @rules[name].overflows(events_after(proposed, trail))
+        and @rules[name].overflows(@rules[name].reached(name, trail, @parts_after(proposed, trail)))
     }
     :not_offered(choice) => {
       is_next_choice(choice, choices, trail)
@@ -207,27 +248,24 @@ spec fn Rulebook.runs_into(self, proposed: Event<K, T>, choices: [Text], problem
   any trail: List<Step<K, T>> { @is_stuck(proposed, choices, trail, problem) }
 }
 
-// The rules in the trail that have a limit on their charges.
-spec fn Rulebook.limited_rules(self, trail: [Step<K, T>]) -> [Text] {
-  trail.map(step => step.rule).filter(name => @has_limit(name))
+// A rule's name for each event that it applied to, if it has a limit on its charges.
+spec fn Rulebook.spent_in(self, trail: [Step<K, T>]) -> [Text] {
+  trail.flat_map(step => if @has_limit(step.rule) { step.changes.map(_ => step.rule) } else { [] })
 }
 
 spec fn Rulebook.has_limit(self, name: Str) -> Bool {
   @rules.get(name) is some(rule) and rule.charges is not none
 }
 
-spec fn Rulebook.has_charge(self, name: Str) -> Bool {
-  @rules.get(name) is some(rule) and rule.charges is some(left) and left > 0
-}
-
-// Each of these rules has a charge, and none is listed twice.
+// Each of these rules has a charge for each time that it's listed.
 spec fn Rulebook.can_spend(self, names: [Text]) -> Bool {
-  (every name in names { @has_charge(name) }) and every j in 0..names.size {
-    every i in 0..j { names[i] != names[j] }
+  every name in names {
+    @rules.get(name) is some(rule) and rule.charges is some(left) and names.count_of(name) <= left
   }
 }
 
-// This is the earlier book, with one charge less for each of these rules and no other change.
+// This is the earlier book, with one charge less for each time that a rule is listed, and no other
+// change.
 spec fn Rulebook.has_spent(self, earlier: Rulebook<K, T>, names: [Text]) -> Bool {
   @rules.size == earlier.rules.size and every at in 0..@rules.size {
     name = earlier.rules.key_at(at)
@@ -235,10 +273,10 @@ spec fn Rulebook.has_spent(self, earlier: Rulebook<K, T>, names: [Text]) -> Bool
     now = @rules.value_at(at)
     @rules.key_at(at) == name
       and now == Rule { ..was, charges: now.charges }
-      and if names.has(name) {
-        was.charges is some(before) and now.charges is some(after) and after == before - 1
+      and if was.charges is some(before) {
+        now.charges is some(after) and after == before - names.count_of(name)
       } else {
-        now.charges == was.charges
+        now.charges is none and not names.has(name)
       }
   }
 }
@@ -256,9 +294,14 @@ spec fn Rulebook.only_moves_amounts(self) -> Bool {
   every _, rule in @rules { rule.instead is :split(_) | :redirect(_) }
 }
 
+spec fn is_never_split<K: Owned + Copy + Equal, T: Owned + Copy + Equal>(
+  trail: [Step<K, T>],
+) -> Bool {
+  every step in trail { step.events.size <= 1 }
+}
+
 // What must never happen to a caller. It uses none of the laws or meanings, so that it would catch
-// a mistake that they shared with the code. Each resume makes the trail longer, so the limit on its
-// size also ends a run of pauses.
+// a mistake that they shared with the code.
 spec fn Rulebook.is_harmless(self, proposed: Event<K, T>, progress: Progress<K, T>) -> Bool {
   events: [Event<K, T>] = match progress {
     :done(outcome) => outcome.events
@@ -267,6 +310,8 @@ spec fn Rulebook.is_harmless(self, proposed: Event<K, T>, progress: Progress<K, 
 
   (every event in events { event.amount > 0 })
     and (if @only_moves_amounts() { events.sum(event => event.amount) == proposed.amount })
-    and progress.steps().size <= @rules.size
+    and (if is_never_split(progress.steps()) {
+      progress.steps().all_distinct(step => step.rule) and progress.steps().size <= @rules.size
+    })
     and if progress is :paused(pause) { pause.options.all_distinct(name => name) }
 }

@@ -54,14 +54,15 @@ test "after a split, one application changes every part that matches" {
   expect outcome.events == [blow("squire", 6), blow("knight", 4)]
 }
 
-test "a rule that has applied to one part doesn't apply later to another" {
+test "a rule that has applied to one part can apply later to another" {
   book = book_of([
     ("guard", on("knight", guard)),
     ("ward", on("squire", :prevent, 1)),
     ("decoy", on("knight", :redirect("squire"), 2)),
   ])
 
-  expect done(book.preview(blow("knight", 5))).events == [blow("squire", 2)]
+  outcome = done(book.preview(blow("knight", 5)))
+  expect outcome.events.is_empty() and applied(outcome) == ["guard", "ward", "decoy", "ward"]
 }
 
 test "the trail says what each rule did to each event" {

@@ -60,46 +60,63 @@ fn replaced(name: Str, effect: Effect<Int, Int>, event: Event<Int, Int>) -> Even
   events
 }
 
+// An event, and the names of the rules that made it.
+data Strand { event: Event<Int, Int>, made_by: List<Text> }
+
 // A resolution under way. The model spends each charge at once, from its own copy of the book.
-data Model { book: Book, proposed: Event<Int, Int>, events: Events, outcome: Outcome<Int, Int> }
+data Model {
+  book: Book,
+  proposed: Event<Int, Int>,
+  strands: List<Strand>,
+  outcome: Outcome<Int, Int>,
+}
 
 fn Model.new(book: Book, proposed: Event<Int, Int>) -> Model {
-  events: Events = if proposed.amount == 0 { [] } else { [proposed] }
-  Model { book, proposed, events, outcome: Outcome { events: [], spent: [], trail: [] } }
+  strands = [Strand { event: proposed, made_by: [] }].filter(strand => strand.event.amount != 0)
+  Model { book, proposed, strands, outcome: Outcome { events: [], spent: [], trail: [] } }
+}
+
+fn Model.events(self) -> Events { @strands.map(strand => strand.event) }
+
+fn Model.is_open(self, name: Str, strand: Strand) -> Bool {
+  rule = @book.rules[name]
+  is_about(rule, strand.event) and (rule.charges else 1) > 0 and not strand.made_by.has(name)
 }
 
 fn Model.options(self) -> List<Text> {
-  able = @book.rules.filter((name, rule) => {
-    (rule.charges else 1) > 0
-      and @outcome.trail.all(step => step.rule != name)
-      and @events.any(event => is_about(rule, event))
-  })
-
+  able = @book.rules.filter((name, _) => @strands.any(strand => @is_open(name, strand)))
   able.filter((_, rule) => able.all((_, other) => rule.tier <= other.tier)).keys()
 }
 
 fn Model.apply(edit self, name: Str, was_chosen: Bool) {
-  rule = copy @book.rules[name]
-  changes = @events
-    .filter(event => is_about(rule, event))
-    .map(before => Change { before, after: replaced(name, rule.instead, before) })
-  @events = @events.flat_map(event => {
-    if is_about(rule, event) { replaced(name, rule.instead, event) } else { [event].list() }
-  })
+  var changes = List<Change<Int, Int>>()
+  for strand in replace(edit @strands, []) {
+    if not @is_open(name, strand) {
+      @strands.push(strand)
+      continue
+    }
 
-  @outcome.trail.push(Step { rule: name, was_chosen, changes, events: @events })
-  if rule.charges is some(left) {
-    @book.rules[name].charges = Size(left - 1)
-    @outcome.spent.push(name)
+    after = replaced(name, @book.rules[name].instead, strand.event)
+    for event in after {
+      @strands.push(Strand { event, made_by: strand.made_by + [name] })
+    }
+
+    changes.push(Change { before: strand.event, after })
+    if @book.rules[name].charges is some(left) {
+      @book.rules[name].charges = Size(left - 1)
+      @outcome.spent.push(name)
+    }
   }
+
+  @outcome.trail.push(Step { rule: name, was_chosen, changes, events: @events() })
 }
 
 // Applies rules until it's done or there's a tie.
 fn Model.advance(edit self) -> Progress<Int, Int> {
   while @options() is [name] { @apply(name, false) }
   options = @options()
-  if options.is_empty() { return :done(Outcome { ..@outcome, events: @events }) }
-  :paused(Pause { proposed: @proposed, trail: @outcome.trail, events: @events, options })
+  if options.is_empty() { return :done(Outcome { ..@outcome, events: @events() }) }
+  :paused(Pause { proposed: @proposed, trail: @outcome.trail, events: @events(), options })
 }
 
 // The package replays a pause's choices. The model checks each step of its trail instead.
@@ -112,7 +129,7 @@ fn Model.resumed(book: Book, pause: Pause<Int, Int>, choice: Str) -> Model {
   }
 
   is_same_question = model.outcome.trail == pause.trail
-    and model.events == pause.events
+    and model.events() == pause.events
     and model.options() == pause.options
   if not is_same_question or pause.options.size < 2 { fail Problem.stale }
   if not pause.options.has(choice) { fail Problem.not_offered(choice) }
