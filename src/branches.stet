@@ -41,20 +41,32 @@ fn Rulebook.suits(self, at: Size, branch: Branch<K, T>) -> Bool {
   not branch.applied.has(at) and @rules.value_at(at).when.matches(branch.event)
 }
 
-// Returns the rules that are open to some event, in the lowest tier that has any.
+// Takes the rules that are open to some event, in the lowest tier that has any. Returns the first
+// that shares no event with another of them, or all of them if there's no such rule.
 fn Rulebook.next_rules(self, branches: [Branch<K, T>]) -> List<Size> {
   if branches is [only] { return only.next }
 
-  var tied = BitSet.new(), lowest_tier = Int.max_value()
+  var lone = BitSet.new(), contending = BitSet.new(), lowest_tier = Int.max_value()
   for branch in branches {
-    tier = @rules.value_at(branch.next.first() else continue).tier
+    first = branch.next.first() else continue
+    tier = @rules.value_at(first).tier
     if tier > lowest_tier { continue }
-    if tier < lowest_tier { tied.clear() }
+    if tier < lowest_tier {
+      lone.clear()
+      contending.clear()
+    }
+
     lowest_tier = tier
-    for at in branch.next { tied.add(at) }
+    if branch.next.size == 1 {
+      lone.add(first)
+    } else {
+      for at in branch.next { contending.add(at) }
+    }
   }
 
-  tied.list()
+  // A rule that has one event to itself may still contend for another.
+  lone.remove_all(contending)
+  if lone.first_from(0) is some(at) { [at] } else { contending.list() }
 }
 
 // Returns the events that the rule is open to, in order, as far as its charges go.

@@ -81,9 +81,29 @@ spec fn Rulebook.is_ready(self, name: Str, trail: [Step<K, T>], parts: [Lineage<
 }
 
 // The rule is ready, and none in a lower tier is.
-spec fn Rulebook.may_go_next(self, name: Str, trail: [Step<K, T>], parts: [Lineage<K, T>]) -> Bool {
+spec fn Rulebook.is_foremost(self, name: Str, trail: [Step<K, T>], parts: [Lineage<K, T>]) -> Bool {
   @is_ready(name, trail, parts) and every other, rule in @rules {
     if @is_ready(other, trail, parts) { @rules[name].tier <= rule.tier }
+  }
+}
+
+// The rule is foremost, and shares none of its events with another that is.
+spec fn Rulebook.is_alone(self, name: Str, trail: [Step<K, T>], parts: [Lineage<K, T>]) -> Bool {
+  @is_foremost(name, trail, parts) and every other, _ in @rules {
+    if other != name and @is_foremost(other, trail, parts) {
+      every part in parts {
+        not (@is_open(name, trail, part) and @is_open(other, trail, part))
+      }
+    }
+  }
+}
+
+// If any rule is alone, only the earliest such rule may go next. Otherwise each foremost rule may.
+spec fn Rulebook.may_go_next(self, name: Str, trail: [Step<K, T>], parts: [Lineage<K, T>]) -> Bool {
+  @is_foremost(name, trail, parts) and every other, _ in @rules {
+    if @is_alone(other, trail, parts) {
+      @is_alone(name, trail, parts) and not @is_before(other, name)
+    }
   }
 }
 

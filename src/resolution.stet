@@ -32,7 +32,7 @@ pub data Pause<K: Owned + Copy + Equal, T: Owned + Copy + Equal> {
   trail: List<Step<K, T>>,
   // What the trail has made of the proposed event so far.
   events: List<Event<K, T>>,
-  // The names of the rules that tie, in the book's order. There are at least two.
+  // The names of the rules that tie, in the book's order. Each shares an event with another.
   options: List<Text>,
 }
 

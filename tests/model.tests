@@ -85,7 +85,15 @@ fn Model.is_open(self, name: Str, strand: Strand) -> Bool {
 
 fn Model.options(self) -> List<Text> {
   able = @book.rules.filter((name, _) => @strands.any(strand => @is_open(name, strand)))
-  able.filter((_, rule) => able.all((_, other) => rule.tier <= other.tier)).keys()
+  names = able.filter((_, rule) => able.all((_, other) => rule.tier <= other.tier)).keys()
+  for name in names {
+    its_own = @strands.filter(strand => @is_open(name, strand))
+    if names.all(other => other == name or not its_own.any(strand => @is_open(other, strand))) {
+      return [name]
+    }
+  }
+
+  names
 }
 
 fn Model.apply(edit self, name: Str, was_chosen: Bool) {

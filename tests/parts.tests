@@ -1,7 +1,7 @@
 // Each part of a split is an event of its own.
 
 import ../instead { Effect, Fraction, Part, Pattern, Rule, Rulebook }
-import ./helpers { applied, blow, book_of, charged, done, on }
+import ./helpers { applied, blow, book_of, charged, done, on, paused }
 
 fn blast() -> Rule<Text, Text> {
   on("army", :replace(["knight", "squire", "page"].map(target => Part { target })))
@@ -98,4 +98,75 @@ test "equal parts each have their own past" {
   outcome = done(book.preview(blow("army", 5)))
   expect applied(outcome) == ["blast", "plate", "decoy", "plate"]
   expect outcome.trail[3].changes.size == 1
+}
+
+fn mail() -> Rule<Text, Text> { on("page", :alter(:minus(1))) }
+fn plate() -> Rule<Text, Text> { on("knight", :alter(:minus(3))) }
+fn fury() -> Rule<Text, Text> { on("knight", :alter(:times(2))) }
+
+test "rules about different parts go unasked, in the book's order" {
+  book = book_of([("blast", blast()), ("mail", mail()), ("plate", plate())])
+  outcome = done(book.preview(blow("army", 5)))
+  expect outcome.events == [blow("knight", 2), blow("squire", 5), blow("page", 4)]
+  expect applied(outcome) == ["blast", "mail", "plate"]
+  expect outcome.trail.all(step => not step.was_chosen)
+}
+
+test "a rule that shares no event goes before the pause for those that do" {
+  var book = book_of([("blast", blast()), ("fury", fury()), ("plate", plate()), ("mail", mail())])
+  pause = paused(book.resolve(blow("army", 5)))
+  expect pause.trail.map(step => step.rule) == ["blast", "mail"]
+  expect pause.events == [blow("knight", 5), blow("squire", 5), blow("page", 4)]
+  expect pause.options == ["fury", "plate"]
+
+  outcome = done(book.resume(pause, "plate"))
+  expect outcome.events == [blow("knight", 4), blow("squire", 5), blow("page", 4)]
+  expect applied(outcome) == ["blast", "mail", "plate", "fury"]
+  expect outcome.trail.map(step => step.was_chosen) == [false, false, true, false]
+}
+
+test "one pause offers the rules of every part that's contended for" {
+  book = book_of([
+    ("blast", blast()),
+    ("mail", mail()),
+    ("fury", fury()),
+    ("hex", on("page", :alter(:plus(1)))),
+    ("plate", plate()),
+  ])
+
+  expect paused(book.preview(blow("army", 5))).options == ["mail", "fury", "hex", "plate"]
+}
+
+test "a rule contends for each of its events, even one that its charges wouldn't reach" {
+  ward = Rule { ..on_the_three(:prevent), charges: each<Size?>(none, 1) }
+  book = book_of([("blast", blast()), ("ward", ward), ("mail", mail())])
+  expect paused(book.preview(blow("army", 5))).options == ["ward", "mail"]
+}
+
+test "rules that share an event in a later tier don't hold up an earlier one" {
+  book = book_of([
+    ("blast", blast()),
+    ("fury", Rule { ..fury(), tier: 1 }),
+    ("plate", Rule { ..plate(), tier: 1 }),
+    ("mail", mail()),
+    ("ward", Rule { ..on_the_three(:prevent), tier: 2 }),
+  ])
+
+  pause = paused(book.preview(blow("army", 5)))
+  expect pause.trail.map(step => step.rule) == ["blast", "mail"]
+  expect pause.options == ["fury", "plate"]
+}
+
+test "the book's order can decide which part gets the last charge" {
+  var book = book_of([
+    ("blast", blast()),
+    ("lure", on("page", :redirect("horse"))),
+    ("decoy", on("knight", :redirect("horse"))),
+    ("barding", charged(on("horse", :prevent, -1), 1)),
+    ("mail", Rule { ..mail(), tier: -2 }),
+  ])
+
+  expect done(book.preview(blow("army", 5))).events == [blow("horse", 5), blow("squire", 5)]
+  book.add("lure", book.remove("lure") else panic("the book has this rule"))
+  expect done(book.preview(blow("army", 5))).events == [blow("squire", 5), blow("horse", 4)]
 }

@@ -2,7 +2,7 @@
 
 import tasks
 
-import ../instead { Effect, Part, Problem, Progress, Rulebook }
+import ../instead { Effect, Part, Pattern, Problem, Progress, Rule, Rulebook }
 import ./helpers { blow, done, on }
 
 fn within_cpu(
@@ -19,16 +19,30 @@ fn blast_on(units: Size) -> Rulebook<Text, Text> {
   book
 }
 
-test "a blast on 120 units that each have their own armor is quick to choose through" {
+test "a blast on 1,000 units that each have their own armor asks nothing, and is quick" {
+  var book = blast_on(1000)
+  for n in 0..1000 { book.add("armor {n}", on("unit {n}", :alter(:minus(1)))) }
+
+  outcome = done(within_cpu(1s, () => book.preview(blow("army", 5))))
+  expect outcome.events == List.filled_by(1000, n => blow("unit {n}", 4))
+  expect outcome.trail.size == 1001
+}
+
+test "a blast on 120 units whose armor each contends with one curse is quick to choose through" {
   var book = blast_on(120)
   for n in 0..120 { book.add("armor {n}", on("unit {n}", :alter(:minus(1)))) }
+  book.add("curse", Rule {
+    when: Pattern { targets: :all_but(["army"]) },
+    instead: :alter(:times(2)),
+  })
 
-  var progress = book.preview(blow("army", 5))
+  var progress = book.preview(blow("army", 5)), asked = 0
   while progress is :paused(pause) {
     progress = within_cpu(25ms, () => book.preview_choice(pause, pause.options[0]))
+    asked += 1
   }
 
-  expect done(progress).events == List.filled_by(120, n => blow("unit {n}", 4))
+  expect asked == 120 and done(progress).events == List.filled_by(120, n => blow("unit {n}", 8))
 }
 
 type Tiers = equal | rising | falling | alternating
@@ -61,10 +75,5 @@ test "a step that changes one part takes work for each rule and each part, not f
   (steps, rules, parts) = (units + 1, book.rules.size, units * 2)
   limit = 1us * (steps * (rules + parts)) / 2
 
-  var progress = within_cpu(limit, () => book.preview(blow("army", 5)))
-  while progress is :paused(pause) {
-    progress = within_cpu(limit, () => book.preview_choice(pause, pause.options[0]))
-  }
-
-  expect done(progress).trail.size == steps
+  expect done(within_cpu(limit, () => book.preview(blow("army", 5)))).trail.size == steps
 }
