@@ -33,6 +33,8 @@ pub type Problem =
   | not_offered(Text)
   // The book no longer leads to this pause. Propose its event again.
   | stale
+  // This rule would leave more than 100,000 events, or make the trail longer than 100,000 steps.
+  | too_many(Text)
 
 Problem is Shown {
   fn text(self) -> Text {
@@ -41,6 +43,7 @@ Problem is Shown {
       :too_large(name) => "the rule {name} would make an amount too large"
       :not_offered(name) => "{name} isn't one of the rules to choose from"
       :stale => "the rules have changed since this resolution paused"
+      :too_many(name) => "the rule {name} would make too many events or steps"
     }
   }
 }
@@ -78,8 +81,10 @@ pub fn Rulebook.preview(self, event: Event<K, T>) -> Progress<K, T> fails Proble
 
   claim if succeeds { @is_harmless(event, result) } by { @lawful_is_harmless(event, result) }
 
-  // An event is only refused if a rule whose turn has come would make too large an amount.
-  claim if fails problem { problem is :too_large(_) and @runs_into(event, [], problem) }
+  // An event is only refused if a rule whose turn has come would overflow or pass a limit.
+  claim if fails problem {
+    problem is :too_large(_) | :too_many(_) and @runs_into(event, [], problem)
+  }
 
   // An event that no rule is about is never refused, held up, changed or charged for.
   claim if event.amount > 0 and @ignores(event) {
@@ -113,9 +118,9 @@ pub fn Rulebook.preview_choice(self, pause: Pause<K, T>, choice: Str) -> Progres
     fails :not_offered(name) and name == choice
   }
 
-  // Any other choice is only refused if a rule whose turn has come would make too large an amount.
+  // Any other choice is only refused if a rule whose turn has come would overflow or pass a limit.
   claim if @would_ask(pause) and pause.options.has(choice) and fails problem {
-    problem is :too_large(_)
+    problem is :too_large(_) | :too_many(_)
       and @runs_into(pause.proposed, chosen_in(pause.trail) + [choice], problem)
   }
 

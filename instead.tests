@@ -76,4 +76,5 @@ test "a problem says what went wrong" {
   expect "{Problem.too_large("fury")}" == "the rule fury would make an amount too large"
   expect "{Problem.not_offered("late")}" == "late isn't one of the rules to choose from"
   expect "{Problem.stale}" == "the rules have changed since this resolution paused"
+  expect "{Problem.too_many("echo")}" == "the rule echo would make too many events or steps"
 }

@@ -20,7 +20,7 @@ pub fn resume(edit book: Book, pause: Pause<Text, Text>, choice: Str) -> Progres
 // A caller is never asked a question and then told that one of its options is stale or unknown.
 pub proof fn a_fresh_pause_takes_each_option(book: Book, event: Event<Text, Text>, choice: Text) {
   claim if book.preview(event) returns :paused(pause) and pause.options.has(choice) {
-    if book.preview_choice(pause, choice) fails problem { problem is :too_large(_) }
+    if book.preview_choice(pause, choice) fails problem { problem is :too_large(_) | :too_many(_) }
   }
 }
 
@@ -32,6 +32,6 @@ pub proof fn a_later_pause_takes_each_option(
 ) {
   claim if book.preview_choice(earlier, answer) returns :paused(pause)
       and pause.options.has(choice) {
-    if book.preview_choice(pause, choice) fails problem { problem is :too_large(_) }
+    if book.preview_choice(pause, choice) fails problem { problem is :too_large(_) | :too_many(_) }
   }
 }

@@ -39,7 +39,7 @@ fn party_rules() -> Book {
 }
 
 // The least fire that can follow from a choice, if any later ones are made well too.
-// allow(may-not-terminate): each call applies another rule, and no rule applies twice.
+// allow(may-not-terminate): each call makes the trail longer, and a trail has a limit.
 fn least_fire(book: Book, pause: Pause<Kind, Hero>, choice: Str) -> Int {
   match book.preview_choice(pause, choice) {
     :done(outcome) => outcome.events.filter(event => event.kind is :fire).sum(event => event.amount)

@@ -10,9 +10,10 @@ spec fn Rulebook.halts_at(
   choices: [Text],
   trail: [Step<K, T>],
 ) -> Bool {
+  parts = @parts_after(proposed, trail)
   @leads_to(proposed, choices, trail) and every name, rule in @rules {
     if @is_due(name, proposed, choices, trail) {
-      rule.overflows(rule.reached(name, trail, @parts_after(proposed, trail)))
+      rule.overflows(rule.reached(name, trail, parts)) or rule.passes_limit(name, trail, parts)
     }
   }
 }

@@ -64,7 +64,7 @@ proof fn Rulebook.replay_passes_pause(self, pause: Pause<K, T>, choice: Str, cho
 
 spec fn Pause.may_refuse(self, choice: Str, problem: Problem) -> Bool {
   if @options.has(choice) {
-    problem is :too_large(_)
+    problem is :too_large(_) | :too_many(_)
   } else {
     problem is :not_offered(name) and name == choice
   }

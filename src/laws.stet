@@ -136,6 +136,7 @@ spec fn Rule.reached(
 // The step put the rule's effect in the place of each event that it reached, and kept the others.
 spec fn Rule.explains(self, step: Step<K, T>, trail: [Step<K, T>], parts: [Lineage<K, T>]) -> Bool {
   not @overflows(@reached(step.rule, trail, parts))
+    and not @passes_limit(step.rule, trail, parts)
     and step.changes.map(change => change.before) == @reached(step.rule, trail, parts)
     and (every change in step.changes { change.after == @instead.outcome_of(change.before) })
     and step.events == @applied_to(step.rule, step.changes.size, parts).map(part => part.event)
@@ -144,6 +145,13 @@ spec fn Rule.explains(self, step: Step<K, T>, trail: [Step<K, T>], parts: [Linea
 // The rule would make too large an amount from one of these events.
 spec fn Rule.overflows(self, events: [Event<K, T>]) -> Bool {
   any event in events { @instead.overflows(event) }
+}
+
+// The rule's step would leave more than 100,000 events, or make the trail longer than 100,000
+// steps.
+spec fn Rule.passes_limit(self, name: Str, trail: [Step<K, T>], parts: [Lineage<K, T>]) -> Bool {
+  @applied_to(name, @reached(name, trail, parts).size, parts).size > 100_000
+    or trail.size + 1 > 100_000
 }
 
 // Each step was taken in its turn, and follows from the one before.
@@ -250,10 +258,16 @@ spec fn Rulebook.is_stuck(
   trail: [Step<K, T>],
   problem: Problem,
 ) -> Bool {
+  parts = @parts_after(proposed, trail)
   @leads_to(proposed, choices, trail) and match problem {
     :too_large(name) => {
       @is_due(name, proposed, choices, trail)
-        and @rules[name].overflows(@rules[name].reached(name, trail, @parts_after(proposed, trail)))
+        and @rules[name].overflows(@rules[name].reached(name, trail, parts))
+    }
+    :too_many(name) => {
+      @is_due(name, proposed, choices, trail)
+        and @rules[name].passes_limit(name, trail, parts)
+        and not @rules[name].overflows(@rules[name].reached(name, trail, parts))
     }
     :not_offered(choice) => {
       is_next_choice(choice, choices, trail)
@@ -321,7 +335,8 @@ spec fn is_never_split<K: Owned + Copy + Equal, T: Owned + Copy + Equal>(
 }
 
 // What must never happen to a caller. It uses none of the laws or meanings, so that it would catch
-// a mistake that they shared with the code.
+// a mistake that they shared with the code. Each resume makes the trail longer, so the limit on its
+// size also ends a run of pauses.
 spec fn Rulebook.is_harmless(self, proposed: Event<K, T>, progress: Progress<K, T>) -> Bool {
   events: [Event<K, T>] = match progress {
     :done(outcome) => outcome.events
@@ -330,6 +345,8 @@ spec fn Rulebook.is_harmless(self, proposed: Event<K, T>, progress: Progress<K, 
 
   (every event in events { event.amount > 0 })
     and (if @only_moves_amounts() { events.sum(event => event.amount) == proposed.amount })
+    and events.size <= 100_000
+    and progress.steps().size <= 100_000
     and (if is_never_split(progress.steps()) {
       progress.steps().all_distinct(step => step.rule) and progress.steps().size <= @rules.size
     })

@@ -2,6 +2,9 @@
 
 part of instead
 
+const max_events = 100_000
+const max_steps = 100_000
+
 // What a rule did to one event. `after` is empty if it prevented it.
 pub data Change<K: Owned + Copy + Equal, T: Owned + Copy + Equal> {
   before: Event<K, T>,
@@ -82,7 +85,9 @@ fn Rulebook.play(self, proposed: Event<K, T>, choices: [Text]) -> Progress<K, T>
 
     name = @rules.key_at(at)
     rule = @rules.value_at(at)
-    changes = rule.changes_to(@events_reached(at, branches, used), name)
+    reached = @events_reached(at, branches, used)
+    changes = rule.changes_to(reached, name, left_alone: branches.size - reached.size)
+    if trail.size >= max_steps { fail :too_many(name) }
     if rule.charges is not none {
       used[at] += changes.size
       spent.grow_by(changes.size, name)
@@ -94,11 +99,27 @@ fn Rulebook.play(self, proposed: Event<K, T>, choices: [Text]) -> Progress<K, T>
   }
 }
 
-fn Rule.changes_to(self, events: [Event<K, T>], name: Str) -> List<Change<K, T>> fails Problem {
-  var changes = List<Change<K, T>>()
+// Returns what the rule makes of each event. `left_alone` counts the others that the step keeps.
+fn Rule.changes_to(self, events: [Event<K, T>], name: Str, left_alone: Size) -> List<Change<K, T>>
+    fails Problem {
+  var changes = List<Change<K, T>>(), total: Int = left_alone
   for event in events {
-    changes.push(Change { before: event, after: @instead.apply(event) else fail :too_large(name) })
+    after = @instead.apply(event) else fail :too_large(name)
+    total += after.size
+
+    // The rest of the step could make billions of events, so it stops here.
+    if total > max_events {
+      if @overflows_any(events) { fail :too_large(name) }
+      fail :too_many(name)
+    }
+
+    changes.push(Change { before: event, after })
   }
 
   changes
+}
+
+// No formula makes less of a larger amount, so only the largest has to be tried.
+fn Rule.overflows_any(self, events: [Event<K, T>]) -> Bool {
+  events.max_by(event => event.amount) is some(largest) and @instead.apply(largest) is none
 }

@@ -117,6 +117,7 @@ fn Model.apply(edit self, name: Str, was_chosen: Bool) {
   }
 
   @outcome.trail.push(Step { rule: name, was_chosen, changes, events: @events() })
+  if @strands.size > 100_000 or @outcome.trail.size > 100_000 { fail Problem.too_many(name) }
 }
 
 // Applies rules until it's done or there's a tie.
@@ -261,7 +262,7 @@ test "a run of events goes as the model says" (seed: u64) {
   }
 }
 
-type Ending = done | paused | too_large | not_offered | stale
+type Ending = done | paused | too_large | not_offered | stale | too_many
 
 fn Answer.ending(self) -> Ending {
   match self {
@@ -270,6 +271,7 @@ fn Answer.ending(self) -> Ending {
     :refused(:too_large(_)) => :too_large
     :refused(:not_offered(_)) => :not_offered
     :refused(:stale) => :stale
+    :refused(:too_many(_)) => :too_many
     :refused(:name_taken(_)) => panic("only adding a rule can find its name taken")
   }
 }
@@ -359,7 +361,9 @@ test "pauses that wait on a changing book go as the model says" (seed: u64) {
 test "games end a resume in every way, both on a book that has changed and on one that hasn't" {
   var rng = random.new(1), endings = Set<(Ending, Bool)>()
   for _ in 0..50 { endings.add_all(played_game(edit rng).endings) }
-  for ending in Ending.all {
+
+  // These books are too small to pass a limit, so limits.tests has those.
+  for ending in Ending.all.filter(ending => ending is not :too_many) {
     expect endings.has((ending, true)) and endings.has((ending, false))
   }
 }
