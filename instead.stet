@@ -3,7 +3,7 @@
 pub module
 
 part src/events, src/effects, src/resolution, src/branches, src/comparing, src/meanings, src/laws
-part proofs/one_way, proofs/resuming, proofs/harms
+part proofs/ties, proofs/steps, proofs/one_way, proofs/resuming, proofs/harms
 
 import bitset { BitSet }
 

@@ -6,6 +6,8 @@ proof fn Rulebook.trail_is_harmless(self, proposed: Event<K, T>, trail: [Step<K,
   require @allows(proposed, trail)
   claim every event in events_after(proposed, trail) { event.amount > 0 }
   claim every step in trail { @rules.has(step.rule) }
+  claim events_after(proposed, trail) == @parts_after(proposed, trail).map(part => part.event)
+  claim events_after(proposed, trail).size <= 100_000 and trail.size <= 100_000
   claim if @only_moves_amounts() {
     events_after(proposed, trail).sum(event => event.amount) == proposed.amount
   }
@@ -62,7 +64,38 @@ proof fn Rulebook.lawful_is_harmless(self, proposed: Event<K, T>, progress: Prog
   claim @is_harmless(proposed, progress)
 
   @trail_is_harmless(proposed, progress.steps())
-  pigeonhole(progress.steps(), step => step.rule, @rules.keys())
+  if is_never_split(progress.steps()) {
+    @unsplit_has_no_repeats(proposed, progress.steps())
+    pigeonhole(progress.steps(), step => step.rule, @rules.keys())
+  }
+}
+
+// An event that's never split carries the name of every rule in its trail.
+proof fn Rulebook.unsplit_has_no_repeats(self, proposed: Event<K, T>, trail: [Step<K, T>]) {
+  require @allows(proposed, trail), is_never_split(trail)
+
+  spec parts = @parts_after(proposed, trail)
+  claim parts.size <= 1 and every part in parts {
+    every step in trail { part.applied.has(step.rule) }
+  }
+
+  claim every j in 0..trail.size {
+    every i in 0..j { trail[i].rule != trail[j].rule }
+  }
+
+  decreases trail.size
+
+  if trail.last() is some(step) {
+    earlier = trail[..trail.size - 1]
+    @unsplit_has_no_repeats(proposed, earlier)
+    before = @parts_after(proposed, earlier)
+    rule = @rules[step.rule]
+    prove before.size == 1 and @is_open(step.rule, earlier, before[0])
+    prove rule.fitting(step.rule, before) == [before[0].event]
+    prove step.changes.size == 1
+    prove parts
+      == with_past(rule.instead.outcome_of(before[0].event), before[0].applied + [step.rule])
+  }
 }
 
 proof fn Rulebook.ignored_has_no_trail(self, proposed: Event<K, T>, trail: [Step<K, T>]) {

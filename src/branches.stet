@@ -8,6 +8,7 @@ type Branch<K: Owned + Copy + Equal, T: Owned + Copy + Equal> {
   event: Event<K, T>,
   // The rules that have applied to this event, or to any that it was derived from.
   applied: BitSet,
+  applied_names: ProofOnly<List<Text>>,
   // The rules that are open to it, in the lowest tier that has any. A step may change one part
   // among hundreds, and it would be slow to check every rule against them all again.
   next: List<Size>,
@@ -17,12 +18,32 @@ fn Rulebook.new_branch(
   self,
   take event: Event<K, T>,
   take applied: BitSet,
+  take applied_names: ProofOnly<List<Text>>,
   used: [Size],
 ) -> Branch<K, T> {
   require used.size == @rules.size
+  proved require @has_same_rules(applied, applied_names)
+
+  spec part = Lineage { event: old event, applied: old applied_names }
+  claim result.lineage() == part and @is_up_to_date(result, used)
 
   var next = List<Size>(), lowest_tier = Int.max_value()
   for at in 0..@rules.size {
+    invariant is_ascending(next)
+    invariant every i in next {
+      i < at and @is_able(i, part, used) and @tier_at(i) == lowest_tier
+    }
+
+    invariant every i in 0..at {
+      if @is_able(i, part, used) {
+        next.size > 0
+          and lowest_tier <= @tier_at(i)
+          and if lowest_tier == @tier_at(i) { next.has(i) }
+      }
+    }
+
+    invariant next.size > 0 or lowest_tier == Int.max_value()
+
     rule = @rules.value_at(at)
     if rule.tier > lowest_tier or applied.has(at) or rule.charges == used[at] { continue }
     if not rule.when.matches(event) { continue }
@@ -31,12 +52,14 @@ fn Rulebook.new_branch(
     next.push(at)
   }
 
-  Branch { event, applied, next }
+  Branch { event, applied, applied_names, next }
 }
 
 // Whether the rule is open to this branch, as long as it has a charge.
 fn Rulebook.suits(self, at: Size, branch: Branch<K, T>) -> Bool {
   require at < @rules.size
+  proved require @has_same_rules(branch.applied, branch.applied_names)
+  claim result == @rules.value_at(at).fits(@rules.key_at(at), branch.lineage())
 
   not branch.applied.has(at) and @rules.value_at(at).when.matches(branch.event)
 }
@@ -44,10 +67,28 @@ fn Rulebook.suits(self, at: Size, branch: Branch<K, T>) -> Bool {
 // Takes the rules that are open to some event, in the lowest tier that has any. Returns the first
 // that shares no event with another of them, or all of them if there's no such rule.
 fn Rulebook.next_rules(self, branches: [Branch<K, T>]) -> List<Size> {
-  if branches is [only] { return only.next }
+  proved require every branch in branches { @are_positions(branch.next) }
+  claim @are_positions(result)
+  claim any tier: Int {
+    @is_lowest(tier, branches) and @settles(result, tier, branches)
+  }
+
+  if branches is [only] {
+    prove @is_lowest(@tier_of(only), branches) and @settles(only.next, @tier_of(only), branches)
+    return only.next
+  }
 
   var lone = BitSet.new(), contending = BitSet.new(), lowest_tier = Int.max_value()
-  for branch in branches {
+  for done, branch in branches {
+    invariant @is_lowest(lowest_tier, branches[..done])
+    invariant every at: Int {
+      lone.has(at) == @has_alone(at, lowest_tier, branches[..done])
+    }
+
+    invariant every at: Int {
+      contending.has(at) == @contends(at, lowest_tier, branches[..done])
+    }
+
     first = branch.next.first() else continue
     tier = @rules.value_at(first).tier
     if tier > lowest_tier { continue }
@@ -60,13 +101,22 @@ fn Rulebook.next_rules(self, branches: [Branch<K, T>]) -> List<Size> {
     if branch.next.size == 1 {
       lone.add(first)
     } else {
-      for at in branch.next { contending.add(at) }
+      spec before = contending
+      for added, at in branch.next {
+        invariant every n: Int {
+          contending.has(n) == (before.has(n) or any each in branch.next[..added] { each == n })
+        }
+
+        contending.add(at)
+      }
     }
   }
 
   // A rule that has one event to itself may still contend for another.
   lone.remove_all(contending)
-  if lone.first_from(0) is some(at) { [at] } else { contending.list() }
+  tied: List<Size> = if lone.first_from(0) is some(at) { [at] } else { contending.list() }
+  prove @is_lowest(lowest_tier, branches) and @settles(tied, lowest_tier, branches)
+  tied
 }
 
 // Returns the events that the rule is open to, in order, as far as its charges go.
@@ -77,10 +127,25 @@ fn Rulebook.events_reached(
   used: [Size],
 ) -> List<Event<K, T>> {
   require at < @rules.size, used.size == @rules.size
+  proved require @are_up_to_date(branches, used)
+  proved require if @rules.value_at(at).charges is some(limit) { used[at] <= limit }
 
+  spec fitting = @rules.value_at(at).fitting(@rules.key_at(at), lineages(branches))
+  claim result
+    == if @rules.value_at(at).charges is some(limit) {
+      fitting[..min(fitting.size, limit - used[at])]
+    } else {
+      fitting
+    }
+
+  rule = @rules.value_at(at)
   var events = List<Event<K, T>>()
-  for branch in branches {
-    if @rules.value_at(at).charges == used[at] + events.size { break }
+  for done, branch in branches {
+    invariant events == rule.fitting(@rules.key_at(at), lineages(branches[..done]))
+    invariant if rule.charges is some(limit) { used[at] + events.size <= limit }
+
+    proof rule.fitting_goes_on(@rules.key_at(at), branches, done)
+    if rule.charges == used[at] + events.size { break }
     if @suits(at, branch) { events.push(branch.event) }
   }
 
@@ -97,25 +162,70 @@ fn Rulebook.branches_after(
 ) -> List<Branch<K, T>> {
   require at < @rules.size, used.size == @rules.size
 
+  spec name = @rules.key_at(at)
+  spec rule = @rules.value_at(at)
+  spec all = old branches
+  proved require every branch in branches {
+    @has_same_rules(branch.applied, branch.applied_names)
+      and (rule.fits(name, branch.lineage()) or @is_up_to_date(branch, used))
+  }
+
+  proved require rule.made(changes, rule.fitting(name, lineages(branches)))
+  claim lineages(result) == rule.applied_to(name, changes.size, lineages(all))
+  claim @are_up_to_date(result, used)
+
   var after = List<Branch<K, T>>(), suited: Size = 0
   after.reserve(branches.size)
-  for branch in take branches {
+  for done, branch in take branches {
+    invariant suited == rule.fitting(name, lineages(all[..done])).size and suited <= done
+    invariant lineages(after) == rule.applied_to(name, changes.size, lineages(all[..done]))
+    invariant @are_up_to_date(after, used)
+
+    proof rule.fitting_goes_on(name, all, done)
+    proof rule.applying_goes_on(name, changes.size, all, done)
     if not @suits(at, branch) {
       after.push(branch)
       continue
     }
 
-    var applied = take branch.applied
     if changes.get(suited) is some(change) {
-      applied.add(at)
-      for event in change.after { after.push(@new_branch(event, applied, used)) }
+      prove change.after == rule.instead.outcome_of(branch.event)
+      @add_derived(edit after, at, branch, change.after, used)
     } else {
       // The rule has run out of charges, so it's no longer one of this event's next rules.
-      after.push(@new_branch(branch.event, applied, used))
+      after.push(@new_branch(branch.event, branch.applied, branch.applied_names, used))
     }
 
     suited += 1
   }
 
   after
+}
+
+// Adds a branch for each of the events that the rule made from this one.
+fn Rulebook.add_derived(
+  self,
+  edit branches: List<Branch<K, T>>,
+  at: Size,
+  take parent: Branch<K, T>,
+  events: [Event<K, T>],
+  used: [Size],
+) {
+  require at < @rules.size, used.size == @rules.size
+  proved require @has_same_rules(parent.applied, parent.applied_names)
+  proved require @are_up_to_date(branches, used)
+
+  spec names = (old parent).applied_names + [@rules.key_at(at)]
+  claim lineages(branches) == lineages(old branches) + with_past(events, names)
+  claim @are_up_to_date(branches, used)
+
+  var applied = take parent.applied
+  applied.add(at)
+  proof @same_rules_go_on((old parent).applied, applied, (old parent).applied_names, at)
+  for done, event in events {
+    invariant lineages(branches) == lineages(old branches) + with_past(events[..done], names)
+    invariant @are_up_to_date(branches, used)
+
+    branches.push(@new_branch(event, applied, proof_only(names), used))
+  }
 }

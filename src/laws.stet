@@ -58,15 +58,23 @@ spec fn Rule.applied_to(self, name: Str, count: Int, parts: [Lineage<K, T>]) -> 
   part = parts.last() else return []
   earlier = parts[..parts.size - 1]
   is_changed = @fits(name, part) and @fitting(name, earlier).size < count
-  @applied_to(name, count, earlier) + if is_changed { @derived_from(name, part) } else { [part] }
+  @applied_to(name, count, earlier)
+    + if is_changed {
+      with_past(@instead.outcome_of(part.event), part.applied + [name])
+    } else {
+      [part]
+    }
 }
 
 spec fn Rule.fitting(self, name: Str, parts: [Lineage<K, T>]) -> [Event<K, T>] {
   parts.filter(part => @fits(name, part)).map(part => part.event)
 }
 
-spec fn Rule.derived_from(self, name: Str, part: Lineage<K, T>) -> [Lineage<K, T>] {
-  @instead.outcome_of(part.event).map(event => Lineage { event, applied: part.applied + [name] })
+spec fn with_past<K: Owned + Copy + Equal, T: Owned + Copy + Equal>(
+  events: [Event<K, T>],
+  applied: [Text],
+) -> [Lineage<K, T>] {
+  events.map(event => Lineage { event, applied })
 }
 
 // The rule fits the part, and the trail has left it a charge if it needs one.
@@ -152,6 +160,21 @@ spec fn Rule.overflows(self, events: [Event<K, T>]) -> Bool {
 spec fn Rule.passes_limit(self, name: Str, trail: [Step<K, T>], parts: [Lineage<K, T>]) -> Bool {
   @applied_to(name, @reached(name, trail, parts).size, parts).size > 100_000
     or trail.size + 1 > 100_000
+}
+
+// The rule's step is refused with this problem. An overflow comes before a limit.
+spec fn Rule.is_refused(
+  self,
+  name: Str,
+  trail: [Step<K, T>],
+  parts: [Lineage<K, T>],
+  problem: Problem,
+) -> Bool {
+  if @overflows(@reached(name, trail, parts)) {
+    problem is :too_large(rule) and rule == name
+  } else {
+    @passes_limit(name, trail, parts) and problem is :too_many(rule) and rule == name
+  }
 }
 
 // Each step was taken in its turn, and follows from the one before.
@@ -258,16 +281,10 @@ spec fn Rulebook.is_stuck(
   trail: [Step<K, T>],
   problem: Problem,
 ) -> Bool {
-  parts = @parts_after(proposed, trail)
   @leads_to(proposed, choices, trail) and match problem {
-    :too_large(name) => {
+    :too_large(name) | :too_many(name) => {
       @is_due(name, proposed, choices, trail)
-        and @rules[name].overflows(@rules[name].reached(name, trail, parts))
-    }
-    :too_many(name) => {
-      @is_due(name, proposed, choices, trail)
-        and @rules[name].passes_limit(name, trail, parts)
-        and not @rules[name].overflows(@rules[name].reached(name, trail, parts))
+        and @rules[name].is_refused(name, trail, @parts_after(proposed, trail), problem)
     }
     :not_offered(choice) => {
       is_next_choice(choice, choices, trail)
@@ -282,9 +299,13 @@ spec fn Rulebook.runs_into(self, proposed: Event<K, T>, choices: [Text], problem
   any trail: List<Step<K, T>> { @is_stuck(proposed, choices, trail, problem) }
 }
 
-// A rule's name for each event that it applied to, if it has a limit on its charges.
 spec fn Rulebook.spent_in(self, trail: [Step<K, T>]) -> [Text] {
-  trail.flat_map(step => if @has_limit(step.rule) { step.changes.map(_ => step.rule) } else { [] })
+  trail.flat_map(step => @spent_by(step))
+}
+
+// The rule's name for each event that it changed, if it has a limit on its charges.
+spec fn Rulebook.spent_by(self, step: Step<K, T>) -> [Text] {
+  if @has_limit(step.rule) { step.changes.map(_ => step.rule) } else { [] }
 }
 
 spec fn Rulebook.has_limit(self, name: Str) -> Bool {

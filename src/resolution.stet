@@ -62,12 +62,33 @@ fn Rulebook.play(self, proposed: Event<K, T>, choices: [Text]) -> Progress<K, T>
   var answered: Size = 0
   var trail = List<Step<K, T>>(), spent = List<Text>(), used = List<Size>.filled(@rules.size, 0)
   var branches = List<Branch<K, T>>()
-  if proposed.amount > 0 { branches.push(@new_branch(proposed, BitSet.new(), used)) }
+  if proposed.amount > 0 {
+    branches.push(@new_branch(proposed, BitSet.new(), proof_only([]), used))
+  }
 
   loop {
+    invariant @are_counted(used, trail) and @are_up_to_date(branches, used)
+    invariant lineages(branches) == @parts_after(proposed, trail)
+    invariant branches.map(branch => branch.event) == events_after(proposed, trail)
+    invariant @allows(proposed, trail)
+    invariant answered <= choices.size and chosen_in(trail) == choices[..answered]
+    invariant spent == @spent_in(trail)
+    invariant branches.size <= max_events and trail.size <= max_steps
+    decreases max_steps - trail.size
+
+    spec parts = @parts_after(proposed, trail)
     tied = @next_rules(branches)
+    proof @ties_by_name(tied, branches, used, trail)
+
+    // The trail so far is the evidence for a refusal, here and below.
+    prove @leads_to(proposed, choices, trail)
+    prove if tied.size != 1 and choices.get(answered) is some(next) {
+      @may_go_next(next, trail, parts) or @is_stuck(proposed, choices, trail, :not_offered(next))
+    }
+
     if tied.is_empty() {
       if choices.get(answered) is some(extra) { fail :not_offered(extra) }
+      proof @counted_can_be_spent(used, trail)
       return :done(Outcome { events: branches.map(branch => branch.event), spent, trail })
     }
 
@@ -76,6 +97,11 @@ fn Rulebook.play(self, proposed: Event<K, T>, choices: [Text]) -> Progress<K, T>
       choice = choices.get(answered) else {
         events = branches.map(branch => branch.event)
         options = tied.map(each => copy @rules.key_at(each))
+        prove every at_tied in tied { options.has(@rules.key_at(at_tied)) }
+        prove every name, _ in @rules {
+          if @may_go_next(name, trail, parts) { options.has(name) }
+        }
+
         return :paused(Pause { proposed, trail, events, options })
       }
 
@@ -83,27 +109,87 @@ fn Rulebook.play(self, proposed: Event<K, T>, choices: [Text]) -> Progress<K, T>
       answered += 1
     }
 
-    name = @rules.key_at(at)
-    rule = @rules.value_at(at)
-    reached = @events_reached(at, branches, used)
-    changes = rule.changes_to(reached, name, left_alone: branches.size - reached.size)
-    if trail.size >= max_steps { fail :too_many(name) }
-    if rule.charges is not none {
-      used[at] += changes.size
-      spent.grow_by(changes.size, name)
+    prove @is_due(@rules.key_at(at), proposed, choices, trail)
+    prove every problem: Problem {
+      if @rules.value_at(at).is_refused(@rules.key_at(at), trail, parts, problem) {
+        @is_stuck(proposed, choices, trail, problem)
+      }
     }
 
-    branches = @branches_after(at, changes, branches, used)
-    events = branches.map(branch => branch.event)
-    trail.push(Step { rule: name, was_chosen: tied.size > 1, changes, events })
+    step = @take_step(at, edit branches, edit used, trail, was_chosen: tied.size > 1)
+    prove @is_in_turn(step, trail, parts)
+    if @rules.value_at(at).charges is not none { spent.grow_by(step.changes.size, step.rule) }
+    proof @trail_goes_on(proposed, trail, step)
+    trail.push(step)
   }
+}
+
+// Applies a rule to the events that it's open to, and returns the step that follows the trail.
+fn Rulebook.take_step(
+  self,
+  at: Size,
+  edit branches: List<Branch<K, T>>,
+  edit used: [Size],
+  trail: [Step<K, T>],
+  was_chosen: Bool,
+) -> Step<K, T> fails Problem {
+  require at < @rules.size, used.size == @rules.size
+  proved require @are_counted(used, trail) and @are_up_to_date(branches, used)
+  proved require branches.size <= max_events
+
+  spec parts = lineages(old branches)
+  claim if fails problem {
+    @rules.value_at(at).is_refused(@rules.key_at(at), trail, parts, problem)
+  }
+
+  claim if succeeds {
+    result.rule == @rules.key_at(at)
+      and result.was_chosen == was_chosen
+      and @rules.value_at(at).explains(result, trail, parts)
+  }
+
+  claim if succeeds {
+    lineages(branches) == @rules.value_at(at).applied_to(result.rule, result.changes.size, parts)
+      and branches.map(branch => branch.event) == result.events
+  }
+
+  claim if succeeds {
+    @are_counted(used, trail + [result]) and @are_up_to_date(branches, used)
+  }
+
+  name = @rules.key_at(at)
+  rule = @rules.value_at(at)
+  reached = @events_reached(at, branches, used)
+  prove reached == rule.reached(name, trail, parts)
+  proof rule.size_after(name, reached.size, parts)
+  changes = rule.changes_to(reached, name, left_alone: branches.size - reached.size)
+  if trail.size >= max_steps { fail :too_many(name) }
+
+  if rule.charges is not none { used[at] += changes.size }
+  proof @others_stay_up_to_date(at, branches, old used, used)
+  branches = @branches_after(at, changes, branches, used)
+  step = Step { rule: name, was_chosen, changes, events: branches.map(branch => branch.event) }
+  proof @counting_goes_on(old used, used, trail, step, at)
+  step
 }
 
 // Returns what the rule makes of each event. `left_alone` counts the others that the step keeps.
 fn Rule.changes_to(self, events: [Event<K, T>], name: Str, left_alone: Size) -> List<Change<K, T>>
     fails Problem {
+  proved require left_alone <= max_events
+  claim if @overflows(events) {
+    fails :too_large(rule) and rule == name
+  } else if left_alone + @yield_of(events) > max_events {
+    fails :too_many(rule) and rule == name
+  } else {
+    succeeds and result.size == events.size and @made(result, events)
+  }
+
   var changes = List<Change<K, T>>(), total: Int = left_alone
-  for event in events {
+  for done, event in events {
+    invariant total == left_alone + @yield_of(events[..done]) and 0 <= total <= max_events
+    invariant changes.size == done and @made(changes, events) and not @overflows(events[..done])
+
     after = @instead.apply(event) else fail :too_large(name)
     total += after.size
 
@@ -121,5 +207,15 @@ fn Rule.changes_to(self, events: [Event<K, T>], name: Str, left_alone: Size) -> 
 
 // No formula makes less of a larger amount, so only the largest has to be tried.
 fn Rule.overflows_any(self, events: [Event<K, T>]) -> Bool {
+  claim result == @overflows(events)
+
+  prove every a in events {
+    every b in events {
+      if a.amount <= b.amount and @instead.overflows(a) { @instead.overflows(b) }
+    }
+  } by {
+    @instead.larger_overflows(a, b)
+  }
+
   events.max_by(event => event.amount) is some(largest) and @instead.apply(largest) is none
 }

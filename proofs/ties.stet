@@ -1,0 +1,357 @@
+// The code knows rules by their positions, and keeps each event's next rules. The claims know them
+// by name, and ask afresh which are open. This shows that they agree on whose turn it is.
+
+part of instead
+
+spec fn Branch.lineage(self) -> Lineage<K, T> { Lineage { event: @event, applied: @applied_names } }
+
+spec fn lineages<K: Owned + Copy + Equal, T: Owned + Copy + Equal>(
+  branches: [Branch<K, T>],
+) -> [Lineage<K, T>] {
+  branches.map(branch => branch.lineage())
+}
+
+spec fn is_ascending(positions: [Size]) -> Bool {
+  every j in 0..positions.size {
+    every i in 0..j { positions[i] < positions[j] }
+  }
+}
+
+spec fn Rulebook.are_positions(self, positions: [Size]) -> Bool {
+  is_ascending(positions) and every at in positions { at < @rules.size }
+}
+
+spec fn Rulebook.tier_at(self, at: Int) -> Int {
+  if 0 <= at < @rules.size { @rules.value_at(at).tier } else { 0 }
+}
+
+spec fn Rulebook.has_same_rules(self, positions: BitSet, names: [Text]) -> Bool {
+  every at in 0..@rules.size { positions.has(at) == names.has(@rules.key_at(at)) }
+}
+
+// `used` has the charges that the trail has used, and no rule has used more than it has.
+spec fn Rulebook.are_counted(self, used: [Size], trail: [Step<K, T>]) -> Bool {
+  used.size == @rules.size and every at in 0..@rules.size {
+    if @rules.value_at(at).charges is some(limit) {
+      used[at] == uses_of(@rules.key_at(at), trail) and used[at] <= limit
+    }
+  }
+}
+
+// The same as is_open, but by position, as the code keeps it.
+spec fn Rulebook.is_able(self, at: Int, part: Lineage<K, T>, used: [Size]) -> Bool {
+  0 <= at < min(@rules.size, used.size)
+    and @rules.value_at(at).fits(@rules.key_at(at), part)
+    and @rules.value_at(at).charges != used[at]
+}
+
+// The branch's next rules are all the able ones in the lowest tier that has any, in order.
+spec fn Rulebook.is_up_to_date(self, branch: Branch<K, T>, used: [Size]) -> Bool {
+  tier = @tier_of(branch)
+  @has_same_rules(branch.applied, branch.applied_names)
+    and @are_positions(branch.next)
+    and (every at in branch.next {
+      @is_able(at, branch.lineage(), used) and @tier_at(at) == tier
+    })
+    and every at in 0..@rules.size {
+      if @is_able(at, branch.lineage(), used) {
+        branch.next.size > 0
+          and tier <= @tier_at(at)
+          and if tier == @tier_at(at) { branch.next.has(at) }
+      }
+    }
+}
+
+spec fn Rulebook.are_up_to_date(self, branches: [Branch<K, T>], used: [Size]) -> Bool {
+  every branch in branches { @is_up_to_date(branch, used) }
+}
+
+spec fn Rulebook.tier_of(self, branch: Branch<K, T>) -> Int {
+  if branch.next.size > 0 { @tier_at(branch.next[0]) } else { Int.max_value() }
+}
+
+// No branch's next rules are in a lower tier, and if any has next rules, one has them in this tier.
+spec fn Rulebook.is_lowest(self, tier: Int, branches: [Branch<K, T>]) -> Bool {
+  (every branch in branches { tier <= @tier_of(branch) })
+    and (tier == Int.max_value() or any branch in branches { @tier_of(branch) == tier })
+}
+
+// The rule is the only next rule of a branch in this tier.
+spec fn Rulebook.has_alone(self, at: Int, tier: Int, branches: [Branch<K, T>]) -> Bool {
+  any branch in branches {
+    @tier_of(branch) == tier and branch.next.size == 1 and branch.next[0] == at
+  }
+}
+
+// The rule is one of several next rules of a branch in this tier.
+spec fn Rulebook.contends(self, at: Int, tier: Int, branches: [Branch<K, T>]) -> Bool {
+  any branch in branches {
+    @tier_of(branch) == tier and branch.next.size > 1 and any each in branch.next { each == at }
+  }
+}
+
+spec fn Rulebook.is_lone(self, at: Int, tier: Int, branches: [Branch<K, T>]) -> Bool {
+  @has_alone(at, tier, branches) and not @contends(at, tier, branches)
+}
+
+// `tied` is the first lone rule, or all that contend if none is lone.
+spec fn Rulebook.settles(self, tied: [Size], tier: Int, branches: [Branch<K, T>]) -> Bool {
+  if any at in 0..@rules.size { @is_lone(at, tier, branches) } {
+    tied.size == 1
+      and @is_lone(tied[0], tier, branches)
+      and every at in 0..tied[0] { not @is_lone(at, tier, branches) }
+  } else {
+    every at in 0..@rules.size { tied.has(at) == @contends(at, tier, branches) }
+  }
+}
+
+proof fn Rulebook.open_is_able(self, used: [Size], trail: [Step<K, T>], part: Lineage<K, T>) {
+  require @are_counted(used, trail)
+  claim every at in 0..@rules.size {
+    @is_open(@rules.key_at(at), trail, part) == @is_able(at, part, used)
+  }
+}
+
+// In the lowest tier, the rules that are open to a branch are its next rules.
+proof fn Rulebook.next_is_open(
+  self,
+  branch: Branch<K, T>,
+  tier: Int,
+  used: [Size],
+  trail: [Step<K, T>],
+  at: Size,
+) {
+  require @are_counted(used, trail), @is_up_to_date(branch, used)
+  require tier <= @tier_of(branch), at < @rules.size
+
+  spec is_open = @is_open(@rules.key_at(at), trail, branch.lineage())
+  claim if is_open { tier <= @tier_at(at) and branch.next.size > 0 }
+  claim (is_open and @tier_at(at) == tier) == (@tier_of(branch) == tier and branch.next.has(at))
+
+  @open_is_able(used, trail, branch.lineage())
+}
+
+spec fn Rulebook.is_tracked(
+  self,
+  tier: Int,
+  branches: [Branch<K, T>],
+  used: [Size],
+  trail: [Step<K, T>],
+) -> Bool {
+  @are_counted(used, trail) and @are_up_to_date(branches, used) and @is_lowest(tier, branches)
+}
+
+proof fn Rulebook.ready_by_position(
+  self,
+  tier: Int,
+  branches: [Branch<K, T>],
+  used: [Size],
+  trail: [Step<K, T>],
+  at: Size,
+) {
+  require @is_tracked(tier, branches, used, trail), at < @rules.size
+
+  spec is_ready = @is_ready(@rules.key_at(at), trail, lineages(branches))
+  claim if is_ready { tier <= @tier_at(at) }
+  claim (is_ready and @tier_at(at) == tier)
+    == (@has_alone(at, tier, branches) or @contends(at, tier, branches))
+  claim if is_ready {
+    any first in 0..@rules.size {
+      @has_alone(first, tier, branches) or @contends(first, tier, branches)
+    }
+  }
+
+  prove is_ready == any branch in branches { @is_open(@rules.key_at(at), trail, branch.lineage()) }
+  prove every branch in branches {
+    is_open = @is_open(@rules.key_at(at), trail, branch.lineage())
+    (if is_open { tier <= @tier_at(at) and branch.next.size > 0 })
+      and (is_open and @tier_at(at) == tier) == (@tier_of(branch) == tier and branch.next.has(at))
+  } by {
+    @next_is_open(branch, tier, used, trail, at)
+  }
+
+  if is_ready {
+    prove any branch in branches { @tier_of(branch) == tier and branch.next.size > 0 }
+    if branches.first_where(branch => @tier_of(branch) == tier and branch.next.size > 0)
+        is some(branch) {
+      prove branch.next[0] < @rules.size
+      prove @has_alone(branch.next[0], tier, branches) or @contends(branch.next[0], tier, branches)
+    }
+  }
+}
+
+proof fn Rulebook.foremost_by_position(
+  self,
+  tier: Int,
+  branches: [Branch<K, T>],
+  used: [Size],
+  trail: [Step<K, T>],
+) {
+  require @is_tracked(tier, branches, used, trail)
+
+  spec parts = lineages(branches)
+  claim every at in 0..@rules.size {
+    @is_foremost(@rules.key_at(at), trail, parts)
+      == (@has_alone(at, tier, branches) or @contends(at, tier, branches))
+  }
+
+  claim every at in 0..@rules.size {
+    @is_foremost(@rules.key_at(at), trail, parts)
+      == (@is_ready(@rules.key_at(at), trail, parts) and @tier_at(at) == tier)
+  }
+
+  claim every at in 0..@rules.size {
+    if @is_ready(@rules.key_at(at), trail, parts) {
+      any first in 0..@rules.size {
+        @has_alone(first, tier, branches) or @contends(first, tier, branches)
+      }
+    }
+  }
+
+  prove every at in 0..@rules.size {
+    is_ready = @is_ready(@rules.key_at(at), trail, parts)
+    (if is_ready { tier <= @tier_at(at) })
+      and (is_ready and @tier_at(at) == tier)
+        == (@has_alone(at, tier, branches) or @contends(at, tier, branches))
+      and if is_ready {
+        any first in 0..@rules.size {
+          @has_alone(first, tier, branches) or @contends(first, tier, branches)
+        }
+      }
+  } by {
+    @ready_by_position(tier, branches, used, trail, at)
+  }
+}
+
+proof fn Rulebook.alone_by_position(
+  self,
+  tier: Int,
+  branches: [Branch<K, T>],
+  used: [Size],
+  trail: [Step<K, T>],
+  at: Size,
+) {
+  require @is_tracked(tier, branches, used, trail), at < @rules.size
+
+  spec parts = lineages(branches)
+  spec name = @rules.key_at(at)
+  claim @is_alone(name, trail, parts) == @is_lone(at, tier, branches)
+
+  @foremost_by_position(tier, branches, used, trail)
+  if branches.find_where(b => @tier_of(b) == tier and b.next.size > 1 and b.next.has(at))
+      is some(i) {
+    other = if branches[i].next[0] == at { branches[i].next[1] } else { branches[i].next[0] }
+    prove @is_up_to_date(branches[i], used)
+    prove other != at and other < @rules.size and branches[i].next.has(other)
+    @next_is_open(branches[i], tier, used, trail, at)
+    @next_is_open(branches[i], tier, used, trail, other)
+    prove @contends(other, tier, branches) and @contends(at, tier, branches)
+    prove @is_foremost(@rules.key_at(other), trail, parts)
+    prove @is_open(name, trail, parts[i]) and @is_open(@rules.key_at(other), trail, parts[i])
+    prove not @is_alone(name, trail, parts)
+  } else if @is_foremost(name, trail, parts) {
+    prove not @contends(at, tier, branches)
+    prove every other in 0..@rules.size {
+      every i in 0..parts.size {
+        if other != at and @is_foremost(@rules.key_at(other), trail, parts) {
+          not (@is_open(name, trail, parts[i]) and @is_open(@rules.key_at(other), trail, parts[i]))
+        }
+      }
+    } by {
+      @next_is_open(branches[i], tier, used, trail, at)
+      @next_is_open(branches[i], tier, used, trail, other)
+    }
+
+    prove @is_alone(name, trail, parts)
+  }
+}
+
+proof fn Rulebook.turn_by_position(
+  self,
+  tied: [Size],
+  tier: Int,
+  branches: [Branch<K, T>],
+  used: [Size],
+  trail: [Step<K, T>],
+) {
+  require @is_tracked(tier, branches, used, trail)
+  require @are_positions(tied), @settles(tied, tier, branches)
+
+  spec parts = lineages(branches)
+  claim @is_turn_of(tied, trail, parts)
+
+  @foremost_by_position(tier, branches, used, trail)
+  prove every at in 0..@rules.size {
+    @is_alone(@rules.key_at(at), trail, parts) == @is_lone(at, tier, branches)
+  } by {
+    @alone_by_position(tier, branches, used, trail, at)
+  }
+
+  if any at in 0..@rules.size { @is_lone(at, tier, branches) } {
+    prove @is_alone(@rules.key_at(tied[0]), trail, parts)
+    prove @may_go_next(@rules.key_at(tied[0]), trail, parts)
+    prove every at in 0..@rules.size {
+      if @may_go_next(@rules.key_at(at), trail, parts) { at == tied[0] }
+    }
+  } else {
+    prove every name, _ in @rules { not @is_alone(name, trail, parts) }
+    prove every at in 0..@rules.size {
+      @may_go_next(@rules.key_at(at), trail, parts) == tied.has(at)
+    }
+  }
+}
+
+// These are the positions of the rules that may go next, and if there are none, none is ready.
+spec fn Rulebook.is_turn_of(
+  self,
+  tied: [Size],
+  trail: [Step<K, T>],
+  parts: [Lineage<K, T>],
+) -> Bool {
+  every at in 0..@rules.size {
+    @may_go_next(@rules.key_at(at), trail, parts) == tied.has(at)
+      and if tied.is_empty() { not @is_ready(@rules.key_at(at), trail, parts) }
+  }
+}
+
+proof fn Rulebook.ties_by_name(
+  self,
+  tied: [Size],
+  branches: [Branch<K, T>],
+  used: [Size],
+  trail: [Step<K, T>],
+) {
+  require @are_counted(used, trail), @are_up_to_date(branches, used), @are_positions(tied)
+  require any tier: Int {
+    @is_lowest(tier, branches) and @settles(tied, tier, branches)
+  }
+
+  spec parts = lineages(branches)
+  claim every at in tied { @may_go_next(@rules.key_at(at), trail, parts) }
+  claim every at in 0..@rules.size {
+    if @may_go_next(@rules.key_at(at), trail, parts) { tied.has(at) }
+  }
+
+  claim if tied.is_empty() {
+    every name, _ in @rules { not @is_ready(name, trail, parts) }
+  }
+
+  claim if tied.size == 1 { not @has_rival(@rules.key_at(tied[0]), trail, parts) }
+  claim if tied.size > 1 {
+    every name, _ in @rules { @has_rival(name, trail, parts) }
+  }
+
+  prove every tier: Int {
+    if @is_lowest(tier, branches) and @settles(tied, tier, branches) {
+      @is_turn_of(tied, trail, parts)
+    }
+  } by {
+    @turn_by_position(tied, tier, branches, used, trail)
+  }
+
+  prove @is_turn_of(tied, trail, parts)
+  if tied.size > 1 {
+    prove @may_go_next(@rules.key_at(tied[0]), trail, parts)
+    prove @may_go_next(@rules.key_at(tied[1]), trail, parts)
+  }
+}
