@@ -64,6 +64,13 @@ proof fn Rulebook.lawful_is_harmless(self, proposed: Event<K, T>, progress: Prog
   claim @is_harmless(proposed, progress)
 
   @trail_is_harmless(proposed, progress.steps())
+  @trail_never_comes_back(proposed, progress.steps())
+  @trail_never_picks(proposed, progress.steps())
+  match progress {
+    :done(outcome) => @outcome_charges_fairly(proposed, outcome)
+    :paused(pause) => @pause_is_worth_asking(pause)
+  }
+
   if is_never_split(progress.steps()) {
     @unsplit_has_no_repeats(proposed, progress.steps())
     pigeonhole(progress.steps(), step => step.rule, @rules.keys())
@@ -104,4 +111,232 @@ proof fn Rulebook.ignored_has_no_trail(self, proposed: Event<K, T>, trail: [Step
   decreases trail.size
 
   if trail.size > 0 { @ignored_has_no_trail(proposed, trail[..trail.size - 1]) }
+}
+
+// A step adds its own rule to the past of the events that it makes, and takes none away.
+proof fn Rule.past_only_grows(self, name: Str, count: Int, parts: [Lineage<K, T>], other: Text) {
+  spec after = @applied_to(name, count, parts)
+  claim if every part in parts { part.applied.has(other) } {
+    every part in after { part.applied.has(other) }
+  }
+
+  claim if other != name and every part in parts { not part.applied.has(other) } {
+    every part in after { not part.applied.has(other) }
+  }
+
+  decreases parts.size
+
+  if parts.size > 0 {
+    @past_only_grows(name, count, parts[..parts.size - 1], other)
+  }
+}
+
+proof fn Rule.marks_all(self, name: Text, count: Int, parts: [Lineage<K, T>]) {
+  require count >= parts.size, every part in parts { @fits(name, part) }
+  claim every part in @applied_to(name, count, parts) { part.applied.has(name) }
+  decreases parts.size
+
+  if parts.size > 0 {
+    @marks_all(name, count, parts[..parts.size - 1])
+    prove @fitting(name, parts[..parts.size - 1]).size < count
+  }
+}
+
+proof fn Rulebook.all_carry_its_name(self, proposed: Event<K, T>, trail: [Step<K, T>], at: Int) {
+  require @allows(proposed, trail), changed_all(trail, at)
+  claim every part in @parts_after(proposed, trail) { part.applied.has(trail[at].rule) }
+  decreases trail.size
+
+  step = trail[trail.size - 1]
+  earlier = trail[..trail.size - 1]
+  parts = @parts_after(proposed, earlier)
+  rule = @rules[step.rule]
+  if at < earlier.size {
+    @all_carry_its_name(proposed, earlier, at)
+    rule.past_only_grows(step.rule, step.changes.size, parts, trail[at].rule)
+  } else {
+    @trail_is_harmless(proposed, earlier)
+    prove any part in parts { rule.fits(step.rule, part) }
+    prove rule.fitting(step.rule, parts).size >= 1
+    prove step.changes.size >= 1
+    prove step.changes.size >= parts.size
+    prove parts.filter(part => rule.fits(step.rule, part)).size >= parts.size
+    count_range(parts, part => not rule.fits(step.rule, part))
+    rule.marks_all(step.rule, step.changes.size, parts)
+  }
+}
+
+proof fn Rulebook.trail_never_comes_back(self, proposed: Event<K, T>, trail: [Step<K, T>]) {
+  require @allows(proposed, trail)
+  claim never_comes_back(trail)
+  decreases trail.size
+
+  if trail.last() is some(step) {
+    earlier = trail[..trail.size - 1]
+    @trail_never_comes_back(proposed, earlier)
+    prove every at in 0..earlier.size { changed_all(trail, at) == changed_all(earlier, at) }
+    prove every at in 0..earlier.size {
+      if changed_all(earlier, at) { earlier[at].rule != step.rule }
+    } by {
+      @all_carry_its_name(proposed, earlier, at)
+    }
+  }
+}
+
+proof fn Rulebook.unused_has_no_past(self, proposed: Event<K, T>, trail: [Step<K, T>], name: Text) {
+  require @allows(proposed, trail), every step in trail { step.rule != name }
+  claim uses_of(name, trail) == 0
+  claim every part in @parts_after(proposed, trail) { not part.applied.has(name) }
+  decreases trail.size
+
+  if trail.last() is some(step) {
+    earlier = trail[..trail.size - 1]
+    @unused_has_no_past(proposed, earlier, name)
+    @rules[step.rule].past_only_grows(
+      step.rule,
+      step.changes.size,
+      @parts_after(proposed, earlier),
+      name,
+    )
+  }
+}
+
+proof fn Rulebook.unasked_is_alone(self, name: Str, trail: [Step<K, T>], parts: [Lineage<K, T>]) {
+  require @may_go_next(name, trail, parts), not @has_rival(name, trail, parts)
+  claim @is_alone(name, trail, parts)
+
+  if not @is_alone(name, trail, parts) {
+    prove every other, _ in @rules {
+      @may_go_next(other, trail, parts) == @is_foremost(other, trail, parts)
+    }
+  }
+}
+
+proof fn Rulebook.step_robs_no_rule(
+  self,
+  proposed: Event<K, T>,
+  trail: [Step<K, T>],
+  step: Step<K, T>,
+) {
+  spec parts = @parts_after(proposed, trail)
+
+  require @allows(proposed, trail), @is_in_turn(step, trail, parts), not step.was_chosen
+  require @rules[step.rule].explains(step, trail, parts)
+
+  claim @robs_no_rule(step, trail)
+
+  rule = @rules[step.rule]
+  @unasked_is_alone(step.rule, trail, parts)
+  prove every i, change in step.changes { change.before == rule.fitting(step.rule, parts)[i] }
+  prove every change in step.changes {
+    any part in parts {
+      part.event == change.before and @is_open(step.rule, trail, part)
+    }
+  }
+
+  prove every name, other in @rules {
+    if name != step.rule
+        and other.tier == rule.tier
+        and other.charges != 0
+        and every each in trail { each.rule != name } {
+      every part in parts {
+        not (@is_open(step.rule, trail, part) and other.when.covers(part.event))
+      }
+    }
+  } by {
+    @unused_has_no_past(proposed, trail, name)
+    prove every part in parts { @is_open(name, trail, part) == other.when.covers(part.event) }
+    if @is_ready(name, trail, parts) { prove @is_foremost(name, trail, parts) }
+  }
+}
+
+proof fn Rulebook.trail_never_picks(self, proposed: Event<K, T>, trail: [Step<K, T>]) {
+  require @allows(proposed, trail)
+  claim @never_picks(trail)
+  decreases trail.size
+
+  if trail.last() is some(step) {
+    earlier = trail[..trail.size - 1]
+    @trail_never_picks(proposed, earlier)
+    if not step.was_chosen { @step_robs_no_rule(proposed, earlier, step) }
+    prove every at in 0..earlier.size { trail[..at] == earlier[..at] }
+  }
+}
+
+proof fn Rulebook.uses_are_limited(self, proposed: Event<K, T>, trail: [Step<K, T>], name: Text) {
+  require @allows(proposed, trail)
+  claim if @rules.get(name) is some(rule) and rule.charges is some(limit) {
+    uses_of(name, trail) <= limit
+  }
+
+  decreases trail.size
+
+  if trail.size > 0 { @uses_are_limited(proposed, trail[..trail.size - 1], name) }
+}
+
+proof fn Rulebook.outcome_charges_fairly(self, proposed: Event<K, T>, outcome: Outcome<K, T>) {
+  require @is_lawful(proposed, :done(outcome))
+  claim @charges_fairly(outcome)
+
+  prove every name, rule in @rules {
+    outcome.spent.count_of(name)
+        == (if @has_limit(name) { uses_of(name, outcome.trail) } else { 0 })
+      and if rule.charges is some(limit) { uses_of(name, outcome.trail) <= limit }
+  } by {
+    @spent_counts_uses(outcome.trail, name)
+    @uses_are_limited(proposed, outcome.trail, name)
+  }
+}
+
+proof fn Rulebook.pause_is_worth_asking(self, pause: Pause<K, T>) {
+  require @would_ask(pause)
+  claim @is_worth_asking(pause)
+
+  trail = pause.trail
+  parts = @parts_after(pause.proposed, trail)
+  @trail_is_harmless(pause.proposed, trail)
+
+  // If any rule were alone, only one could go next.
+  prove @may_go_next(pause.options[0], trail, parts)
+    and @may_go_next(pause.options[1], trail, parts)
+  prove @is_before(pause.options[0], pause.options[1])
+  prove every name, _ in @rules { not @is_alone(name, trail, parts) }
+  prove every name, _ in @rules { @is_foremost(name, trail, parts) == pause.options.has(name) }
+  prove every name in pause.options {
+    any other in pause.options { other != name and @both_match(name, other, pause.events) }
+  } by {
+    @contender_has_match(name, pause, parts)
+  }
+}
+
+proof fn Rulebook.contender_has_match(
+  self,
+  name: Text,
+  pause: Pause<K, T>,
+  parts: [Lineage<K, T>],
+) {
+  spec trail = pause.trail
+
+  require @is_foremost(name, trail, parts), not @is_alone(name, trail, parts)
+  require pause.events == parts.map(part => part.event)
+  require every other, _ in @rules {
+    if @is_foremost(other, trail, parts) { pause.options.has(other) }
+  }
+
+  claim any other in pause.options { other != name and @both_match(name, other, pause.events) }
+
+  prove every other, _ in @rules {
+    every at, part in parts {
+      if @is_foremost(other, trail, parts)
+          and @is_open(name, trail, part)
+          and @is_open(other, trail, part) {
+        @both_match(name, other, pause.events)
+      }
+    }
+  } by {
+    prove pause.events[at] == part.event
+    prove @rules[name].tier == @rules[other].tier
+    prove @rules[name].when.matches(pause.events[at])
+      and @rules[other].when.matches(pause.events[at])
+  }
 }

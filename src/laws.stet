@@ -371,5 +371,71 @@ spec fn Rulebook.is_harmless(self, proposed: Event<K, T>, progress: Progress<K, 
     and (if is_never_split(progress.steps()) {
       progress.steps().all_distinct(step => step.rule) and progress.steps().size <= @rules.size
     })
-    and if progress is :paused(pause) { pause.options.all_distinct(name => name) }
+    and never_comes_back(progress.steps())
+    and @never_picks(progress.steps())
+    and match progress {
+      :done(outcome) => @charges_fairly(outcome)
+      :paused(pause) => pause.options.all_distinct(name => name) and @is_worth_asking(pause)
+    }
+}
+
+// Once a rule has changed all the events that there were, everything is derived from its work, so
+// it's never in the trail again.
+spec fn never_comes_back<K: Owned + Copy + Equal, T: Owned + Copy + Equal>(
+  trail: [Step<K, T>],
+) -> Bool {
+  every j in 0..trail.size {
+    every i in 0..j {
+      if changed_all(trail, i) { trail[i].rule != trail[j].rule }
+    }
+  }
+}
+
+spec fn changed_all<K: Owned + Copy + Equal, T: Owned + Copy + Equal>(
+  trail: [Step<K, T>],
+  at: Int,
+) -> Bool {
+  0 <= at < trail.size and (at == 0 or trail[at].changes.size == trail[at - 1].events.size)
+}
+
+// No step takes an event unasked from a rule of the same tier that's yet to have a turn.
+spec fn Rulebook.never_picks(self, trail: [Step<K, T>]) -> Bool {
+  every at, step in trail { step.was_chosen or @robs_no_rule(step, trail[..at]) }
+}
+
+spec fn Rulebook.robs_no_rule(self, step: Step<K, T>, earlier: [Step<K, T>]) -> Bool {
+  @rules.get(step.rule) is some(rule) and every name, other in @rules {
+    name == step.rule
+      or other.tier != rule.tier
+      or other.charges == 0
+      or (any each in earlier { each.rule == name })
+      or every change in step.changes { not other.when.matches(change.before) }
+  }
+}
+
+// A rule with a limit is listed as spent once for each change that it made, and had that many
+// charges. No other rule is listed.
+spec fn Rulebook.charges_fairly(self, outcome: Outcome<K, T>) -> Bool {
+  every name, rule in @rules {
+    changes = outcome.trail.sum(step => if step.rule == name { step.changes.size } else { 0 })
+    if rule.charges is some(limit) {
+      outcome.spent.count_of(name) == changes and changes <= limit
+    } else {
+      outcome.spent.count_of(name) == 0
+    }
+  }
+}
+
+// Each option matches one of the pause's events that another option of its tier matches too.
+spec fn Rulebook.is_worth_asking(self, pause: Pause<K, T>) -> Bool {
+  every name in pause.options {
+    any other in pause.options { other != name and @both_match(name, other, pause.events) }
+  }
+}
+
+spec fn Rulebook.both_match(self, first: Str, second: Str, events: [Event<K, T>]) -> Bool {
+  @rules.get(first) is some(a)
+    and @rules.get(second) is some(b)
+    and a.tier == b.tier
+    and any event in events { a.when.matches(event) and b.when.matches(event) }
 }
