@@ -95,13 +95,7 @@ proof fn Rulebook.unsplit_has_no_repeats(self, proposed: Event<K, T>, trail: [St
   if trail.last() is some(step) {
     earlier = trail[..trail.size - 1]
     @unsplit_has_no_repeats(proposed, earlier)
-    before = @parts_after(proposed, earlier)
-    rule = @rules[step.rule]
-    prove before.size == 1 and @is_open(step.rule, earlier, before[0])
-    prove rule.fitting(step.rule, before) == [before[0].event]
     prove step.changes.size == 1
-    prove parts
-      == with_past(rule.instead.outcome_of(before[0].event), before[0].applied + [step.rule])
   }
 }
 
@@ -136,10 +130,7 @@ proof fn Rule.marks_all(self, name: Text, count: Int, parts: [Lineage<K, T>]) {
   claim every part in @applied_to(name, count, parts) { part.applied.has(name) }
   decreases parts.size
 
-  if parts.size > 0 {
-    @marks_all(name, count, parts[..parts.size - 1])
-    prove @fitting(name, parts[..parts.size - 1]).size < count
-  }
+  if parts.size > 0 { @marks_all(name, count, parts[..parts.size - 1]) }
 }
 
 proof fn Rulebook.all_carry_its_name(self, proposed: Event<K, T>, trail: [Step<K, T>], at: Int) {
@@ -156,12 +147,7 @@ proof fn Rulebook.all_carry_its_name(self, proposed: Event<K, T>, trail: [Step<K
     rule.past_only_grows(step.rule, step.changes.size, parts, trail[at].rule)
   } else {
     @trail_is_harmless(proposed, earlier)
-    prove any part in parts { rule.fits(step.rule, part) }
-    prove rule.fitting(step.rule, parts).size >= 1
     prove step.changes.size >= 1
-    prove step.changes.size >= parts.size
-    prove parts.filter(part => rule.fits(step.rule, part)).size >= parts.size
-    count_range(parts, part => not rule.fits(step.rule, part))
     rule.marks_all(step.rule, step.changes.size, parts)
   }
 }
@@ -174,7 +160,6 @@ proof fn Rulebook.trail_never_comes_back(self, proposed: Event<K, T>, trail: [St
   if trail.last() is some(step) {
     earlier = trail[..trail.size - 1]
     @trail_never_comes_back(proposed, earlier)
-    prove every at in 0..earlier.size { changed_all(trail, at) == changed_all(earlier, at) }
     prove every at in 0..earlier.size {
       if changed_all(earlier, at) { earlier[at].rule != step.rule }
     } by {
@@ -204,12 +189,6 @@ proof fn Rulebook.unused_has_no_past(self, proposed: Event<K, T>, trail: [Step<K
 proof fn Rulebook.unasked_is_alone(self, name: Str, trail: [Step<K, T>], parts: [Lineage<K, T>]) {
   require @may_go_next(name, trail, parts), not @has_rival(name, trail, parts)
   claim @is_alone(name, trail, parts)
-
-  if not @is_alone(name, trail, parts) {
-    prove every other, _ in @rules {
-      @may_go_next(other, trail, parts) == @is_foremost(other, trail, parts)
-    }
-  }
 }
 
 proof fn Rulebook.step_robs_no_rule(
@@ -245,8 +224,6 @@ proof fn Rulebook.step_robs_no_rule(
     }
   } by {
     @unused_has_no_past(proposed, trail, name)
-    prove every part in parts { @is_open(name, trail, part) == other.when.covers(part.event) }
-    if @is_ready(name, trail, parts) { prove @is_foremost(name, trail, parts) }
   }
 }
 
@@ -259,7 +236,6 @@ proof fn Rulebook.trail_never_picks(self, proposed: Event<K, T>, trail: [Step<K,
     earlier = trail[..trail.size - 1]
     @trail_never_picks(proposed, earlier)
     if not step.was_chosen { @step_robs_no_rule(proposed, earlier, step) }
-    prove every at in 0..earlier.size { trail[..at] == earlier[..at] }
   }
 }
 
@@ -299,9 +275,7 @@ proof fn Rulebook.pause_is_worth_asking(self, pause: Pause<K, T>) {
   // If any rule were alone, only one could go next.
   prove @may_go_next(pause.options[0], trail, parts)
     and @may_go_next(pause.options[1], trail, parts)
-  prove @is_before(pause.options[0], pause.options[1])
   prove every name, _ in @rules { not @is_alone(name, trail, parts) }
-  prove every name, _ in @rules { @is_foremost(name, trail, parts) == pause.options.has(name) }
   prove every name in pause.options {
     any other in pause.options { other != name and @both_match(name, other, pause.events) }
   } by {
@@ -324,19 +298,4 @@ proof fn Rulebook.contender_has_match(
   }
 
   claim any other in pause.options { other != name and @both_match(name, other, pause.events) }
-
-  prove every other, _ in @rules {
-    every at, part in parts {
-      if @is_foremost(other, trail, parts)
-          and @is_open(name, trail, part)
-          and @is_open(other, trail, part) {
-        @both_match(name, other, pause.events)
-      }
-    }
-  } by {
-    prove pause.events[at] == part.event
-    prove @rules[name].tier == @rules[other].tier
-    prove @rules[name].when.matches(pause.events[at])
-      and @rules[other].when.matches(pause.events[at])
-  }
 }

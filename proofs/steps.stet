@@ -14,19 +14,12 @@ spec fn Rule.yield_of(self, events: [Event<K, T>]) -> Int {
   events.sum(event => @instead.outcome_of(event).size)
 }
 
-proof fn Formula.never_falls(self, smaller: Amount, larger: Amount) {
-  require smaller <= larger
-  claim @value_at(smaller) <= @value_at(larger)
-}
-
 proof fn Effect.larger_overflows(self, smaller: Event<K, T>, larger: Event<K, T>) {
   claim if smaller.amount <= larger.amount and @overflows(smaller) { @overflows(larger) }
 
   if smaller.amount <= larger.amount {
     prove every formula: Formula {
       formula.value_at(smaller.amount) <= formula.value_at(larger.amount)
-    } by {
-      formula.never_falls(smaller.amount, larger.amount)
     }
   }
 }
@@ -40,10 +33,7 @@ proof fn Rule.fitting_goes_on(self, name: Str, branches: [Branch<K, T>], at: Int
     == if @fits(name, branches[at].lineage()) { before + [branches[at].event] } else { before }
   claim after.is_prefix_of(@fitting(name, lineages(branches)))
 
-  prove lineages(branches[..at + 1]) == lineages(branches[..at]) + [branches[at].lineage()]
   prove lineages(branches) == lineages(branches[..at + 1]) + lineages(branches[at + 1..])
-  @fitting_joins(name, lineages(branches[..at]), [branches[at].lineage()])
-  @fitting_joins(name, lineages(branches[..at + 1]), lineages(branches[at + 1..]))
 }
 
 proof fn Rule.fitting_joins(self, name: Str, a: [Lineage<K, T>], b: [Lineage<K, T>]) {
@@ -62,8 +52,6 @@ proof fn Rule.applying_goes_on(self, name: Str, count: Int, branches: [Branch<K,
       } else {
         [part]
       }
-
-  prove lineages(branches[..at + 1]) == earlier + [part]
 }
 
 // A step leaves the events that it didn't change, and what it made of the others.
@@ -96,10 +84,6 @@ proof fn Rulebook.same_rules_go_on(self, before: BitSet, after: BitSet, names: [
   require at < @rules.size, @has_same_rules(before, names)
   require every i in 0..@rules.size { after.has(i) == (i == at or before.has(i)) }
   claim @has_same_rules(after, names + [@rules.key_at(at)])
-
-  prove every i in 0..@rules.size {
-    (names + [@rules.key_at(at)]).has(@rules.key_at(i)) == (i == at or names.has(@rules.key_at(i)))
-  }
 }
 
 // Using a rule's charges makes no difference to a branch that it doesn't fit.
@@ -152,8 +136,6 @@ proof fn Rulebook.trail_goes_on(
     == @rules[step.rule].applied_to(step.rule, step.changes.size, parts)
 
   claim @spent_in(trail + [step]) == @spent_in(trail) + @spent_by(step)
-
-  prove (trail + [step])[..trail.size] == trail
 }
 
 // A rule with a limit is listed once for each event that it applied to, and no other is listed.
@@ -164,9 +146,6 @@ proof fn Rulebook.spent_counts_uses(self, trail: [Step<K, T>], name: Text) {
   if trail.last() is some(step) {
     earlier = trail[..trail.size - 1]
     @spent_counts_uses(earlier, name)
-    names = step.changes.map(_ => step.rule)
-    prove names.count_of(name) == if step.rule == name { names.size } else { 0 }
-    prove @spent_in(trail) == @spent_in(earlier) + @spent_by(step)
   }
 }
 

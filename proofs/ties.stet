@@ -105,13 +105,6 @@ spec fn Rulebook.settles(self, tied: [Size], tier: Int, branches: [Branch<K, T>]
   }
 }
 
-proof fn Rulebook.open_is_able(self, used: [Size], trail: [Step<K, T>], part: Lineage<K, T>) {
-  require @are_counted(used, trail)
-  claim every at in 0..@rules.size {
-    @is_open(@rules.key_at(at), trail, part) == @is_able(at, part, used)
-  }
-}
-
 // In the lowest tier, the rules that are open to a branch are its next rules.
 proof fn Rulebook.next_is_open(
   self,
@@ -127,8 +120,6 @@ proof fn Rulebook.next_is_open(
   spec is_open = @is_open(@rules.key_at(at), trail, branch.lineage())
   claim if is_open { tier <= @tier_at(at) and branch.next.size > 0 }
   claim (is_open and @tier_at(at) == tier) == (@tier_of(branch) == tier and branch.next.has(at))
-
-  @open_is_able(used, trail, branch.lineage())
 }
 
 spec fn Rulebook.is_tracked(
@@ -161,20 +152,15 @@ proof fn Rulebook.ready_by_position(
     }
   }
 
-  prove is_ready == any branch in branches { @is_open(@rules.key_at(at), trail, branch.lineage()) }
   prove every branch in branches {
     is_open = @is_open(@rules.key_at(at), trail, branch.lineage())
     (if is_open { tier <= @tier_at(at) and branch.next.size > 0 })
       and (is_open and @tier_at(at) == tier) == (@tier_of(branch) == tier and branch.next.has(at))
-  } by {
-    @next_is_open(branch, tier, used, trail, at)
   }
 
   if is_ready {
-    prove any branch in branches { @tier_of(branch) == tier and branch.next.size > 0 }
     if branches.first_where(branch => @tier_of(branch) == tier and branch.next.size > 0)
         is some(branch) {
-      prove branch.next[0] < @rules.size
       prove @has_alone(branch.next[0], tier, branches) or @contends(branch.next[0], tier, branches)
     }
   }
@@ -238,19 +224,15 @@ proof fn Rulebook.alone_by_position(
   claim @is_alone(name, trail, parts) == @is_lone(at, tier, branches)
 
   @foremost_by_position(tier, branches, used, trail)
+
+  // A rule that contends for a branch shares it with one of that branch's first two rules.
   if branches.find_where(b => @tier_of(b) == tier and b.next.size > 1 and b.next.has(at))
       is some(i) {
     other = if branches[i].next[0] == at { branches[i].next[1] } else { branches[i].next[0] }
     prove @is_up_to_date(branches[i], used)
     prove other != at and other < @rules.size and branches[i].next.has(other)
-    @next_is_open(branches[i], tier, used, trail, at)
     @next_is_open(branches[i], tier, used, trail, other)
-    prove @contends(other, tier, branches) and @contends(at, tier, branches)
-    prove @is_foremost(@rules.key_at(other), trail, parts)
-    prove @is_open(name, trail, parts[i]) and @is_open(@rules.key_at(other), trail, parts[i])
-    prove not @is_alone(name, trail, parts)
   } else if @is_foremost(name, trail, parts) {
-    prove not @contends(at, tier, branches)
     prove every other in 0..@rules.size {
       every i in 0..parts.size {
         if other != at and @is_foremost(@rules.key_at(other), trail, parts) {
@@ -259,10 +241,7 @@ proof fn Rulebook.alone_by_position(
       }
     } by {
       @next_is_open(branches[i], tier, used, trail, at)
-      @next_is_open(branches[i], tier, used, trail, other)
     }
-
-    prove @is_alone(name, trail, parts)
   }
 }
 
@@ -350,8 +329,7 @@ proof fn Rulebook.ties_by_name(
   }
 
   prove @is_turn_of(tied, trail, parts)
-  if tied.size > 1 {
-    prove @may_go_next(@rules.key_at(tied[0]), trail, parts)
-    prove @may_go_next(@rules.key_at(tied[1]), trail, parts)
-  }
+
+  // The first two are each other's rivals, and one of them is any other rule's.
+  if tied.size > 1 { prove @may_go_next(@rules.key_at(tied[1]), trail, parts) }
 }

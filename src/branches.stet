@@ -142,7 +142,6 @@ fn Rulebook.events_reached(
   var events = List<Event<K, T>>()
   for done, branch in branches {
     invariant events == rule.fitting(@rules.key_at(at), lineages(branches[..done]))
-    invariant if rule.charges is some(limit) { used[at] + events.size <= limit }
 
     proof rule.fitting_goes_on(@rules.key_at(at), branches, done)
     if rule.charges == used[at] + events.size { break }
@@ -179,7 +178,6 @@ fn Rulebook.branches_after(
   for done, branch in take branches {
     invariant suited == rule.fitting(name, lineages(all[..done])).size and suited <= done
     invariant lineages(after) == rule.applied_to(name, changes.size, lineages(all[..done]))
-    invariant @are_up_to_date(after, used)
 
     proof rule.fitting_goes_on(name, all, done)
     proof rule.applying_goes_on(name, changes.size, all, done)
@@ -224,7 +222,6 @@ fn Rulebook.add_derived(
   proof @same_rules_go_on((old parent).applied, applied, (old parent).applied_names, at)
   for done, event in events {
     invariant lineages(branches) == lineages(old branches) + with_past(events[..done], names)
-    invariant @are_up_to_date(branches, used)
 
     branches.push(@new_branch(event, applied, proof_only(names), used))
   }

@@ -166,6 +166,8 @@ fn Rulebook.take_step(
   if trail.size >= max_steps { fail :too_many(name) }
 
   if rule.charges is not none { used[at] += changes.size }
+
+  // Only the branches that this rule fits need their next rules found again.
   proof @others_stay_up_to_date(at, branches, old used, used)
   branches = @branches_after(at, changes, branches, used)
   step = Step { rule: name, was_chosen, changes, events: branches.map(branch => branch.event) }
