@@ -123,3 +123,27 @@ test "a book and a pause can be saved, and resumed later" {
   var game = json.decode<SavedGame>(text)
   expect done(game.book.resume(game.pause, "fury")).events == [blow("knight", 8)]
 }
+
+// A pause after a split, as it was saved when one charge covered every part.
+const older_game: List<Text> = [
+  `{"book":{"rules":{"guard":{"when":{"kinds":"anything","targets":"anything","at_least":0,`,
+  `"at_most":9223372036854775807},"instead":{"split":[{"target":"squire",`,
+  `"amount":{"up_to":3}}]},"tier":-1},"fury":{"when":{"kinds":"anything",`,
+  `"targets":"anything","at_least":0,"at_most":9223372036854775807},`,
+  `"instead":{"alter":{"times":2}},"tier":0,"charges":1},"armor":{"when":{"kinds":"anything",`,
+  `"targets":"anything","at_least":0,"at_most":9223372036854775807},`,
+  `"instead":{"alter":{"minus":1}},"tier":0}}},"pause":{"proposed":{"kind":"damage",`,
+  `"target":"knight","amount":5},"trail":[{"rule":"guard","was_chosen":false,`,
+  `"changes":[{"before":{"kind":"damage","target":"knight","amount":5},`,
+  `"after":[{"kind":"damage","target":"squire","amount":3},{"kind":"damage",`,
+  `"target":"knight","amount":2}]}],"events":[{"kind":"damage","target":"squire","amount":3},`,
+  `{"kind":"damage","target":"knight","amount":2}]}],"events":[{"kind":"damage",`,
+  `"target":"squire","amount":3},{"kind":"damage","target":"knight","amount":2}],`,
+  `"options":["fury","armor"]}}`,
+]
+
+test "a game that an earlier version saved still resumes, under today's rules" {
+  var game = json.decode<SavedGame>(older_game.join(""))
+  outcome = done(game.book.resume(game.pause, "fury"))
+  expect outcome.events == [blow("squire", 5), blow("knight", 1)] and outcome.spent == ["fury"]
+}

@@ -1,0 +1,51 @@
+// Runs the largest resolutions through a built program.
+
+import instead { Effect, Event, Outcome, Part, Pattern, Rule, Rulebook }
+
+type Book = Rulebook<Text, Text>
+
+fn on(target: Str, instead: Effect<Text, Text>) -> Rule<Text, Text> {
+  Rule { when: Pattern { targets: :only([target]) }, instead }
+}
+
+fn blast_on(units: Size) -> Book {
+  var book = Book {}
+  book.add("blast", on("army", :replace(List.filled_by(units, n => Part { target: "unit {n}" }))))
+  book
+}
+
+fn resolve(edit book: Book) -> Outcome<Text, Text> {
+  progress = book.resolve(Event { kind: "damage", target: "army", amount: 5 })
+  :done(outcome) = progress else panic("it paused")
+  outcome
+}
+
+fn armored_units_take_under_a_second() {
+  var book = blast_on(1000)
+  for n in 0..1000 { book.add("armor {n}", on("unit {n}", :alter(:minus(1)))) }
+
+  start = Clock.monotonic()
+  outcome = resolve(edit book)
+  elapsed = Clock.monotonic() - start
+  Console.print("1,000 units with their own armor took {elapsed}")
+  if outcome.trail.size != 1001 or outcome.events.count(event => event.amount == 4) != 1000 {
+    panic("each unit should take 4, in 1,001 steps")
+  }
+
+  if elapsed >= 1s { panic("it should take under a second") }
+}
+
+fn the_most_events_each_cost_a_charge() {
+  var book = blast_on(100_000)
+  book.add("ward", Rule { when: Pattern {}, instead: :prevent, tier: 1, charges: 99_999 })
+  outcome = resolve(edit book)
+  if outcome.events.map(event => event.target) != ["unit 99999"]
+      or book.rules["ward"].charges != 0 {
+    panic("the ward should run out just before the last unit")
+  }
+}
+
+fn main() {
+  armored_units_take_under_a_second()
+  the_most_events_each_cost_a_charge()
+}
