@@ -355,9 +355,9 @@ spec fn is_never_split<K: Owned + Copy + Equal, T: Owned + Copy + Equal>(
   every step in trail { step.events.size <= 1 }
 }
 
-// What must never happen to a caller. It uses none of the laws or meanings, so that it would catch
-// a mistake that they shared with the code. Each resume makes the trail longer, so the limit on its
-// size also ends a run of pauses.
+// What must never happen to a caller. It uses none of the laws, and of the meanings only what a
+// pattern covers, so that it would catch a mistake that they shared with the code. Each resume
+// makes the trail longer, so the limit on its size also ends a run of pauses.
 spec fn Rulebook.is_harmless(self, proposed: Event<K, T>, progress: Progress<K, T>) -> Bool {
   events: [Event<K, T>] = match progress {
     :done(outcome) => outcome.events
@@ -409,7 +409,7 @@ spec fn Rulebook.robs_no_rule(self, step: Step<K, T>, earlier: [Step<K, T>]) -> 
       or other.tier != rule.tier
       or other.charges == 0
       or (any each in earlier { each.rule == name })
-      or every change in step.changes { not other.when.matches(change.before) }
+      or every change in step.changes { not other.when.covers(change.before) }
   }
 }
 
@@ -437,5 +437,5 @@ spec fn Rulebook.both_match(self, first: Str, second: Str, events: [Event<K, T>]
   @rules.get(first) is some(a)
     and @rules.get(second) is some(b)
     and a.tier == b.tier
-    and any event in events { a.when.matches(event) and b.when.matches(event) }
+    and any event in events { a.when.covers(event) and b.when.covers(event) }
 }
