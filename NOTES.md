@@ -1,7 +1,10 @@
 # Notes
 
 ## Open questions about the spec
-None.
+- **Should the limit also bound a trail's memory?** We limit events and steps apart, as the ticket
+  asked. But each step keeps all the events, so a blast on 10,000 units that each have their own
+  armor is within both limits, and takes 9 GB. Curing that needs a limit on the two multiplied, or a
+  Step that doesn't hold all the events.
 
 ## Rules that must always hold
 A rule is *open* to an event if it matches it, has a charge left if it needs one, and has applied

@@ -48,7 +48,7 @@ one panics.
 | `when` | The events that it matches: `kinds` and `targets`, each `:only([…])` or `:all_but([…])`, and amounts from `at_least` to `at_most`. What you leave out matches anything. |
 | `instead` | Its effect, from the next table. |
 | `tier` | Lower tiers go first. The default is 0. |
-| `charges` | How many more times it can apply. The default is no limit. |
+| `charges` | How many more events it can apply to. The default is no limit. |
 
 | Effect | What happens instead |
 |-|-|
@@ -61,8 +61,23 @@ one panics.
 A `Part` may give a new `kind`, a new `target` and a formula for its `amount`. So
 `:split([Part { target: "squire", amount: :up_to(3) }])` has the squire take the first 3.
 
-**A rule applies at most once in a resolution.** After a split, that one application changes every
-part that the rule matches just then, for one charge.
+## How an event resolves
+
+**Each part of a split is an event of its own.** A rule is *open* to an event if it matches it, has
+a charge left if it needs one, and has applied neither to that event nor to any that it was derived
+from. So a rule may be in a trail several times, for different parts. A resolution is done when no
+rule is open to any event.
+
+**Each event costs a charge.** A step is one rule. It changes the events that it's open to, in the
+list's order, and leaves the rest alone once its charges run out. Charges used earlier in the
+resolution count as gone. `outcome.spent` names a rule once for each charge, in order.
+
+**Rules tie only over the same event.** Take the rules that are open to some event, in the lowest
+tier that has any. The earliest in the book that shares none of its events with another of them goes
+next, unasked. If each shares an event with another, there's a pause, which offers them all.
+
+So where charges are too few for all the parts, the order of the book and of the list can decide who
+gets them.
 
 ## Calls
 
@@ -73,7 +88,9 @@ part that the rule matches just then, for one charge.
 | `book.resume(pause, name)` | Carries on with that rule next, and returns the same way. It fails with `:not_offered` for a name that isn't in `pause.options`. |
 | `book.preview(event)`, `book.preview_choice(pause, name)` | Return what `resolve` and `resume` would, and never spend. |
 
-The last four fail with `:too_large` if an amount wouldn't fit in an Int.
+The last four fail with `:too_large` if an amount wouldn't fit in an Int. They fail with `:too_many`
+if a step would leave more than 100,000 events, or make the trail longer than 100,000 steps. Both
+name the step's rule, and a step that does both is `:too_large`.
 
 A book and a pause are plain data, which you can copy or save. A pause reserves no charges, so you
 can drop it, or resolve other events while it waits. If the book has changed so that it would no
@@ -83,32 +100,43 @@ The book doesn't remember pauses, so finishing one twice is like proposing its e
 Keep the rules in order when you save a book. Two books that differ only in their order are `==`,
 but they list a tie's options differently, so a pause from one can be stale in the other.
 
-Each step checks every rule against the events that it changed, and keeps a copy of all the events.
+Each step checks every rule against the events that it made, and keeps a copy of all the events.
 Each choice replays the steps before it. So these take about:
 
 | Resolving | Time |
 |-|-|
-| Five steps among 10,000 rules | 0.3 ms |
-| Every choice among 100 rules that tie, or 1,000 | 10 ms, or 4 s |
-| Every choice for 100 parts that each have their own rule, all tied, or 400, or 1,000 | 50 ms, or 5 s, or 75 s |
-| 2,000 parts that each have their own rule, in tiers that leave no tie | 0.2 s |
+| Five steps among 10,000 rules | 0.2 ms |
+| Every choice among 100 rules that tie, or 1,000 | 4 ms, or 2 s |
+| 400 parts that each have their own rule, or 1,000, or 2,000 | 5 ms, or 70 ms, or 0.2 to 0.4 s |
+| Every choice for 100 parts that each have two rules that tie, or 400 | 0.1 s, or 10 s |
+| Every choice among 100 rules that tie, and each change all of 100 parts | 0.5 s |
+| 1,000 rules in different tiers that each change all of 1,000 parts | 1 s |
+| 16 rules that each double every event, to 65,536 | 30 ms |
+| A trail of 100,000 steps, with few events at a time | 0.1 s |
 
-Parts multiply, so 20 rules that each double every event make a million events, which take
-about 600 MB. Nothing limits that, so be careful with rules that strangers write.
+The limits count events and steps apart, but a trail's memory grows with the two multiplied. So
+1,000 parts that each have their own rule take about 100 MB, and 10,000 take 9 GB. Be careful with
+rules that strangers write.
 
 ## What's proved
 
 These hold for every book, event, pause and choice.
 
 **What a call returns**
-- Every call ends, without a panic, and no rule is in a trail twice. Each resume makes the trail
-  longer, and it's never longer than the book, so the pauses end too.
-- Each rule in the trail matched an event when it applied, had a charge if it needed one, and had no
-  such rule waiting in a lower tier. It's done only when no rule could still apply.
-- It pauses only at a tie, and offers exactly the rules that tie, once each, in the book's order.
-  Each tie in a trail was settled by the caller's choice.
+- Every call ends, without a panic, and leaves at most 100,000 events. Each resume makes the trail
+  longer, and it never has more than 100,000 steps, so the pauses end too.
+- No rule applies to an event that it has already changed, or to anything derived from that event.
+  So a rule that has changed all the events at once is never in the trail again. If an event is
+  never split, no rule is in its trail twice, and the trail is no longer than the book.
+- Each rule in the trail was open to an event when it applied, and no rule in a lower tier was open
+  to any. It's done only when no rule is open to any event.
+- A step is unasked just if its rule shares no event with another open rule of its tier, and then
+  it's the earliest such rule in the book. Every other step was the caller's choice.
+- It pauses only if each open rule of the lowest tier shares an event with another, and offers
+  exactly those, once each, in the book's order.
 - Each step follows from the one before: it puts its rule's effect in the place of the events that
-  match, and keeps the others. The last step leaves the events that are returned.
+  it's open to, in order, as far as its charges go, and keeps the others. The last step leaves the
+  events that are returned.
 - A resume keeps the trail that its pause showed, and its next step applies the chosen rule to the
   events that the pause showed.
 - None of the events that happen, or that a pause is waiting with, has an amount of 0.
@@ -127,11 +155,13 @@ These hold for every book, event, pause and choice.
 - A resume fails with `:stale` just if the book doesn't lead to that very pause. If it does, the
   resume fails with `:not_offered` just if the choice isn't one of the options.
 - Apart from that, a resolve or a resume succeeds, unless a rule whose turn has come would make an
-  amount that doesn't fit in an Int. Then it fails with `:too_large` and that rule's name.
+  amount that doesn't fit in an Int, or pass one of the two limits. Then it fails with that rule's
+  name: as `:too_large` if an amount doesn't fit, and otherwise as `:too_many`.
 
 **What changes the book**
-- A finished `resolve` or `resume` takes one charge from each limited rule in its trail, lists just
-  those as spent, and changes nothing else. One that pauses or fails changes nothing.
+- A finished `resolve` or `resume` takes one charge from a limited rule for each event that it
+  changed, which is never more than it had. It lists just those as spent, in order, and changes
+  nothing else. One that pauses or fails changes nothing.
 - `resolve` and `resume` return or fail as their previews do. A preview can't change the book at
   all, which the compiler checks.
 - `add` puts its rule last, unless the name is taken, when it fails and changes nothing. `remove`
@@ -139,6 +169,7 @@ These hold for every book, event, pause and choice.
 
 **Where the proofs stop**
 - They're checked with Text kinds and targets, and take every kind and target to be equal to itself.
+- They rely on the claims of Stet's own `bitset` library.
 - They assume that memory doesn't run out, and say nothing of how long a call takes.
 - They take a pause's word for the choices in its trail. One that's made by hand is accepted if the
   book could have led to it.
@@ -147,8 +178,9 @@ These hold for every book, event, pause and choice.
 
 - Other types of kind and target, including floats that are NaN.
 - Saving a book or a pause, and the wording of a problem.
-- Large cases: 2,000 redirects in a ring, 60 rules that tie, and 4,096 parts.
-- How much work a call takes when a hundred parts each have their own rules.
+- Large cases: 2,000 redirects in a ring, 60 rules that tie, and 100,000 events or steps.
+- How much work a call takes when a hundred or a thousand parts each have their own rules, and when
+  it refuses a step that would make billions of events.
 
 Beside the examples, the tests run random books, events and choices against a separate, plain model.
 Several pauses wait at once while the book changes, some are tampered with, some choices weren't
