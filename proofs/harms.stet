@@ -43,9 +43,9 @@ proof fn Rule.step_is_harmless(self, name: Str, count: Int, parts: [Lineage<K, T
 }
 
 proof fn Effect.is_harmless(self, event: Event<K, T>) {
-  claim every each in @outcome_of(event) { each.amount > 0 }
+  claim every each in @outcome_of(event, 0) { each.amount > 0 }
   claim if self is :split(_) | :redirect(_) {
-    @outcome_of(event).sum(each => each.amount) == event.amount
+    @outcome_of(event, 0).sum(each => each.amount) == event.amount
   }
 
   if self is :split(parts) {

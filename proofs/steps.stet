@@ -5,17 +5,17 @@ part of instead
 // These changes are the rule's effect on the first of these events.
 spec fn Rule.made(self, changes: [Change<K, T>], events: [Event<K, T>]) -> Bool {
   changes.size <= events.size and every i, change in changes {
-    change.before == events[i] and change.after == @instead.outcome_of(events[i])
+    change.before == events[i] and change.after == @instead.outcome_of(events[i], 0)
   }
 }
 
 // How many events the rule makes of these.
 spec fn Rule.yield_of(self, events: [Event<K, T>]) -> Int {
-  events.sum(event => @instead.outcome_of(event).size)
+  events.sum(event => @instead.outcome_of(event, 0).size)
 }
 
 proof fn Effect.larger_overflows(self, smaller: Event<K, T>, larger: Event<K, T>) {
-  claim if smaller.amount <= larger.amount and @overflows(smaller) { @overflows(larger) }
+  claim if smaller.amount <= larger.amount and @overflows(smaller, 0) { @overflows(larger, 0) }
 
   if smaller.amount <= larger.amount {
     prove every formula: Formula {
@@ -48,7 +48,7 @@ proof fn Rule.applying_goes_on(self, name: Str, count: Int, branches: [Branch<K,
   claim @applied_to(name, count, lineages(branches[..at + 1]))
     == @applied_to(name, count, earlier)
       + if @fits(name, part) and @fitting(name, earlier).size < count {
-        with_past(@instead.outcome_of(part.event), part.applied + [name])
+        with_past(@instead.outcome_of(part.event, 0), part.applied + [name])
       } else {
         [part]
       }

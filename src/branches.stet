@@ -187,7 +187,7 @@ fn Rulebook.branches_after(
     }
 
     if changes.get(suited) is some(change) {
-      prove change.after == rule.instead.outcome_of(branch.event)
+      prove change.after == rule.instead.outcome_of(branch.event, 0)
       @add_derived(edit after, at, branch, change.after, used)
     } else {
       // The rule has run out of charges, so it's no longer one of this event's next rules.

@@ -59,23 +59,40 @@ pub type Effect<K: Owned + Copy + Equal, T: Owned + Copy + Equal> =
   | replace(List<Part<K, T>>)
 
 // Returns the events that take this one's place, or none if an amount would be too large to hold.
-fn Effect.apply(self, event: Event<K, T>) -> List<Event<K, T>>? {
-  claim (result is none) == @overflows(event)
-  claim if result is some(derived) { derived == @outcome_of(event) }
+// A rule with a pool works on just what it has `drawn`, and passes the rest on. One that has no
+// pool draws 0, and works on the whole amount.
+fn Effect.apply(self, event: Event<K, T>, drawn: Amount = 0) -> List<Event<K, T>>? {
+  proved require drawn <= event.amount
+  claim (result is none) == @overflows(event, drawn)
+  claim if result is some(derived) { derived == @outcome_of(event, drawn) }
 
   // A split or a redirect is never refused, and neither makes nor loses any of the amount.
   claim if self is :split(_) | :redirect(_) {
     result is some(derived) and derived.sum(each => each.amount) == event.amount
   }
 
-  claim if self is :prevent { result is some(derived) and derived.is_empty() }
+  claim if self is :prevent {
+    result is some(derived)
+      and if 0 < drawn < event.amount {
+        derived == [Event { ..event, amount: event.amount - drawn }]
+      } else {
+        derived.is_empty()
+      }
+  }
 
+  amount = if drawn > 0 { drawn } else { event.amount }
+  rest: Amount = event.amount - amount
   var events: List<Event<K, T>> = match self {
     :prevent => []
-    :alter(formula) => [Event { ..event, amount: try Amount.of(formula.of(event.amount)) }]
-    :redirect(target) => [Event { ..event, target }]
-    :split(parts) => event.split(parts)
-    :replace(parts) => try event.replace(parts)
+    :alter(formula) => [Event { ..event, amount: try Amount.of(formula.of(amount) + rest) }]
+    :redirect(target) => [Event { ..event, target, amount }]
+    :split(parts) => event.split(parts, amount)
+    :replace(parts) => try event.replace(parts, amount)
+  }
+
+  // An alter or a split has kept the rest with the original event, so later rules meet one blow.
+  if rest > 0 and self is :prevent | :redirect(_) | :replace(_) {
+    events.push(Event { ..event, amount: rest })
   }
 
   // Dropping the events of amount 0 leaves the total alone.
@@ -84,32 +101,37 @@ fn Effect.apply(self, event: Event<K, T>) -> List<Event<K, T>>? {
   events
 }
 
-fn Event.split(self, parts: [Part<K, T>]) -> List<Event<K, T>> {
+// Shares out this much of the event. All that no part takes stays with the original.
+fn Event.split(self, parts: [Part<K, T>], amount: Amount) -> List<Event<K, T>> {
+  proved require amount <= @amount
+
+  spec shared = @resized(amount)
   claim result.sum(share => share.amount) == @amount
-  claim result == @shares(parts) + [@resized(@left_after(parts))]
+  claim result == shared.shares(parts) + [@resized(shared.left_after(parts) + @amount - amount)]
 
-  var shares = List<Event<K, T>>(), left = @amount
+  var shares = List<Event<K, T>>(), left = amount
   for at, part in parts {
-    invariant shares == @shares(parts[..at]) and left == @left_after(parts[..at])
+    invariant shares == shared.shares(parts[..at]) and left == shared.left_after(parts[..at])
 
-    share = Amount(min(part.amount.of(@amount), left))
+    share = Amount(min(part.amount.of(amount), left))
     shares.push(part.derive(self, share))
     left -= share
   }
 
-  shares.push(Event { ..self, amount: left })
+  shares.push(Event { ..self, amount: @amount - amount + left })
   shares
 }
 
-fn Event.replace(self, parts: [Part<K, T>]) -> List<Event<K, T>>? {
-  claim (result is none) == any part in parts { part.amount.value_at(@amount) > Int.max_value() }
+// Returns what the parts make of this much of the event.
+fn Event.replace(self, parts: [Part<K, T>], amount: Amount) -> List<Event<K, T>>? {
+  claim (result is none) == any part in parts { part.amount.value_at(amount) > Int.max_value() }
   claim if result is some(derived) {
-    derived == parts.map(part => @recast(part, part.amount.value_at(@amount)))
+    derived == parts.map(part => @recast(part, part.amount.value_at(amount)))
   }
 
   var events = List<Event<K, T>>()
   for part in parts {
-    events.push(part.derive(self, try Amount.of(part.amount.of(@amount))))
+    events.push(part.derive(self, try Amount.of(part.amount.of(amount))))
   }
 
   events

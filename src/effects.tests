@@ -68,3 +68,51 @@ test "a replacement can change the kind, and add to what happens" {
   expect after(drain, 4)
     == [blow("knight", 4), Event { kind: "healing", target: "vampire", amount: 4 }]
 }
+
+fn after_drawing(
+  effect: Effect<Text, Text>,
+  drawn: Amount,
+  amount: Amount,
+) -> List<Event<Text, Text>>? {
+  effect.apply(blow("knight", amount), drawn)
+}
+
+test "the rest follows what a prevent, a redirect or a replacement makes of the draw" {
+  expect after_drawing(:prevent, 5, 8) == [blow("knight", 3)]
+  expect after_drawing(:redirect("squire"), 5, 8) == [blow("squire", 5), blow("knight", 3)]
+  expect after_drawing(:redirect("knight"), 5, 8) == [blow("knight", 5), blow("knight", 3)]
+  expect after_drawing(:replace([Part { amount: :times(2) }]), 5, 8)
+    == [blow("knight", 10), blow("knight", 3)]
+}
+
+test "the rest is added to what an alter makes of the draw" {
+  expect after_drawing(:alter(:scale(half)), 10, 14) == [blow("knight", 9)]
+  expect after_drawing(:alter(:minus(20)), 10, 14) == [blow("knight", 4)]
+}
+
+test "the rest is added to what a split leaves, and never to one of its parts" {
+  expect after_drawing(:split([Part { target: "squire", amount: :scale(half) }]), 10, 14)
+    == [blow("squire", 5), blow("knight", 9)]
+  expect after_drawing(:split([Part { amount: :times(2) }]), 10, 14)
+    == [blow("knight", 10), blow("knight", 4)]
+}
+
+test "a rest of 0 is no event" {
+  effect: Effect<Text, Text> = each(
+    :prevent,
+    :alter(:minus(5)),
+    :redirect("squire"),
+    :split([Part { target: "squire" }]),
+    :replace([Part { kind: "healing" }]),
+  )
+
+  expect after_drawing(effect, 5, 5) == after(effect, 5)
+}
+
+test "the rest counts toward an overflow only where it's added" {
+  most = Int.max_value()
+  expect after_drawing(:alter(:times(2)), 1, most) is none
+  expect after_drawing(:alter(:times(2)), 1, most - 1) == [blow("knight", most)]
+  expect after_drawing(:replace([Part { amount: :times(2) }]), 1, most)
+    == [blow("knight", 2), blow("knight", most - 1)]
+}

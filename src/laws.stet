@@ -60,7 +60,7 @@ spec fn Rule.applied_to(self, name: Str, count: Int, parts: [Lineage<K, T>]) -> 
   is_changed = @fits(name, part) and @fitting(name, earlier).size < count
   @applied_to(name, count, earlier)
     + if is_changed {
-      with_past(@instead.outcome_of(part.event), part.applied + [name])
+      with_past(@instead.outcome_of(part.event, 0), part.applied + [name])
     } else {
       [part]
     }
@@ -146,13 +146,13 @@ spec fn Rule.explains(self, step: Step<K, T>, trail: [Step<K, T>], parts: [Linea
   not @overflows(@reached(step.rule, trail, parts))
     and not @passes_limit(step.rule, trail, parts)
     and step.changes.map(change => change.before) == @reached(step.rule, trail, parts)
-    and (every change in step.changes { change.after == @instead.outcome_of(change.before) })
+    and (every change in step.changes { change.after == @instead.outcome_of(change.before, 0) })
     and step.events == @applied_to(step.rule, step.changes.size, parts).map(part => part.event)
 }
 
 // The rule would make too large an amount from one of these events.
 spec fn Rule.overflows(self, events: [Event<K, T>]) -> Bool {
-  any event in events { @instead.overflows(event) }
+  any event in events { @instead.overflows(event, 0) }
 }
 
 // The rule's step would leave more than 100,000 events, or make the trail longer than 100,000

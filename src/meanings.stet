@@ -35,27 +35,42 @@ spec fn Formula.value_at(self, amount: Amount) -> Int {
   }
 }
 
+// The part of the event that the effect doesn't work on. Only a rule without a pool draws 0, and it
+// works on the whole event.
+spec fn Event.rest_after(self, drawn: Int) -> Amount {
+  if 0 < drawn <= @amount { @amount - drawn } else { 0 }
+}
+
 // The effect would make an amount that doesn't fit in an Int.
-spec fn Effect.overflows(self, event: Event<K, T>) -> Bool {
+spec fn Effect.overflows(self, event: Event<K, T>, drawn: Int) -> Bool {
   opaque
 
+  rest = event.rest_after(drawn)
+  amount: Amount = event.amount - rest
   match self {
     :prevent | :redirect(_) | :split(_) => false
-    :alter(formula) => formula.value_at(event.amount) > Int.max_value()
-    :replace(parts) => any part in parts { part.amount.value_at(event.amount) > Int.max_value() }
+    :alter(formula) => formula.value_at(amount) + rest > Int.max_value()
+    :replace(parts) => any part in parts { part.amount.value_at(amount) > Int.max_value() }
   }
 }
 
 // The events that take this one's place, unless the effect overflows.
-spec fn Effect.outcome_of(self, event: Event<K, T>) -> [Event<K, T>] {
+spec fn Effect.outcome_of(self, event: Event<K, T>, drawn: Int) -> [Event<K, T>] {
   opaque
 
+  rest = event.rest_after(drawn)
+  amount: Amount = event.amount - rest
   made: [Event<K, T>] = match self {
-    :prevent => []
-    :alter(formula) => [event.resized(formula.value_at(event.amount))]
-    :redirect(target) => [Event { kind: event.kind, target, amount: event.amount }]
-    :split(parts) => event.shares(parts) + [event.resized(event.left_after(parts))]
-    :replace(parts) => parts.map(part => event.recast(part, part.amount.value_at(event.amount)))
+    :prevent => [event.resized(rest)]
+    :alter(formula) => [event.resized(formula.value_at(amount) + rest)]
+    :redirect(target) => [Event { kind: event.kind, target, amount }, event.resized(rest)]
+    :split(parts) => {
+      shared = event.resized(amount)
+      shared.shares(parts) + [event.resized(shared.left_after(parts) + rest)]
+    }
+    :replace(parts) => {
+      parts.map(part => event.recast(part, part.amount.value_at(amount))) + [event.resized(rest)]
+    }
   }
 
   made.filter(each => each.amount != 0)

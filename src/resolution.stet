@@ -213,7 +213,7 @@ fn Rule.overflows_any(self, events: [Event<K, T>]) -> Bool {
 
   prove every a in events {
     every b in events {
-      if a.amount <= b.amount and @instead.overflows(a) { @instead.overflows(b) }
+      if a.amount <= b.amount and @instead.overflows(a, 0) { @instead.overflows(b, 0) }
     }
   } by {
     @instead.larger_overflows(a, b)
