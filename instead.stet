@@ -2,7 +2,8 @@
 
 pub module
 
-part src/events, src/effects, src/resolution, src/branches, src/comparing, src/meanings, src/laws
+part src/events, src/effects, src/pools, src/resolution, src/branches, src/comparing
+part src/meanings, src/laws
 part proofs/ties, proofs/steps, proofs/one_way, proofs/resuming, proofs/harms
 
 import bitset { BitSet }
@@ -17,6 +18,8 @@ pub data Rule<K: Owned + Copy + Equal, T: Owned + Copy + Equal> {
   tier: Int = 0,
   // How many more events the rule can apply to, or none for no limit.
   charges: Size? = none,
+  // How much more it can draw from events, or none to work on the whole of each.
+  pool: Pool? = none,
 }
 
 // Rules by name. It's plain data, which you can copy, compare, save and edit.

@@ -19,16 +19,16 @@ proof fn Rulebook.trail_is_harmless(self, proposed: Event<K, T>, trail: [Step<K,
     @trail_is_harmless(proposed, earlier)
     @rules[step.rule].step_is_harmless(
       step.rule,
-      step.changes.size,
+      portions_in(step.changes),
       @parts_after(proposed, earlier),
     )
   }
 }
 
-proof fn Rule.step_is_harmless(self, name: Str, count: Int, parts: [Lineage<K, T>]) {
+proof fn Rule.step_is_harmless(self, name: Str, portions: [Portion<K, T>], parts: [Lineage<K, T>]) {
   require every part in parts { part.event.amount > 0 }
 
-  spec after = @applied_to(name, count, parts)
+  spec after = @applied_to(name, portions, parts)
   claim every part in after { part.event.amount > 0 }
   claim if @instead is :split(_) | :redirect(_) {
     after.sum(part => part.event.amount) == parts.sum(part => part.event.amount)
@@ -37,20 +37,24 @@ proof fn Rule.step_is_harmless(self, name: Str, count: Int, parts: [Lineage<K, T
   decreases parts.size
 
   if parts.last() is some(last) {
-    @step_is_harmless(name, count, parts[..parts.size - 1])
-    @instead.is_harmless(last.event)
+    @step_is_harmless(name, portions, parts[..parts.size - 1])
+    if portions.get(@fitting(name, parts[..parts.size - 1]).size) is some(portion) {
+      @instead.is_harmless(last.event, portion.drawn)
+    }
   }
 }
 
-proof fn Effect.is_harmless(self, event: Event<K, T>) {
-  claim every each in @outcome_of(event, 0) { each.amount > 0 }
+proof fn Effect.is_harmless(self, event: Event<K, T>, drawn: Int) {
+  claim every each in @outcome_of(event, drawn) { each.amount > 0 }
   claim if self is :split(_) | :redirect(_) {
-    @outcome_of(event, 0).sum(each => each.amount) == event.amount
+    @outcome_of(event, drawn).sum(each => each.amount) == event.amount
   }
 
   if self is :split(parts) {
-    event.shares_add_up(parts)
-    made = event.shares(parts) + [event.resized(event.left_after(parts))]
+    rest = event.rest_after(drawn)
+    shared = event.resized(event.amount - rest)
+    shared.shares_add_up(parts)
+    made = shared.shares(parts) + [event.resized(shared.left_after(parts) + rest)]
     filter_sum(made, each => each.amount != 0, each => each.amount)
   }
 }
@@ -108,8 +112,14 @@ proof fn Rulebook.ignored_has_no_trail(self, proposed: Event<K, T>, trail: [Step
 }
 
 // A step adds its own rule to the past of the events that it makes, and takes none away.
-proof fn Rule.past_only_grows(self, name: Str, count: Int, parts: [Lineage<K, T>], other: Text) {
-  spec after = @applied_to(name, count, parts)
+proof fn Rule.past_only_grows(
+  self,
+  name: Str,
+  portions: [Portion<K, T>],
+  parts: [Lineage<K, T>],
+  other: Text,
+) {
+  spec after = @applied_to(name, portions, parts)
   claim if every part in parts { part.applied.has(other) } {
     every part in after { part.applied.has(other) }
   }
@@ -121,16 +131,16 @@ proof fn Rule.past_only_grows(self, name: Str, count: Int, parts: [Lineage<K, T>
   decreases parts.size
 
   if parts.size > 0 {
-    @past_only_grows(name, count, parts[..parts.size - 1], other)
+    @past_only_grows(name, portions, parts[..parts.size - 1], other)
   }
 }
 
-proof fn Rule.marks_all(self, name: Text, count: Int, parts: [Lineage<K, T>]) {
-  require count >= parts.size, every part in parts { @fits(name, part) }
-  claim every part in @applied_to(name, count, parts) { part.applied.has(name) }
+proof fn Rule.marks_all(self, name: Text, portions: [Portion<K, T>], parts: [Lineage<K, T>]) {
+  require portions.size >= parts.size, every part in parts { @fits(name, part) }
+  claim every part in @applied_to(name, portions, parts) { part.applied.has(name) }
   decreases parts.size
 
-  if parts.size > 0 { @marks_all(name, count, parts[..parts.size - 1]) }
+  if parts.size > 0 { @marks_all(name, portions, parts[..parts.size - 1]) }
 }
 
 proof fn Rulebook.all_carry_its_name(self, proposed: Event<K, T>, trail: [Step<K, T>], at: Int) {
@@ -144,11 +154,11 @@ proof fn Rulebook.all_carry_its_name(self, proposed: Event<K, T>, trail: [Step<K
   rule = @rules[step.rule]
   if at < earlier.size {
     @all_carry_its_name(proposed, earlier, at)
-    rule.past_only_grows(step.rule, step.changes.size, parts, trail[at].rule)
+    rule.past_only_grows(step.rule, portions_in(step.changes), parts, trail[at].rule)
   } else {
     @trail_is_harmless(proposed, earlier)
     prove step.changes.size >= 1
-    rule.marks_all(step.rule, step.changes.size, parts)
+    rule.marks_all(step.rule, portions_in(step.changes), parts)
   }
 }
 
@@ -170,7 +180,7 @@ proof fn Rulebook.trail_never_comes_back(self, proposed: Event<K, T>, trail: [St
 
 proof fn Rulebook.unused_has_no_past(self, proposed: Event<K, T>, trail: [Step<K, T>], name: Text) {
   require @allows(proposed, trail), every step in trail { step.rule != name }
-  claim uses_of(name, trail) == 0
+  claim uses_of(name, trail) == 0 and drawn_by(name, trail) == 0
   claim every part in @parts_after(proposed, trail) { not part.applied.has(name) }
   decreases trail.size
 
@@ -179,7 +189,7 @@ proof fn Rulebook.unused_has_no_past(self, proposed: Event<K, T>, trail: [Step<K
     @unused_has_no_past(proposed, earlier, name)
     @rules[step.rule].past_only_grows(
       step.rule,
-      step.changes.size,
+      portions_in(step.changes),
       @parts_after(proposed, earlier),
       name,
     )
@@ -217,9 +227,10 @@ proof fn Rulebook.step_robs_no_rule(
     if name != step.rule
         and other.tier == rule.tier
         and other.charges != 0
+        and (if other.pool is some(pool) { pool.left > 0 })
         and every each in trail { each.rule != name } {
       every part in parts {
-        not (@is_open(step.rule, trail, part) and other.when.covers(part.event))
+        not (@is_open(step.rule, trail, part) and other.is_about(part.event))
       }
     }
   } by {

@@ -1,25 +1,39 @@
-// Shows that a step of the code is a step of the laws, and keeps the count of charges right.
+// Shows that a step of the code is a step of the laws, and keeps the count of what's used right.
 
 part of instead
 
-// These changes are the rule's effect on the first of these events.
-spec fn Rule.made(self, changes: [Change<K, T>], events: [Event<K, T>]) -> Bool {
-  changes.size <= events.size and every i, change in changes {
-    change.before == events[i] and change.after == @instead.outcome_of(events[i], 0)
+// Each change is the rule's effect on its event.
+spec fn Rule.made(self, changes: [Change<K, T>]) -> Bool {
+  every change in changes {
+    change.after == @instead.outcome_of(change.before, change.drawn)
   }
 }
 
-// How many events the rule makes of these.
-spec fn Rule.yield_of(self, events: [Event<K, T>]) -> Int {
-  events.sum(event => @instead.outcome_of(event, 0).size)
+// These are portions of the first of these events, in order.
+spec fn are_first_of<K: Owned + Copy + Equal, T: Owned + Copy + Equal>(
+  portions: [Portion<K, T>],
+  events: [Event<K, T>],
+) -> Bool {
+  portions.size <= events.size and every i, portion in portions { portion.event == events[i] }
 }
 
-proof fn Effect.larger_overflows(self, smaller: Event<K, T>, larger: Event<K, T>) {
-  claim if smaller.amount <= larger.amount and @overflows(smaller, 0) { @overflows(larger, 0) }
+// How many events the rule makes of these.
+spec fn Rule.yield_of(self, portions: [Portion<K, T>]) -> Int {
+  portions.sum(portion => @instead.outcome_of(portion.event, portion.drawn).size)
+}
 
-  if smaller.amount <= larger.amount {
+// The amount that an effect works on.
+spec fn Portion.size(self) -> Amount { @event.amount - @event.rest_after(@drawn) }
+
+proof fn Effect.larger_overflows(self, smaller: Portion<K, T>, larger: Portion<K, T>) {
+  require self is not :alter(_)
+  claim if smaller.size() <= larger.size() and @overflows(smaller.event, smaller.drawn) {
+    @overflows(larger.event, larger.drawn)
+  }
+
+  if smaller.size() <= larger.size() {
     prove every formula: Formula {
-      formula.value_at(smaller.amount) <= formula.value_at(larger.amount)
+      formula.value_at(smaller.size()) <= formula.value_at(larger.size())
     }
   }
 }
@@ -40,42 +54,48 @@ proof fn Rule.fitting_joins(self, name: Str, a: [Lineage<K, T>], b: [Lineage<K, 
   claim @fitting(name, a + b) == @fitting(name, a) + @fitting(name, b)
 }
 
-proof fn Rule.applying_goes_on(self, name: Str, count: Int, branches: [Branch<K, T>], at: Int) {
+proof fn Rule.applying_goes_on(
+  self,
+  name: Str,
+  portions: [Portion<K, T>],
+  branches: [Branch<K, T>],
+  at: Int,
+) {
   require 0 <= at < branches.size
 
   spec earlier = lineages(branches[..at])
   spec part = branches[at].lineage()
-  claim @applied_to(name, count, lineages(branches[..at + 1]))
-    == @applied_to(name, count, earlier)
-      + if @fits(name, part) and @fitting(name, earlier).size < count {
-        with_past(@instead.outcome_of(part.event, 0), part.applied + [name])
+  claim @applied_to(name, portions, lineages(branches[..at + 1]))
+    == @applied_to(name, portions, earlier)
+      + if @fits(name, part) and portions.get(@fitting(name, earlier).size) is some(portion) {
+        with_past(@instead.outcome_of(part.event, portion.drawn), part.applied + [name])
       } else {
         [part]
       }
 }
 
 // A step leaves the events that it didn't change, and what it made of the others.
-proof fn Rule.size_after(self, name: Str, count: Int, parts: [Lineage<K, T>]) {
-  require count >= 0
-
+proof fn Rule.size_after(self, name: Str, portions: [Portion<K, T>], parts: [Lineage<K, T>]) {
   spec fitting = @fitting(name, parts)
-  spec changed = fitting[..min(count, fitting.size)]
+  spec changed = portions[..min(portions.size, fitting.size)]
+
+  require are_first_of(changed, fitting)
+
   claim fitting.size <= parts.size
-  claim @applied_to(name, count, parts).size == parts.size - changed.size + @yield_of(changed)
+  claim @applied_to(name, portions, parts).size == parts.size - changed.size + @yield_of(changed)
 
   decreases parts.size
 
   if parts.last() is some(part) {
     earlier = parts[..parts.size - 1]
-    @size_after(name, count, earlier)
+    @size_after(name, portions, earlier)
     prove parts == earlier + [part]
     @fitting_joins(name, earlier, [part])
     before = @fitting(name, earlier)
-    if @fits(name, part) and before.size < count {
-      prove changed == before + [part.event]
-      prove before[..min(count, before.size)] == before
+    if @fits(name, part) and before.size < portions.size {
+      prove changed == portions[..before.size] + [portions[before.size]]
     } else {
-      prove changed == before[..min(count, before.size)]
+      prove changed == portions[..min(portions.size, before.size)]
     }
   }
 }
@@ -86,13 +106,13 @@ proof fn Rulebook.same_rules_go_on(self, before: BitSet, after: BitSet, names: [
   claim @has_same_rules(after, names + [@rules.key_at(at)])
 }
 
-// Using a rule's charges makes no difference to a branch that it doesn't fit.
+// Using a rule's charges or its pool makes no difference to a branch that it doesn't fit.
 proof fn Rulebook.others_stay_up_to_date(
   self,
   at: Size,
   branches: [Branch<K, T>],
-  before: [Size],
-  after: [Size],
+  before: [Usage],
+  after: [Usage],
 ) {
   require at < @rules.size, before.size == @rules.size, after.size == @rules.size
   require @are_up_to_date(branches, before)
@@ -104,8 +124,8 @@ proof fn Rulebook.others_stay_up_to_date(
 
 proof fn Rulebook.counting_goes_on(
   self,
-  before: [Size],
-  after: [Size],
+  before: [Usage],
+  after: [Usage],
   trail: [Step<K, T>],
   step: Step<K, T>,
   at: Size,
@@ -114,8 +134,11 @@ proof fn Rulebook.counting_goes_on(
   require @are_counted(before, trail), after.size == @rules.size
   require every i in 0..@rules.size { i == at or before[i] == after[i] }
   require if @rules.value_at(at).charges is some(limit) {
-    after[at] == before[at] + step.changes.size and after[at] <= limit
+    after[at].charges == before[at].charges + step.changes.size and after[at].charges <= limit
   }
+
+  require after[at].drawn == before[at].drawn + total_drawn(portions_in(step.changes))
+  require if @rules.value_at(at).pool is some(pool) { after[at].drawn <= pool.left }
 
   claim @are_counted(after, trail + [step])
 }
@@ -133,7 +156,7 @@ proof fn Rulebook.trail_goes_on(
 
   claim @allows(proposed, trail + [step])
   claim @parts_after(proposed, trail + [step])
-    == @rules[step.rule].applied_to(step.rule, step.changes.size, parts)
+    == @rules[step.rule].applied_to(step.rule, portions_in(step.changes), parts)
 
   claim @spent_in(trail + [step]) == @spent_in(trail) + @spent_by(step)
 }
@@ -149,7 +172,7 @@ proof fn Rulebook.spent_counts_uses(self, trail: [Step<K, T>], name: Text) {
   }
 }
 
-proof fn Rulebook.counted_can_be_spent(self, used: [Size], trail: [Step<K, T>]) {
+proof fn Rulebook.counted_can_be_spent(self, used: [Usage], trail: [Step<K, T>]) {
   require @are_counted(used, trail)
   claim @can_spend(@spent_in(trail))
 

@@ -29,24 +29,27 @@ spec fn Rulebook.has_same_rules(self, positions: BitSet, names: [Text]) -> Bool 
   every at in 0..@rules.size { positions.has(at) == names.has(@rules.key_at(at)) }
 }
 
-// `used` has the charges that the trail has used, and no rule has used more than it has.
-spec fn Rulebook.are_counted(self, used: [Size], trail: [Step<K, T>]) -> Bool {
+// `used` has what the trail has used and drawn, and no rule has used more than it has.
+spec fn Rulebook.are_counted(self, used: [Usage], trail: [Step<K, T>]) -> Bool {
   used.size == @rules.size and every at in 0..@rules.size {
-    if @rules.value_at(at).charges is some(limit) {
-      used[at] == uses_of(@rules.key_at(at), trail) and used[at] <= limit
-    }
+    used[at].drawn == drawn_by(@rules.key_at(at), trail)
+      and (if @rules.value_at(at).pool is some(pool) { used[at].drawn <= pool.left })
+      and if @rules.value_at(at).charges is some(limit) {
+        used[at].charges == uses_of(@rules.key_at(at), trail) and used[at].charges <= limit
+      }
   }
 }
 
 // The same as is_open, but by position, as the code keeps it.
-spec fn Rulebook.is_able(self, at: Int, part: Lineage<K, T>, used: [Size]) -> Bool {
+spec fn Rulebook.is_able(self, at: Int, part: Lineage<K, T>, used: [Usage]) -> Bool {
   0 <= at < min(@rules.size, used.size)
     and @rules.value_at(at).fits(@rules.key_at(at), part)
-    and @rules.value_at(at).charges != used[at]
+    and @rules.value_at(at).charges != used[at].charges
+    and if @rules.value_at(at).pool is some(pool) { pool.left != used[at].drawn }
 }
 
 // The branch's next rules are all the able ones in the lowest tier that has any, in order.
-spec fn Rulebook.is_up_to_date(self, branch: Branch<K, T>, used: [Size]) -> Bool {
+spec fn Rulebook.is_up_to_date(self, branch: Branch<K, T>, used: [Usage]) -> Bool {
   tier = @tier_of(branch)
   @has_same_rules(branch.applied, branch.applied_names)
     and @are_positions(branch.next)
@@ -62,7 +65,7 @@ spec fn Rulebook.is_up_to_date(self, branch: Branch<K, T>, used: [Size]) -> Bool
     }
 }
 
-spec fn Rulebook.are_up_to_date(self, branches: [Branch<K, T>], used: [Size]) -> Bool {
+spec fn Rulebook.are_up_to_date(self, branches: [Branch<K, T>], used: [Usage]) -> Bool {
   every branch in branches { @is_up_to_date(branch, used) }
 }
 
@@ -110,7 +113,7 @@ proof fn Rulebook.next_is_open(
   self,
   branch: Branch<K, T>,
   tier: Int,
-  used: [Size],
+  used: [Usage],
   trail: [Step<K, T>],
   at: Size,
 ) {
@@ -126,7 +129,7 @@ spec fn Rulebook.is_tracked(
   self,
   tier: Int,
   branches: [Branch<K, T>],
-  used: [Size],
+  used: [Usage],
   trail: [Step<K, T>],
 ) -> Bool {
   @are_counted(used, trail) and @are_up_to_date(branches, used) and @is_lowest(tier, branches)
@@ -136,7 +139,7 @@ proof fn Rulebook.ready_by_position(
   self,
   tier: Int,
   branches: [Branch<K, T>],
-  used: [Size],
+  used: [Usage],
   trail: [Step<K, T>],
   at: Size,
 ) {
@@ -170,7 +173,7 @@ proof fn Rulebook.foremost_by_position(
   self,
   tier: Int,
   branches: [Branch<K, T>],
-  used: [Size],
+  used: [Usage],
   trail: [Step<K, T>],
 ) {
   require @is_tracked(tier, branches, used, trail)
@@ -213,7 +216,7 @@ proof fn Rulebook.alone_by_position(
   self,
   tier: Int,
   branches: [Branch<K, T>],
-  used: [Size],
+  used: [Usage],
   trail: [Step<K, T>],
   at: Size,
 ) {
@@ -250,7 +253,7 @@ proof fn Rulebook.turn_by_position(
   tied: [Size],
   tier: Int,
   branches: [Branch<K, T>],
-  used: [Size],
+  used: [Usage],
   trail: [Step<K, T>],
 ) {
   require @is_tracked(tier, branches, used, trail)
@@ -297,7 +300,7 @@ proof fn Rulebook.ties_by_name(
   self,
   tied: [Size],
   branches: [Branch<K, T>],
-  used: [Size],
+  used: [Usage],
   trail: [Step<K, T>],
 ) {
   require @are_counted(used, trail), @are_up_to_date(branches, used), @are_positions(tied)

@@ -1,7 +1,21 @@
 // Keeps track of which rules are open to each event. A rule is known here by its position in the
-// book, and `used` has the charges that each has used so far in the resolution.
+// book, and `used` has what each has used so far in the resolution.
 
 part of instead
+
+// How many of a rule's charges are gone, and how much of its pool.
+data Usage { charges: Size = 0, drawn: Amount = 0 }
+
+fn Rule.has_run_out(self, used: Usage) -> Bool {
+  @charges == used.charges or (@pool is some(pool) and pool.left == used.drawn)
+}
+
+// Whether the rule would change this event, as long as it hasn't run out.
+fn Rule.wants(self, event: Event<K, T>) -> Bool {
+  claim result == @is_about(event)
+
+  @when.matches(event) and (@pool is not some(pool) or pool.wants(event.amount) > 0)
+}
 
 // One of the events that would happen if the resolution stopped now.
 type Branch<K: Owned + Copy + Equal, T: Owned + Copy + Equal> {
@@ -19,7 +33,7 @@ fn Rulebook.new_branch(
   take event: Event<K, T>,
   take applied: BitSet,
   take applied_names: ProofOnly<List<Text>>,
-  used: [Size],
+  used: [Usage],
 ) -> Branch<K, T> {
   require used.size == @rules.size
   proved require @has_same_rules(applied, applied_names)
@@ -45,8 +59,8 @@ fn Rulebook.new_branch(
     invariant next.size > 0 or lowest_tier == Int.max_value()
 
     rule = @rules.value_at(at)
-    if rule.tier > lowest_tier or applied.has(at) or rule.charges == used[at] { continue }
-    if not rule.when.matches(event) { continue }
+    if rule.tier > lowest_tier or applied.has(at) or rule.has_run_out(used[at]) { continue }
+    if not rule.wants(event) { continue }
     if rule.tier < lowest_tier { next.clear() }
     lowest_tier = rule.tier
     next.push(at)
@@ -55,13 +69,13 @@ fn Rulebook.new_branch(
   Branch { event, applied, applied_names, next }
 }
 
-// Whether the rule is open to this branch, as long as it has a charge.
+// Whether the rule is open to this branch, as long as it hasn't run out.
 fn Rulebook.suits(self, at: Size, branch: Branch<K, T>) -> Bool {
   require at < @rules.size
   proved require @has_same_rules(branch.applied, branch.applied_names)
   claim result == @rules.value_at(at).fits(@rules.key_at(at), branch.lineage())
 
-  not branch.applied.has(at) and @rules.value_at(at).when.matches(branch.event)
+  not branch.applied.has(at) and @rules.value_at(at).wants(branch.event)
 }
 
 // Takes the rules that are open to some event, in the lowest tier that has any. Returns the first
@@ -124,16 +138,16 @@ fn Rulebook.events_reached(
   self,
   at: Size,
   branches: [Branch<K, T>],
-  used: [Size],
+  used: [Usage],
 ) -> List<Event<K, T>> {
   require at < @rules.size, used.size == @rules.size
   proved require @are_up_to_date(branches, used)
-  proved require if @rules.value_at(at).charges is some(limit) { used[at] <= limit }
+  proved require if @rules.value_at(at).charges is some(limit) { used[at].charges <= limit }
 
   spec fitting = @rules.value_at(at).fitting(@rules.key_at(at), lineages(branches))
   claim result
     == if @rules.value_at(at).charges is some(limit) {
-      fitting[..min(fitting.size, limit - used[at])]
+      fitting[..min(fitting.size, limit - used[at].charges)]
     } else {
       fitting
     }
@@ -144,7 +158,7 @@ fn Rulebook.events_reached(
     invariant events == rule.fitting(@rules.key_at(at), lineages(branches[..done]))
 
     proof rule.fitting_goes_on(@rules.key_at(at), branches, done)
-    if rule.charges == used[at] + events.size { break }
+    if rule.charges == used[at].charges + events.size { break }
     if @suits(at, branch) { events.push(branch.event) }
   }
 
@@ -157,7 +171,7 @@ fn Rulebook.branches_after(
   at: Size,
   changes: [Change<K, T>],
   take branches: List<Branch<K, T>>,
-  used: [Size],
+  used: [Usage],
 ) -> List<Branch<K, T>> {
   require at < @rules.size, used.size == @rules.size
 
@@ -169,28 +183,30 @@ fn Rulebook.branches_after(
       and (rule.fits(name, branch.lineage()) or @is_up_to_date(branch, used))
   }
 
-  proved require rule.made(changes, rule.fitting(name, lineages(branches)))
-  claim lineages(result) == rule.applied_to(name, changes.size, lineages(all))
+  spec portions = portions_in(changes)
+  proved require rule.made(changes)
+    and are_first_of(portions, rule.fitting(name, lineages(branches)))
+  claim lineages(result) == rule.applied_to(name, portions, lineages(all))
   claim @are_up_to_date(result, used)
 
   var after = List<Branch<K, T>>(), suited: Size = 0
   after.reserve(branches.size)
   for done, branch in take branches {
     invariant suited == rule.fitting(name, lineages(all[..done])).size and suited <= done
-    invariant lineages(after) == rule.applied_to(name, changes.size, lineages(all[..done]))
+    invariant lineages(after) == rule.applied_to(name, portions, lineages(all[..done]))
 
     proof rule.fitting_goes_on(name, all, done)
-    proof rule.applying_goes_on(name, changes.size, all, done)
+    proof rule.applying_goes_on(name, portions, all, done)
     if not @suits(at, branch) {
       after.push(branch)
       continue
     }
 
     if changes.get(suited) is some(change) {
-      prove change.after == rule.instead.outcome_of(branch.event, 0)
+      prove change.after == rule.instead.outcome_of(branch.event, change.drawn)
       @add_derived(edit after, at, branch, change.after, used)
     } else {
-      // The rule has run out of charges, so it's no longer one of this event's next rules.
+      // The rule has run out, so it's no longer one of this event's next rules.
       after.push(@new_branch(branch.event, branch.applied, branch.applied_names, used))
     }
 
@@ -207,7 +223,7 @@ fn Rulebook.add_derived(
   at: Size,
   take parent: Branch<K, T>,
   events: [Event<K, T>],
-  used: [Size],
+  used: [Usage],
 ) {
   require at < @rules.size, used.size == @rules.size
   proved require @has_same_rules(parent.applied, parent.applied_names)

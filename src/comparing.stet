@@ -22,6 +22,7 @@ fn Step.comparable(self) -> Step<K?, T?> {
   changes = @changes.map(change => Change {
     before: change.before.comparable(),
     after: change.after.map(event => event.comparable()),
+    drawn: change.drawn,
   })
 
   events = @events.map(event => event.comparable())

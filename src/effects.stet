@@ -59,9 +59,8 @@ pub type Effect<K: Owned + Copy + Equal, T: Owned + Copy + Equal> =
   | replace(List<Part<K, T>>)
 
 // Returns the events that take this one's place, or none if an amount would be too large to hold.
-// A rule with a pool works on just what it has `drawn`, and passes the rest on. One that has no
-// pool draws 0, and works on the whole amount.
-fn Effect.apply(self, event: Event<K, T>, drawn: Amount = 0) -> List<Event<K, T>>? {
+// What the effect doesn't work on is the rest, which is passed on.
+fn Effect.apply(self, event: Event<K, T>, drawn: Amount) -> List<Event<K, T>>? {
   proved require drawn <= event.amount
   claim (result is none) == @overflows(event, drawn)
   claim if result is some(derived) { derived == @outcome_of(event, drawn) }
@@ -80,7 +79,7 @@ fn Effect.apply(self, event: Event<K, T>, drawn: Amount = 0) -> List<Event<K, T>
       }
   }
 
-  amount = if drawn > 0 { drawn } else { event.amount }
+  amount = event.amount_worked_on(drawn)
   rest: Amount = event.amount - amount
   var events: List<Event<K, T>> = match self {
     :prevent => []
@@ -99,6 +98,11 @@ fn Effect.apply(self, event: Event<K, T>, drawn: Amount = 0) -> List<Event<K, T>
   proof filter_sum(events, derived => derived.amount > 0, derived => derived.amount)
   events.retain(derived => derived.amount > 0)
   events
+}
+
+// A rule with a pool works on just what it has drawn. One without draws 0, and works on the whole.
+fn Event.amount_worked_on(self, drawn: Amount) -> Amount {
+  if drawn > 0 { drawn } else { @amount }
 }
 
 // Shares out this much of the event. All that no part takes stays with the original.

@@ -3,7 +3,7 @@ import ../tests/helpers { blow }
 const half = Fraction { numerator: 1, denominator: 2 }
 
 fn after(effect: Effect<Text, Text>, amount: Amount) -> List<Event<Text, Text>>? {
-  effect.apply(blow("knight", amount))
+  effect.apply(blow("knight", amount), drawn: 0)
 }
 
 test "an event can be prevented or redirected" {

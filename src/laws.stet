@@ -17,6 +17,20 @@ spec fn uses_of<K: Owned + Copy + Equal, T: Owned + Copy + Equal>(
   trail.sum(step => if step.rule == name { step.changes.size } else { 0 })
 }
 
+// How much the rule has drawn.
+spec fn drawn_by<K: Owned + Copy + Equal, T: Owned + Copy + Equal>(
+  name: Str,
+  trail: [Step<K, T>],
+) -> Int {
+  trail.sum(step => if step.rule == name { total_drawn(portions_in(step.changes)) } else { 0 })
+}
+
+spec fn portions_in<K: Owned + Copy + Equal, T: Owned + Copy + Equal>(
+  changes: [Change<K, T>],
+) -> [Portion<K, T>] {
+  changes.map(change => Portion { event: change.before, drawn: change.drawn })
+}
+
 // What would happen if the resolution stopped after this trail.
 spec fn events_after<K: Owned + Copy + Equal, T: Owned + Copy + Equal>(
   proposed: Event<K, T>,
@@ -45,22 +59,27 @@ spec fn Rulebook.parts_after(self, proposed: Event<K, T>, trail: [Step<K, T>]) -
 
   parts = @parts_after(proposed, trail[..trail.size - 1])
   rule = @rules.get(step.rule) else return parts
-  rule.applied_to(step.rule, step.changes.size, parts)
+  rule.applied_to(step.rule, portions_in(step.changes), parts)
 }
 
-// The rule matches the part, and has applied neither to it nor to any that it was derived from.
+// The rule is about the part, and has applied neither to it nor to any that it was derived from.
 spec fn Rule.fits(self, name: Str, part: Lineage<K, T>) -> Bool {
-  @when.covers(part.event) and not part.applied.has(name)
+  @is_about(part.event) and not part.applied.has(name)
 }
 
-// The rule's effect takes the place of the first `count` parts that it fits, and the others stay.
-spec fn Rule.applied_to(self, name: Str, count: Int, parts: [Lineage<K, T>]) -> [Lineage<K, T>] {
+// The rule's effect takes the place of the first parts that it fits, one for each portion and with
+// that portion's draw. The others stay.
+spec fn Rule.applied_to(
+  self,
+  name: Str,
+  portions: [Portion<K, T>],
+  parts: [Lineage<K, T>],
+) -> [Lineage<K, T>] {
   part = parts.last() else return []
   earlier = parts[..parts.size - 1]
-  is_changed = @fits(name, part) and @fitting(name, earlier).size < count
-  @applied_to(name, count, earlier)
-    + if is_changed {
-      with_past(@instead.outcome_of(part.event, 0), part.applied + [name])
+  @applied_to(name, portions, earlier)
+    + if @fits(name, part) and portions.get(@fitting(name, earlier).size) is some(portion) {
+      with_past(@instead.outcome_of(part.event, portion.drawn), part.applied + [name])
     } else {
       [part]
     }
@@ -77,11 +96,13 @@ spec fn with_past<K: Owned + Copy + Equal, T: Owned + Copy + Equal>(
   events.map(event => Lineage { event, applied })
 }
 
-// The rule fits the part, and the trail has left it a charge if it needs one.
+// The rule fits the part, and the trail has left it a charge and some of its pool, if it needs
+// them.
 spec fn Rulebook.is_open(self, name: Str, trail: [Step<K, T>], part: Lineage<K, T>) -> Bool {
   @rules.get(name) is some(rule)
     and rule.fits(name, part)
-    and if rule.charges is some(limit) { uses_of(name, trail) < limit }
+    and (if rule.charges is some(limit) { uses_of(name, trail) < limit })
+    and if rule.pool is some(pool) { drawn_by(name, trail) < pool.left }
 }
 
 spec fn Rulebook.is_ready(self, name: Str, trail: [Step<K, T>], parts: [Lineage<K, T>]) -> Bool {
@@ -130,7 +151,7 @@ spec fn Rulebook.has_rival(self, name: Str, trail: [Step<K, T>], parts: [Lineage
 }
 
 // The events that the rule fits, in order, as far as the charges that the trail has left it go.
-spec fn Rule.reached(
+spec fn Rule.within_charges(
   self,
   name: Str,
   trail: [Step<K, T>],
@@ -141,25 +162,37 @@ spec fn Rule.reached(
   events[..max(0, min(events.size, limit - uses_of(name, trail)))]
 }
 
+// Those of them that its pool lasts for too, and what it draws from each.
+spec fn Rule.reached(
+  self,
+  name: Str,
+  trail: [Step<K, T>],
+  parts: [Lineage<K, T>],
+) -> [Portion<K, T>] {
+  @portions_of(@within_charges(name, trail, parts), drawn_by(name, trail))
+}
+
 // The step put the rule's effect in the place of each event that it reached, and kept the others.
 spec fn Rule.explains(self, step: Step<K, T>, trail: [Step<K, T>], parts: [Lineage<K, T>]) -> Bool {
   not @overflows(@reached(step.rule, trail, parts))
     and not @passes_limit(step.rule, trail, parts)
-    and step.changes.map(change => change.before) == @reached(step.rule, trail, parts)
-    and (every change in step.changes { change.after == @instead.outcome_of(change.before, 0) })
-    and step.events == @applied_to(step.rule, step.changes.size, parts).map(part => part.event)
+    and portions_in(step.changes) == @reached(step.rule, trail, parts)
+    and (every change in step.changes {
+      change.after == @instead.outcome_of(change.before, change.drawn)
+    })
+    and step.events
+      == @applied_to(step.rule, portions_in(step.changes), parts).map(part => part.event)
 }
 
 // The rule would make too large an amount from one of these events.
-spec fn Rule.overflows(self, events: [Event<K, T>]) -> Bool {
-  any event in events { @instead.overflows(event, 0) }
+spec fn Rule.overflows(self, portions: [Portion<K, T>]) -> Bool {
+  any portion in portions { @instead.overflows(portion.event, portion.drawn) }
 }
 
 // The rule's step would leave more than 100,000 events, or make the trail longer than 100,000
 // steps.
 spec fn Rule.passes_limit(self, name: Str, trail: [Step<K, T>], parts: [Lineage<K, T>]) -> Bool {
-  @applied_to(name, @reached(name, trail, parts).size, parts).size > 100_000
-    or trail.size + 1 > 100_000
+  @applied_to(name, @reached(name, trail, parts), parts).size > 100_000 or trail.size + 1 > 100_000
 }
 
 // The rule's step is refused with this problem. An overflow comes before a limit.
@@ -408,8 +441,9 @@ spec fn Rulebook.robs_no_rule(self, step: Step<K, T>, earlier: [Step<K, T>]) -> 
     name == step.rule
       or other.tier != rule.tier
       or other.charges == 0
+      or (other.pool is some(pool) and pool.left == 0)
       or (any each in earlier { each.rule == name })
-      or every change in step.changes { not other.when.covers(change.before) }
+      or every change in step.changes { not other.is_about(change.before) }
   }
 }
 
@@ -437,5 +471,5 @@ spec fn Rulebook.both_match(self, first: Str, second: Str, events: [Event<K, T>]
   @rules.get(first) is some(a)
     and @rules.get(second) is some(b)
     and a.tier == b.tier
-    and any event in events { a.when.covers(event) and b.when.covers(event) }
+    and any event in events { a.is_about(event) and b.is_about(event) }
 }

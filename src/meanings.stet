@@ -1,4 +1,4 @@
-// What patterns and effects mean, as README.md gives it. None of this is compiled.
+// What patterns, pools and effects mean, as README.md gives it. None of this is compiled.
 //
 // The code is proved against these terms, so they must never call it. A slip would then be in both.
 
@@ -33,6 +33,30 @@ spec fn Formula.value_at(self, amount: Amount) -> Int {
     :up_to(n) => if n < amount { n } else { amount }
     :exactly(n) => n
   }
+}
+
+// The rule matches the whole event, and if it has a pool, its share of the event isn't 0.
+spec fn Rule.is_about(self, event: Event<K, T>) -> Bool {
+  @when.covers(event)
+    and if @pool is some(pool) { min(event.amount, pool.share.value_at(event.amount)) > 0 }
+}
+
+// The events that the rule gets to before its pool runs out, if `gone` was drawn earlier, and what
+// it draws from each.
+spec fn Rule.portions_of(self, events: [Event<K, T>], gone: Int) -> [Portion<K, T>] {
+  event = events.last() else return []
+  earlier = @portions_of(events[..events.size - 1], gone)
+  pool = @pool else return earlier + [Portion { event, drawn: 0 }]
+  left = pool.left - gone - total_drawn(earlier)
+  if left <= 0 { return earlier }
+  earlier
+    + [Portion { event, drawn: min(min(event.amount, pool.share.value_at(event.amount)), left) }]
+}
+
+spec fn total_drawn<K: Owned + Copy + Equal, T: Owned + Copy + Equal>(
+  portions: [Portion<K, T>],
+) -> Int {
+  portions.sum(portion => portion.drawn)
 }
 
 // The part of the event that the effect doesn't work on. Only a rule without a pool draws 0, and it

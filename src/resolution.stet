@@ -5,13 +5,17 @@ part of instead
 const max_events = 100_000
 const max_steps = 100_000
 
-// What a rule did to one event. `after` is empty if it prevented it.
+// What a rule did to one event.
 pub data Change<K: Owned + Copy + Equal, T: Owned + Copy + Equal> {
   before: Event<K, T>,
+  // All that takes its place, including what wasn't drawn. It's empty if all of it was prevented.
   after: List<Event<K, T>>,
+  // How much of the event was drawn from the rule's pool, or 0 if it has no pool.
+  drawn: Amount = 0,
 }
 
-// One rule's turn. It changes the events that it's open to, in order, as far as its charges go.
+// One rule's turn. It changes the events that it's open to, in order, as far as its charges and its
+// pool go.
 pub data Step<K: Owned + Copy + Equal, T: Owned + Copy + Equal> {
   rule: Text,
   // Whether the rule tied with others, and the caller picked it.
@@ -60,7 +64,7 @@ fn Rulebook.play(self, proposed: Event<K, T>, choices: [Text]) -> Progress<K, T>
   claim if fails problem { @runs_into(proposed, choices, problem) }
 
   var answered: Size = 0
-  var trail = List<Step<K, T>>(), spent = List<Text>(), used = List<Size>.filled(@rules.size, 0)
+  var trail = List<Step<K, T>>(), spent = List<Text>(), used = List.filled(@rules.size, Usage {})
   var branches = List<Branch<K, T>>()
   if proposed.amount > 0 {
     branches.push(@new_branch(proposed, BitSet.new(), proof_only([]), used))
@@ -129,7 +133,7 @@ fn Rulebook.take_step(
   self,
   at: Size,
   edit branches: List<Branch<K, T>>,
-  edit used: [Size],
+  edit used: [Usage],
   trail: [Step<K, T>],
   was_chosen: Bool,
 ) -> Step<K, T> fails Problem {
@@ -149,7 +153,8 @@ fn Rulebook.take_step(
   }
 
   claim if succeeds {
-    lineages(branches) == @rules.value_at(at).applied_to(result.rule, result.changes.size, parts)
+    lineages(branches)
+        == @rules.value_at(at).applied_to(result.rule, portions_in(result.changes), parts)
       and branches.map(branch => branch.event) == result.events
   }
 
@@ -159,13 +164,14 @@ fn Rulebook.take_step(
 
   name = @rules.key_at(at)
   rule = @rules.value_at(at)
-  reached = @events_reached(at, branches, used)
+  reached = rule.draw_from(@events_reached(at, branches, used), gone: used[at].drawn)
   prove reached == rule.reached(name, trail, parts)
-  proof rule.size_after(name, reached.size, parts)
+  proof rule.size_after(name, reached, parts)
   changes = rule.changes_to(reached, name, left_alone: branches.size - reached.size)
   if trail.size >= max_steps { fail :too_many(name) }
 
-  if rule.charges is not none { used[at] += changes.size }
+  if rule.charges is not none { used[at].charges += changes.size }
+  if rule.pool is not none { used[at].drawn += reached.sum(portion => portion.drawn) }
 
   // Only the branches that this rule fits need their next rules found again.
   proof @others_stay_up_to_date(at, branches, old used, used)
@@ -176,48 +182,61 @@ fn Rulebook.take_step(
 }
 
 // Returns what the rule makes of each event. `left_alone` counts the others that the step keeps.
-fn Rule.changes_to(self, events: [Event<K, T>], name: Str, left_alone: Size) -> List<Change<K, T>>
-    fails Problem {
-  proved require left_alone <= max_events
-  claim if @overflows(events) {
+fn Rule.changes_to(
+  self,
+  portions: [Portion<K, T>],
+  name: Str,
+  left_alone: Size,
+) -> List<Change<K, T>> fails Problem {
+  proved require left_alone + portions.size <= max_events
+  proved require every portion in portions { portion.drawn <= portion.event.amount }
+  claim if @overflows(portions) {
     fails :too_large(rule) and rule == name
-  } else if left_alone + @yield_of(events) > max_events {
+  } else if left_alone + @yield_of(portions) > max_events {
     fails :too_many(rule) and rule == name
   } else {
-    succeeds and result.size == events.size and @made(result, events)
+    succeeds and portions_in(result) == portions and @made(result)
   }
 
   var changes = List<Change<K, T>>(), total: Int = left_alone
-  for done, event in events {
-    invariant total == left_alone + @yield_of(events[..done]) and 0 <= total <= max_events
-    invariant changes.size == done and @made(changes, events) and not @overflows(events[..done])
+  for done, portion in portions {
+    invariant total == left_alone + @yield_of(portions[..done]) and 0 <= total <= max_events
+    invariant portions_in(changes) == portions[..done] and @made(changes)
+    invariant not @overflows(portions[..done])
+    invariant if @instead is :alter(_) { total <= left_alone + done }
 
-    after = @instead.apply(event) else fail :too_large(name)
+    after = @instead.apply(portion.event, portion.drawn) else fail :too_large(name)
     total += after.size
 
-    // The rest of the step could make billions of events, so it stops here.
+    // The step could go on to make billions of events, so it stops here.
     if total > max_events {
-      if @overflows_any(events) { fail :too_large(name) }
+      if @overflows_any(portions) { fail :too_large(name) }
       fail :too_many(name)
     }
 
-    changes.push(Change { before: event, after })
+    changes.push(Change { before: portion.event, after, drawn: portion.drawn })
   }
 
   changes
 }
 
-// No formula makes less of a larger amount, so only the largest has to be tried.
-fn Rule.overflows_any(self, events: [Event<K, T>]) -> Bool {
-  claim result == @overflows(events)
+// No formula makes less of a larger amount, so only the largest has to be tried. That wouldn't do
+// for an alter, which adds the rest, but an alter never makes too many events.
+fn Rule.overflows_any(self, portions: [Portion<K, T>]) -> Bool {
+  proved require @instead is not :alter(_)
+  proved require every portion in portions { portion.drawn <= portion.event.amount }
+  claim result == @overflows(portions)
 
-  prove every a in events {
-    every b in events {
-      if a.amount <= b.amount and @instead.overflows(a, 0) { @instead.overflows(b, 0) }
+  prove every a in portions {
+    every b in portions {
+      if a.size() <= b.size() and @instead.overflows(a.event, a.drawn) {
+        @instead.overflows(b.event, b.drawn)
+      }
     }
   } by {
     @instead.larger_overflows(a, b)
   }
 
-  events.max_by(event => event.amount) is some(largest) and @instead.apply(largest) is none
+  portions.max_by(portion => portion.event.amount_worked_on(portion.drawn)) is some(largest)
+    and @instead.apply(largest.event, largest.drawn) is none
 }

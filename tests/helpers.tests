@@ -1,4 +1,5 @@
-import ../instead { Amount, Effect, Event, Outcome, Pattern, Pause, Progress, Rule, Rulebook }
+import ../instead { Amount, Effect, Event, Formula, Outcome, Pattern, Pause, Pool, Progress }
+import ../instead { Rule, Rulebook }
 
 pub fn blow(target: Str, amount: Amount) -> Event<Text, Text> {
   Event { kind: "damage", target, amount }
@@ -16,6 +17,10 @@ pub fn on(target: Str, instead: Effect<Text, Text>, tier: Int = 0) -> Rule<Text,
 
 pub fn charged(rule: Rule<Text, Text>, charges: Size) -> Rule<Text, Text> {
   Rule { ..rule, charges }
+}
+
+pub fn pooled(rule: Rule<Text, Text>, left: Amount, share: Formula = :same) -> Rule<Text, Text> {
+  Rule { ..rule, pool: Pool { left, share } }
 }
 
 pub fn book_of(rules: [(Str, Rule<Text, Text>)]) -> Rulebook<Text, Text> {

@@ -3,7 +3,7 @@
 import tasks
 
 import ../instead { Effect, Part, Rulebook }
-import ./helpers { blow, book_of, charged, done, on, on_all, paused }
+import ./helpers { blow, book_of, charged, done, on, on_all, paused, pooled }
 
 fn copies(count: Size) -> Effect<Text, Text> { :replace(List.filled(count, Part<Text, Text> {})) }
 
@@ -61,6 +61,32 @@ test "an overflow is reported in place of the limit, wherever in the step it is"
     ("swarm", on_all(:replace(List.filled(40_000, Part<Text, Text> { amount: :plus(1) })), 1)),
   ])
 
+  expect book.preview(blow("knight", 1)) fails :too_large("swarm")
+}
+
+test "a rest counts toward the limit on events" {
+  guard = on_all(:redirect("squire"), 1)
+  var book = book_of([("swarm", on_all(copies(100_000))), ("guard", pooled(guard, 4))])
+  expect done(book.preview(blow("knight", 2))).events.size == 100_000
+
+  book.rules["guard"] = pooled(guard, 5)
+  expect book.preview(blow("knight", 2)) fails :too_many("guard")
+}
+
+test "an overflow is reported in place of the limit only if the draw makes one" {
+  // Each of the five events would make 40,000, and only a draw of 2 or more would overflow.
+  parts = List.filled(4, Part<Text, Text> {}) + [Part { amount: :exactly(9) }]
+  swarm =
+    on_all(:replace(List.filled(40_000, Part<Text, Text> { amount: :times(Int.max_value()) })), 1)
+  var book = book_of([("blast", on_all(:replace(parts))), ("swarm", pooled(swarm, 5))])
+  expect book.preview(blow("knight", 1)) fails :too_many("swarm")
+
+  book.rules["swarm"] = pooled(swarm, 6)
+  expect book.preview(blow("knight", 1)) fails :too_large("swarm")
+
+  // The largest event is drawn only 1 here, and a smaller one overflows.
+  smaller = List.filled(3, Part<Text, Text> {}) + [Part { amount: :exactly(2) }, parts[4]]
+  book.rules["blast"] = on_all(:replace(smaller))
   expect book.preview(blow("knight", 1)) fails :too_large("swarm")
 }
 

@@ -1,0 +1,36 @@
+// Pools, which limit a rule by the amount that it has worked on, where charges count its events.
+
+part of instead
+
+// A rule with a pool works on only what it draws from each event. That's the least of the event's
+// amount, what `share` makes of that amount, and what's `left`.
+pub data Pool { left: Amount, share: Formula = :same }
+
+// What the pool would draw from an event of this amount, if it had enough left.
+fn Pool.wants(self, amount: Amount) -> Amount { Amount(min(@share.of(amount), amount)) }
+
+// An event that a step changes, and what its rule draws from it, which is 0 without a pool.
+data Portion<K: Owned + Copy + Equal, T: Owned + Copy + Equal> { event: Event<K, T>, drawn: Amount }
+
+// Draws from each event in turn, and leaves out those that come after the pool has run out. Earlier
+// steps have drawn `gone`.
+fn Rule.draw_from(self, take events: List<Event<K, T>>, gone: Amount) -> List<Portion<K, T>> {
+  claim result == @portions_of(old events, gone)
+
+  var portions = List<Portion<K, T>>(), total = gone
+  for done, event in take events {
+    invariant portions == @portions_of((old events)[..done], gone)
+    invariant total == gone + total_drawn(portions)
+
+    var drawn: Amount = 0
+    if @pool is some(pool) {
+      if total >= pool.left { break }
+      drawn = min(pool.wants(event.amount), pool.left - total)
+    }
+
+    total += drawn
+    portions.push(Portion { event, drawn })
+  }
+
+  portions
+}
