@@ -91,7 +91,11 @@ pub fn Rulebook.preview(self, event: Event<K, T>) -> Progress<K, T> fails Proble
 
   // An event that no rule is about is never refused, held up, changed or charged for.
   claim if event.amount > 0 and @ignores(event) {
-    succeeds and result is :done(outcome) and outcome.events == [event] and outcome.spent.is_empty()
+    succeeds
+      and result is :done(outcome)
+      and outcome.events == [event]
+      and outcome.spent.is_empty()
+      and outcome.draws.is_empty()
   }
 
   prove every trail: List<Step<K, T>> {
@@ -127,7 +131,7 @@ pub fn Rulebook.preview_choice(self, pause: Pause<K, T>, choice: Str) -> Progres
       and @runs_into(pause.proposed, chosen_in(pause.trail) + [choice], problem)
   }
 
-  // A pause holds no charges, and the book may have changed while it waited. So its choices are
+  // A pause reserves nothing, and the book may have changed while it waited. So its choices are
   // played again, and have to lead to the very question that was asked.
   var choices = pause.choices()
   replayed = @play(pause.proposed, choices) catch problem {
@@ -146,8 +150,8 @@ pub fn Rulebook.preview_choice(self, pause: Pause<K, T>, choice: Str) -> Progres
   @play(pause.proposed, choices)
 }
 
-// Passes an event through the rules. The charges are spent only once the resolution is done, so a
-// pause can be abandoned.
+// Passes an event through the rules. Charges and pools go down only once the resolution is done, so
+// a pause can be abandoned.
 pub fn Rulebook.resolve(edit self, event: Event<K, T>) -> Progress<K, T> fails Problem {
   claim terminates
   claim never panics
@@ -155,13 +159,13 @@ pub fn Rulebook.resolve(edit self, event: Event<K, T>) -> Progress<K, T> fails P
   claim if succeeds { result == (old self).preview(event) }
   claim if fails problem { (old self).preview(event) fails shown and shown == problem }
   claim if succeeds and result is :done(outcome) {
-    @has_spent(old self, outcome.spent)
+    @has_spent(old self, outcome.spent, outcome.draws)
   } else {
     identical(self, old self)
   }
 
   progress = @preview(event)
-  if progress is :done(outcome) { @spend(outcome.spent) }
+  if progress is :done(outcome) { @spend(outcome.spent, outcome.draws) }
   progress
 }
 
@@ -177,26 +181,34 @@ pub fn Rulebook.resume(edit self, pause: Pause<K, T>, choice: Str) -> Progress<K
   }
 
   claim if succeeds and result is :done(outcome) {
-    @has_spent(old self, outcome.spent)
+    @has_spent(old self, outcome.spent, outcome.draws)
   } else {
     identical(self, old self)
   }
 
   progress = @preview_choice(pause, choice)
-  if progress is :done(outcome) { @spend(outcome.spent) }
+  if progress is :done(outcome) { @spend(outcome.spent, outcome.draws) }
   progress
 }
 
-fn Rulebook.spend(edit self, names: [Text]) {
-  proved require @can_spend(names)
+fn Rulebook.spend(edit self, names: [Text], draws: [Draw]) {
+  proved require @can_spend(names) and @can_draw(draws)
   claim never panics
-  claim @has_spent(old self, names)
+  claim @has_spent(old self, names, draws)
 
   for at, name in names {
-    invariant @has_spent(old self, names[..at])
+    invariant @has_spent(old self, names[..at], [])
 
     edit rule = @rules.get(name) else panic("a trail names only the book's rules")
     left = rule.charges else panic("only a rule with charges is listed as spent")
     rule.charges = Size.of(left - 1) else panic("a rule uses no more charges than it has")
+  }
+
+  for at, draw in draws {
+    invariant @has_spent(old self, names, draws[..at])
+
+    edit rule = @rules.get(draw.rule) else panic("a trail names only the book's rules")
+    edit pool = rule.pool else panic("only a rule with a pool draws")
+    pool.left = Amount.of(pool.left - draw.amount) else panic("a rule draws no more than it has")
   }
 }

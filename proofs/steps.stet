@@ -159,6 +159,7 @@ proof fn Rulebook.trail_goes_on(
     == @rules[step.rule].applied_to(step.rule, portions_in(step.changes), parts)
 
   claim @spent_in(trail + [step]) == @spent_in(trail) + @spent_by(step)
+  claim @draws_in(trail + [step]) == @draws_in(trail) + @draws_of(step)
 }
 
 // A rule with a limit is listed once for each event that it applied to, and no other is listed.

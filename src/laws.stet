@@ -256,7 +256,9 @@ spec fn Rulebook.is_before(self, first: Str, second: Str) -> Bool {
 spec fn Rulebook.is_lawful(self, proposed: Event<K, T>, progress: Progress<K, T>) -> Bool {
   @allows(proposed, progress.steps())
     and @stops_rightly(proposed, progress)
-    and if progress is :done(outcome) { outcome.spent == @spent_in(outcome.trail) }
+    and if progress is :done(outcome) {
+      outcome.spent == @spent_in(outcome.trail) and outcome.draws == @draws_in(outcome.trail)
+    }
 }
 
 // The book as it is now leads to this very pause.
@@ -352,15 +354,50 @@ spec fn Rulebook.can_spend(self, names: [Text]) -> Bool {
   }
 }
 
-// This is the earlier book, with one charge less for each time that a rule is listed, and no other
-// change.
-spec fn Rulebook.has_spent(self, earlier: Rulebook<K, T>, names: [Text]) -> Bool {
+spec fn Rulebook.draws_in(self, trail: [Step<K, T>]) -> [Draw] {
+  trail.flat_map(step => @draws_of(step))
+}
+
+// What the rule drew from each event that it changed, if it has a pool.
+spec fn Rulebook.draws_of(self, step: Step<K, T>) -> [Draw] {
+  if not @has_pool(step.rule) { return [] }
+  step.changes.map(change => Draw { rule: step.rule, amount: change.drawn })
+}
+
+spec fn Rulebook.has_pool(self, name: Str) -> Bool {
+  @rules.get(name) is some(rule) and rule.pool is not none
+}
+
+// What these draws take from one rule's pool.
+spec fn total_for(name: Str, draws: [Draw]) -> Int {
+  draws.sum(draw => if draw.rule == name { draw.amount } else { 0 })
+}
+
+// Each of these rules has a pool that's enough for all its draws.
+spec fn Rulebook.can_draw(self, draws: [Draw]) -> Bool {
+  every draw in draws {
+    @rules.get(draw.rule) is some(rule)
+      and rule.pool is some(pool)
+      and total_for(draw.rule, draws) <= pool.left
+  }
+}
+
+// This is the earlier book, with one charge less for each time that a rule is listed, each draw
+// taken from its rule's pool, and no other change.
+spec fn Rulebook.has_spent(self, earlier: Rulebook<K, T>, names: [Text], draws: [Draw]) -> Bool {
   @rules.size == earlier.rules.size and every at in 0..@rules.size {
     name = earlier.rules.key_at(at)
     was = earlier.rules.value_at(at)
     now = @rules.value_at(at)
     @rules.key_at(at) == name
-      and now == Rule { ..was, charges: now.charges }
+      and now == Rule { ..was, charges: now.charges, pool: now.pool }
+      and (if was.pool is some(before) {
+        now.pool is some(after)
+          and after.share == before.share
+          and after.left == before.left - total_for(name, draws)
+      } else {
+        now.pool is none and total_for(name, draws) == 0
+      })
       and if was.charges is some(before) {
         now.charges is some(after) and after == before - names.count_of(name)
       } else {

@@ -6,6 +6,9 @@ part of instead
 // amount, what `share` makes of that amount, and what's `left`.
 pub data Pool { left: Amount, share: Formula = :same }
 
+// What a rule drew from its pool for one event.
+pub data Draw { rule: Text, amount: Amount }
+
 // What the pool would draw from an event of this amount, if it had enough left.
 fn Pool.wants(self, amount: Amount) -> Amount { Amount(min(@share.of(amount), amount)) }
 

@@ -31,6 +31,8 @@ pub data Outcome<K: Owned + Copy + Equal, T: Owned + Copy + Equal> {
   // A rule's name for each charge that it spends, in the order that they were used.
   spent: List<Text>,
   trail: List<Step<K, T>>,
+  // What's taken from pools, in the order that it was drawn.
+  draws: List<Draw> = [],
 }
 
 // A resolution that's waiting for someone to choose which rule goes next.
@@ -60,12 +62,15 @@ fn Rulebook.play(self, proposed: Event<K, T>, choices: [Text]) -> Progress<K, T>
     @is_lawful(proposed, result) and chosen_in(result.steps()) == choices
   }
 
-  claim if succeeds and result is :done(outcome) { @can_spend(outcome.spent) }
+  claim if succeeds and result is :done(outcome) {
+    @can_spend(outcome.spent) and @can_draw(outcome.draws)
+  }
+
   claim if fails problem { @runs_into(proposed, choices, problem) }
 
   var answered: Size = 0
-  var trail = List<Step<K, T>>(), spent = List<Text>(), used = List.filled(@rules.size, Usage {})
-  var branches = List<Branch<K, T>>()
+  var trail = List<Step<K, T>>(), spent = List<Text>(), draws = List<Draw>()
+  var branches = List<Branch<K, T>>(), used = List.filled(@rules.size, Usage {})
   if proposed.amount > 0 {
     branches.push(@new_branch(proposed, BitSet.new(), proof_only([]), used))
   }
@@ -76,7 +81,7 @@ fn Rulebook.play(self, proposed: Event<K, T>, choices: [Text]) -> Progress<K, T>
     invariant branches.map(branch => branch.event) == events_after(proposed, trail)
     invariant @allows(proposed, trail)
     invariant answered <= choices.size and chosen_in(trail) == choices[..answered]
-    invariant spent == @spent_in(trail)
+    invariant spent == @spent_in(trail) and draws == @draws_in(trail)
     invariant branches.size <= max_events and trail.size <= max_steps
     decreases max_steps - trail.size
 
@@ -93,7 +98,7 @@ fn Rulebook.play(self, proposed: Event<K, T>, choices: [Text]) -> Progress<K, T>
     if tied.is_empty() {
       if choices.get(answered) is some(extra) { fail :not_offered(extra) }
       proof @counted_can_be_spent(used, trail)
-      return :done(Outcome { events: branches.map(branch => branch.event), spent, trail })
+      return :done(Outcome { events: branches.map(branch => branch.event), spent, trail, draws })
     }
 
     var at = tied[0]
@@ -123,6 +128,10 @@ fn Rulebook.play(self, proposed: Event<K, T>, choices: [Text]) -> Progress<K, T>
     step = @take_step(at, edit branches, edit used, trail, was_chosen: tied.size > 1)
     prove @is_in_turn(step, trail, parts)
     if @rules.value_at(at).charges is not none { spent.grow_by(step.changes.size, step.rule) }
+    if @rules.value_at(at).pool is not none {
+      draws += step.changes.map(change => Draw { rule: step.rule, amount: change.drawn })
+    }
+
     proof @trail_goes_on(proposed, trail, step)
     trail.push(step)
   }

@@ -1,18 +1,10 @@
 // What a rule with a pool draws within one resolution, and what becomes of the rest.
 
-import ../instead { Amount, Change, Effect, Event, Fraction, Part, Pattern, Rule, Step }
-import ./helpers { applied, blow, book_of, charged, done, on, paused, pooled }
+import ../instead { Amount, Change, Draw, Event, Fraction, Part, Pattern, Rule, Step }
+import ./helpers { applied, blast, blow, book_of, charged, done, on, on_the_three, paused, pooled }
 
 const most = Int.max_value()
 const half = Fraction { numerator: 1, denominator: 2 }
-
-fn blast() -> Rule<Text, Text> {
-  on("army", :replace(["knight", "squire", "page"].map(target => Part { target })))
-}
-
-fn on_the_three(instead: Effect<Text, Text>) -> Rule<Text, Text> {
-  Rule { when: Pattern { targets: :only(["knight", "squire", "page"]) }, instead }
-}
 
 fn drawn_in(step: Step<Text, Text>) -> List<Amount> { step.changes.map(change => change.drawn) }
 
@@ -70,6 +62,7 @@ test "later armor meets one blow after an alter or a split" {
   altered = done(book.preview(blow("knight", 14)))
   expect altered.trail[0].events == [blow("knight", 9)] and altered.events == [blow("knight", 6)]
   expect altered.trail.map(step => drawn_in(step)) == [[10], [0]]
+  expect altered.draws == [Draw { rule: "brace", amount: 10 }]
 
   book.rules["brace"].instead = :split([Part { target: "squire", amount: :scale(half) }])
   split = done(book.preview(blow("knight", 14)))

@@ -1,5 +1,5 @@
-import ../instead { Amount, Effect, Event, Formula, Outcome, Pattern, Pause, Pool, Progress }
-import ../instead { Rule, Rulebook }
+import ../instead { Amount, Effect, Event, Formula, Outcome, Part, Pattern, Pause, Pool }
+import ../instead { Progress, Rule, Rulebook }
 
 pub fn blow(target: Str, amount: Amount) -> Event<Text, Text> {
   Event { kind: "damage", target, amount }
@@ -21,6 +21,15 @@ pub fn charged(rule: Rule<Text, Text>, charges: Size) -> Rule<Text, Text> {
 
 pub fn pooled(rule: Rule<Text, Text>, left: Amount, share: Formula = :same) -> Rule<Text, Text> {
   Rule { ..rule, pool: Pool { left, share } }
+}
+
+// A blow to the army becomes the same blow to the knight, the squire and the page.
+pub fn blast() -> Rule<Text, Text> {
+  on("army", :replace(["knight", "squire", "page"].map(target => Part { target })))
+}
+
+pub fn on_the_three(instead: Effect<Text, Text>) -> Rule<Text, Text> {
+  Rule { when: Pattern { targets: :only(["knight", "squire", "page"]) }, instead }
 }
 
 pub fn book_of(rules: [(Str, Rule<Text, Text>)]) -> Rulebook<Text, Text> {

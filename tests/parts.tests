@@ -1,15 +1,7 @@
 // Each part of a split is an event of its own.
 
-import ../instead { Effect, Fraction, Part, Pattern, Rule, Rulebook }
-import ./helpers { applied, blow, book_of, charged, done, on, paused }
-
-fn blast() -> Rule<Text, Text> {
-  on("army", :replace(["knight", "squire", "page"].map(target => Part { target })))
-}
-
-fn on_the_three(instead: Effect<Text, Text>) -> Rule<Text, Text> {
-  Rule { when: Pattern { targets: :only(["knight", "squire", "page"]) }, instead }
-}
+import ../instead { Fraction, Part, Rule, Rulebook }
+import ./helpers { applied, blast, blow, book_of, charged, done, on, on_the_three, paused }
 
 fn immune_squire(charges: Size?) -> Rulebook<Text, Text> {
   book_of([
