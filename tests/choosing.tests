@@ -1,7 +1,9 @@
+import bytes { Bytes }
+import codec
 import json { Json }
 
-import ../instead { Event, Part, Pattern, Pause, Rule, Rulebook }
-import ./helpers { applied, blow, book_of, charged, done, on, on_all, paused }
+import ../instead { Event, Part, Pattern, Pause, Pool, Rule, Rulebook }
+import ./helpers { applied, blow, book_of, charged, done, on, on_all, paused, pooled }
 
 fn fury_and_armor() -> Rulebook<Text, Text> {
   book_of([
@@ -115,13 +117,44 @@ test "a pause can be resumed even if a kind or a target isn't equal to itself" {
   expect book.resume(pause, "fury") fails :stale
 }
 
-data SavedGame is Json { book: Rulebook<Text, Text>, pause: Pause<Text, Text> }
+test "a pause is stale if only a draw in its trail would differ" {
+  target = each(1.0, 0.0 / 0.0)
+  var book = Rulebook<F64, F64> {}
+  book.add("toll", Rule {
+    when: Pattern {},
+    instead: :alter(:same),
+    tier: -1,
+    pool: Pool { left: 3 },
+  })
+
+  book.add("fury", Rule { when: Pattern {}, instead: :alter(:times(2)) })
+  book.add("ward", Rule { when: Pattern {}, instead: :prevent })
+  :paused(pause) =
+    book.resolve(Event { kind: 1.0, target, amount: 5 }) else panic("it didn't pause")
+  expect book.preview_choice(pause, "ward") is :done(_)
+
+  book.rules["toll"].pool = each<Pool?>(Pool { left: 2 }, Pool { left: 4 }, none)
+  expect book.resume(pause, "ward") fails :stale
+}
+
+data SavedGame is Json, Bytes { book: Rulebook<Text, Text>, pause: Pause<Text, Text> }
 
 test "a book and a pause can be saved, and resumed later" {
   book = fury_and_armor()
   text = json.encode(SavedGame { book, pause: paused(book.preview(blow("knight", 5))) })
   var game = json.decode<SavedGame>(text)
   expect done(game.book.resume(game.pause, "fury")).events == [blow("knight", 8)]
+}
+
+test "a saved game keeps its pools and its draws" {
+  var book = fury_and_armor()
+  book.add("barrier", pooled(on_all(:prevent, -1), 10, :up_to(3)))
+  saved = SavedGame { book, pause: paused(book.preview(blow("knight", 8))) }
+  expect bytes.try_decode<SavedGame>(bytes.encode(saved)) == saved
+
+  var game = json.decode<SavedGame>(json.encode(saved))
+  expect done(game.book.resume(game.pause, "fury")).events == [blow("knight", 8)]
+  expect game.book.rules["barrier"].pool == Pool { left: 7, share: :up_to(3) }
 }
 
 // A pause after a split, as it was saved when one charge covered every part.
@@ -146,4 +179,21 @@ test "a game that an earlier version saved still resumes, under today's rules" {
   var game = json.decode<SavedGame>(older_game.join(""))
   outcome = done(game.book.resume(game.pause, "fury"))
   expect outcome.events == [blow("squire", 5), blow("knight", 1)] and outcome.spent == ["fury"]
+}
+
+// A pause after one step, in the binary format, as it was saved before there were pools.
+const game_before_pools: List<Text> = [
+  "gqxLCaOBLydmRHJhZ2WEE5w8rljpbvoCwaVNwdgCASCEmTkMy937F/wf/////////38AwIQTwIQTRGZ1cnmEE5w8rljp",
+  "bvrgwaVNwd2zAgCEmTkMy937F/wf/////////38AwIQTwIQTRHdhcmSEE5w8rljpbvrgwHJpAISZOQzL3fsX/B//////",
+  "////fwDAhBPAhBOEFh/Xfo2DXPGhBISv/bxj7FzxAERyYWdloQKnZnvHoQPMOVA7KLoGRmRhbWFnZUZrbmlnaHSDzDlQ",
+  "Oyi6BUZkYW1hZ2VGa25pZ2h0oQPMOVA7KLoGRmRhbWFnZUZrbmlnaHSDzDlQOyi6BUZkYW1hZ2VGa25pZ2h0YkRmdXJ5",
+  "RHdhcmShA8w5UDsougZGZGFtYWdlRmtuaWdodA==",
+]
+
+test "a game that was saved as bytes before there were pools still resumes" {
+  saved = codec.from_base64(game_before_pools.join("")) else panic("it isn't base64")
+  var game = bytes.try_decode<SavedGame>(saved) else panic("it didn't open")
+  outcome = done(game.book.resume(game.pause, "ward"))
+  expect applied(outcome) == ["rage", "ward"] and outcome.spent == ["rage"]
+  expect outcome.draws.is_empty() and game.book.rules.all((_, rule) => rule.pool is none)
 }
