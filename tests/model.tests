@@ -2,8 +2,8 @@
 
 import random
 
-import ../instead { Amount, Change, Effect, Event, Filter, Formula, Fraction, Outcome, Part }
-import ../instead { Pattern, Pause, Problem, Progress, Rule, Rulebook, Step }
+import ../instead { Amount, Change, Draw, Effect, Event, Filter, Formula, Fraction, Outcome, Part }
+import ../instead { Pattern, Pause, Pool, Problem, Progress, Rule, Rulebook, Step }
 
 type Book = Rulebook<Int, Int>
 type Events = List<Event<Int, Int>>
@@ -60,10 +60,38 @@ fn replaced(name: Str, effect: Effect<Int, Int>, event: Event<Int, Int>) -> Even
   events
 }
 
+fn drawn_from(pool: Pool, event: Event<Int, Int>) -> Amount {
+  Amount(min(worked_out(pool.share, event.amount), min(event.amount, pool.left)))
+}
+
+// The effect works on the draw as if that were the whole event, and the rest is then put back.
+fn replaced_in_part(
+  name: Str,
+  effect: Effect<Int, Int>,
+  event: Event<Int, Int>,
+  drawn: Amount,
+) -> Events {
+  var events = replaced(name, effect, Event { ..event, amount: drawn })
+  var rest: i128 = event.amount - drawn
+
+  // What an alter makes, or a split leaves with the original event, is last if there's any.
+  has_kept_some = match effect {
+    :alter(_) => not events.is_empty()
+    :split(parts) => parts.sum(part => min(worked_out(part.amount, drawn), drawn)) < drawn
+    :prevent | :redirect(_) | :replace(_) => false
+  }
+
+  if has_kept_some { rest += events.remove(events.size - 1).amount }
+  if rest > most { fail Problem.too_large(name) }
+  if rest > 0 { events.push(Event { ..event, amount: Amount(rest) }) }
+  events
+}
+
 // An event, and the names of the rules that made it.
 data Strand { event: Event<Int, Int>, made_by: List<Text> }
 
-// A resolution under way. The model spends each charge at once, from its own copy of the book.
+// A resolution under way. The model pays each charge and draw at once, from its own copy of the
+// book.
 data Model {
   book: Book,
   proposed: Event<Int, Int>,
@@ -80,6 +108,7 @@ fn Model.events(self) -> Events { @strands.map(strand => strand.event) }
 
 fn Model.is_open(self, name: Str, strand: Strand) -> Bool {
   rule = @book.rules[name]
+  if rule.pool is some(pool) and drawn_from(pool, strand.event) == 0 { return false }
   is_about(rule, strand.event) and (rule.charges else 1) > 0 and not strand.made_by.has(name)
 }
 
@@ -104,12 +133,25 @@ fn Model.apply(edit self, name: Str, was_chosen: Bool) {
       continue
     }
 
-    after = replaced(name, @book.rules[name].instead, strand.event)
+    effect = copy @book.rules[name].instead
+    var drawn: Amount = 0
+    if edit @book.rules[name].pool is some(pool) {
+      drawn = drawn_from(pool, strand.event)
+      pool.left -= drawn
+      @outcome.draws.push(Draw { rule: name, amount: drawn })
+    }
+
+    after = if drawn > 0 {
+      replaced_in_part(name, effect, strand.event, drawn)
+    } else {
+      replaced(name, effect, strand.event)
+    }
+
     for event in after {
       @strands.push(Strand { event, made_by: strand.made_by + [name] })
     }
 
-    changes.push(Change { before: strand.event, after })
+    changes.push(Change { before: strand.event, after, drawn })
     if @book.rules[name].charges is some(left) {
       @book.rules[name].charges = Size(left - 1)
       @outcome.spent.push(name)
@@ -146,7 +188,7 @@ fn Model.resumed(book: Book, pause: Pause<Int, Int>, choice: Str) -> Model {
   model
 }
 
-// Most draws are from a few values, so that rules often overlap, tie and run out.
+// Most picks are from a few values, so that rules often overlap, tie and run out.
 fn draw_filter(edit rng: random.Rng) -> Filter<Int> {
   match rng.below(4) {
     0 => :only([rng.below(3), rng.below(3)])
@@ -192,6 +234,11 @@ fn draw_parts(edit rng: random.Rng) -> List<Part<Int, Int>> {
   })
 }
 
+fn draw_pool(edit rng: random.Rng) -> Pool {
+  share: Formula = if rng.below(2) == 0 { :same } else { draw_formula(edit rng) }
+  Pool { left: draw_amount(edit rng, 25), share }
+}
+
 fn draw_rule(edit rng: random.Rng) -> Rule<Int, Int> {
   when = Pattern {
     kinds: draw_filter(edit rng),
@@ -209,7 +256,8 @@ fn draw_rule(edit rng: random.Rng) -> Rule<Int, Int> {
   }
 
   charges: Size? = if rng.below(2) == 0 { rng.below(4) } else { none }
-  Rule { when, instead, tier: rng.below(3) - 1, charges }
+  pool: Pool? = if rng.below(3) == 0 { draw_pool(edit rng) } else { none }
+  Rule { when, instead, tier: rng.below(3) - 1, charges, pool }
 }
 
 fn draw_book(edit rng: random.Rng) -> Book {
@@ -295,19 +343,20 @@ fn change_book(edit book: Book, edit rng: random.Rng) {
     return
   }
 
-  match rng.below(6) {
+  match rng.below(7) {
     0 => book.rules[name].charges = drawn.charges
     1 => book.rules[name].tier = drawn.tier
     2 => book.rules[name].when = drawn.when
     3 => book.rules[name].instead = drawn.instead
     4 => _ = book.remove(name)
+    5 => book.rules[name].pool = drawn.pool
     // This only changes the book's order.
     else => book.add(name, book.remove(name) else panic("the book has this rule"))
   }
 }
 
 fn tamper(edit pause: Pause<Int, Int>, edit rng: random.Rng) {
-  match rng.below(8) {
+  match rng.below(9) {
     0 => pause.proposed = draw_event(edit rng)
     1 => pause.events.push(draw_event(edit rng))
     2 => pause.options.reverse()
@@ -315,6 +364,7 @@ fn tamper(edit pause: Pause<Int, Int>, edit rng: random.Rng) {
     4 => _ = pause.trail.pop()
     5 => if not pause.trail.is_empty() { pause.trail[0].changes.clear() }
     6 => if not pause.trail.is_empty() { pause.trail[0].events.clear() }
+    7 => if not pause.trail.is_empty() { pause.trail[0].changes[0].drawn = rng.below(3) }
     else => for edit step in pause.trail { step.was_chosen = not step.was_chosen }
   }
 }
