@@ -6,12 +6,9 @@ part of instead
 // How many of a rule's charges are gone, and how much of its pool.
 data Usage { charges: Size = 0, drawn: Amount = 0 }
 
-fn Rule.has_run_out(self, used: Usage) -> Bool {
-  @charges == used.charges or (@pool is some(pool) and pool.left == used.drawn)
-}
-
-// Whether the rule would change this event, as long as it hasn't run out.
-fn Rule.wants(self, event: Event<K, T>) -> Bool {
+// Whether the rule would change this event, as long as it hasn't run out. It's inline because every
+// rule is asked about every new event.
+inline fn Rule.wants(self, event: Event<K, T>) -> Bool {
   claim result == @is_about(event)
 
   @when.matches(event) and (@pool is not some(pool) or pool.wants(event.amount) > 0)
@@ -59,8 +56,8 @@ fn Rulebook.new_branch(
     invariant next.size > 0 or lowest_tier == Int.max_value()
 
     rule = @rules.value_at(at)
-    if rule.tier > lowest_tier or applied.has(at) or rule.has_run_out(used[at]) { continue }
-    if not rule.wants(event) { continue }
+    if rule.tier > lowest_tier or applied.has(at) or rule.charges == used[at].charges { continue }
+    if not rule.wants(event) or rule.pool?.left == used[at].drawn { continue }
     if rule.tier < lowest_tier { next.clear() }
     lowest_tier = rule.tier
     next.push(at)

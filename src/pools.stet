@@ -21,6 +21,7 @@ fn Rule.draw_from(self, take events: List<Event<K, T>>, gone: Amount) -> List<Po
   claim result == @portions_of(old events, gone)
 
   var portions = List<Portion<K, T>>(), total = gone
+  portions.reserve(events.size)
   for done, event in take events {
     invariant portions == @portions_of((old events)[..done], gone)
     invariant total == gone + total_drawn(portions)
