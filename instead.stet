@@ -199,6 +199,7 @@ fn Rulebook.spend(edit self, names: [Text], draws: [Draw]) {
   for at, name in names {
     invariant @has_spent(old self, names[..at], [])
 
+    prove names[..at].count_of(name) < names.count_of(name)
     edit rule = @rules.get(name) else panic("a trail names only the book's rules")
     left = rule.charges else panic("only a rule with charges is listed as spent")
     rule.charges = Size.of(left - 1) else panic("a rule uses no more charges than it has")
@@ -207,6 +208,7 @@ fn Rulebook.spend(edit self, names: [Text], draws: [Draw]) {
   for at, draw in draws {
     invariant @has_spent(old self, names, draws[..at])
 
+    prove total_for(draw.rule, draws[..at]) + draw.amount <= total_for(draw.rule, draws)
     edit rule = @rules.get(draw.rule) else panic("a trail names only the book's rules")
     edit pool = rule.pool else panic("only a rule with a pool draws")
     pool.left = Amount.of(pool.left - draw.amount) else panic("a rule draws no more than it has")

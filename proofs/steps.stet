@@ -173,14 +173,40 @@ proof fn Rulebook.spent_counts_uses(self, trail: [Step<K, T>], name: Text) {
   }
 }
 
+// The draws that are listed for a rule with a pool add up to what it drew, and no other has any.
+proof fn Rulebook.draws_add_up(self, trail: [Step<K, T>], name: Text) {
+  claim total_for(name, @draws_in(trail)) == if @has_pool(name) { drawn_by(name, trail) } else { 0 }
+  claim every draw in @draws_in(trail) { @has_pool(draw.rule) }
+  decreases trail.size
+
+  if trail.last() is some(step) {
+    earlier = trail[..trail.size - 1]
+    @draws_add_up(earlier, name)
+    prove @draws_in(trail) == @draws_in(earlier) + @draws_of(step)
+    prove total_for(name, @draws_of(step))
+      == if step.rule == name and @has_pool(name) {
+        total_drawn(portions_in(step.changes))
+      } else {
+        0
+      }
+  }
+}
+
 proof fn Rulebook.counted_can_be_spent(self, used: [Usage], trail: [Step<K, T>]) {
   require @are_counted(used, trail)
-  claim @can_spend(@spent_in(trail))
+  claim @can_spend(@spent_in(trail)) and @can_draw(@draws_in(trail))
 
   spent = @spent_in(trail)
   prove every name in spent {
     @has_limit(name) and spent.count_of(name) == uses_of(name, trail)
   } by {
     @spent_counts_uses(trail, name)
+  }
+
+  draws = @draws_in(trail)
+  prove every draw in draws {
+    @has_pool(draw.rule) and total_for(draw.rule, draws) == drawn_by(draw.rule, trail)
+  } by {
+    @draws_add_up(trail, draw.rule)
   }
 }

@@ -94,6 +94,11 @@ fn Effect.apply(self, event: Event<K, T>, drawn: Amount) -> List<Event<K, T>>? {
     events.push(Event { ..event, amount: rest })
   }
 
+  prove events.filter(derived => derived.amount > 0) == @outcome_of(event, drawn) by {
+    cases self
+    unfold @outcome_of(event, drawn)
+  }
+
   // Dropping the events of amount 0 leaves the total alone.
   proof filter_sum(events, derived => derived.amount > 0, derived => derived.amount)
   events.retain(derived => derived.amount > 0)

@@ -44,6 +44,17 @@ spec fn Rule.is_about(self, event: Event<K, T>) -> Bool {
 // The events that the rule gets to before its pool runs out, if `gone` was drawn earlier, and what
 // it draws from each.
 spec fn Rule.portions_of(self, events: [Event<K, T>], gone: Int) -> [Portion<K, T>] {
+  claim result.size <= events.size and every i, portion in result {
+    portion.event == events[i] and portion.drawn <= events[i].amount
+  }
+
+  claim if @pool is some(pool) {
+    total_drawn(result) <= max(0, pool.left - gone)
+      and (result.size == events.size or gone + total_drawn(result) >= pool.left)
+  } else {
+    result.size == events.size and total_drawn(result) == 0
+  }
+
   event = events.last() else return []
   earlier = @portions_of(events[..events.size - 1], gone)
   pool = @pool else return earlier + [Portion { event, drawn: 0 }]

@@ -15,24 +15,25 @@ fn Pool.wants(self, amount: Amount) -> Amount { Amount(min(@share.of(amount), am
 // An event that a step changes, and what its rule draws from it, which is 0 without a pool.
 data Portion<K: Owned + Copy + Equal, T: Owned + Copy + Equal> { event: Event<K, T>, drawn: Amount }
 
-// Draws from each event in turn, and leaves out those that come after the pool has run out. Earlier
-// steps have drawn `gone`.
-fn Rule.draw_from(self, take events: List<Event<K, T>>, gone: Amount) -> List<Portion<K, T>> {
-  claim result == @portions_of(old events, gone)
+// Draws from each event in turn, and leaves out those that come after the pool has run out. `gone`
+// is what the rule has drawn so far in the resolution.
+fn Rule.draw_from(self, take events: List<Event<K, T>>, edit gone: Amount) -> List<Portion<K, T>> {
+  claim result == @portions_of(old events, old gone)
+  claim gone == old gone + total_drawn(result)
 
-  var portions = List<Portion<K, T>>(), total = gone
+  var portions = List<Portion<K, T>>()
   portions.reserve(events.size)
   for done, event in take events {
-    invariant portions == @portions_of((old events)[..done], gone)
-    invariant total == gone + total_drawn(portions)
+    invariant portions == @portions_of((old events)[..done], old gone)
+    invariant gone == old gone + total_drawn(portions)
 
     var drawn: Amount = 0
     if @pool is some(pool) {
-      if total >= pool.left { break }
-      drawn = min(pool.wants(event.amount), pool.left - total)
+      if gone >= pool.left { break }
+      drawn = min(pool.wants(event.amount), pool.left - gone)
     }
 
-    total += drawn
+    gone += drawn
     portions.push(Portion { event, drawn })
   }
 

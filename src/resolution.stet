@@ -173,14 +173,13 @@ fn Rulebook.take_step(
 
   name = @rules.key_at(at)
   rule = @rules.value_at(at)
-  reached = rule.draw_from(@events_reached(at, branches, used), gone: used[at].drawn)
+  reached = rule.draw_from(@events_reached(at, branches, used), edit used[at].drawn)
   prove reached == rule.reached(name, trail, parts)
   proof rule.size_after(name, reached, parts)
   changes = rule.changes_to(reached, name, left_alone: branches.size - reached.size)
   if trail.size >= max_steps { fail :too_many(name) }
 
   if rule.charges is not none { used[at].charges += changes.size }
-  if rule.pool is not none { used[at].drawn += reached.sum(portion => portion.drawn) }
 
   // Only the branches that this rule fits need their next rules found again.
   proof @others_stay_up_to_date(at, branches, old used, used)
