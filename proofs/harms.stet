@@ -70,8 +70,12 @@ proof fn Rulebook.lawful_is_harmless(self, proposed: Event<K, T>, progress: Prog
   @trail_is_harmless(proposed, progress.steps())
   @trail_never_comes_back(proposed, progress.steps())
   @trail_never_picks(proposed, progress.steps())
+  @trail_passes_rests_on(proposed, progress.steps())
   match progress {
-    :done(outcome) => @outcome_charges_fairly(proposed, outcome)
+    :done(outcome) => {
+      @outcome_charges_fairly(proposed, outcome)
+      @outcome_draws_fairly(proposed, outcome)
+    }
     :paused(pause) => @pause_is_worth_asking(pause)
   }
 

@@ -425,9 +425,9 @@ spec fn is_never_split<K: Owned + Copy + Equal, T: Owned + Copy + Equal>(
   every step in trail { step.events.size <= 1 }
 }
 
-// What must never happen to a caller. It uses none of the laws, and of the meanings only what a
-// pattern covers, so that it would catch a mistake that they shared with the code. Each resume
-// makes the trail longer, so the limit on its size also ends a run of pauses.
+// What must never happen to a caller. It uses none of the laws, and of the meanings only which
+// events a rule is about, so that it would catch a mistake that they shared with the code. Each
+// resume makes the trail longer, so the limit on its size also ends a run of pauses.
 spec fn Rulebook.is_harmless(self, proposed: Event<K, T>, progress: Progress<K, T>) -> Bool {
   events: [Event<K, T>] = match progress {
     :done(outcome) => outcome.events
@@ -443,8 +443,9 @@ spec fn Rulebook.is_harmless(self, proposed: Event<K, T>, progress: Progress<K, 
     })
     and never_comes_back(progress.steps())
     and @never_picks(progress.steps())
+    and @passes_rests_on(progress.steps())
     and match progress {
-      :done(outcome) => @charges_fairly(outcome)
+      :done(outcome) => @charges_fairly(outcome) and @draws_fairly(outcome)
       :paused(pause) => pause.options.all_distinct(name => name) and @is_worth_asking(pause)
     }
 }
@@ -495,6 +496,53 @@ spec fn Rulebook.charges_fairly(self, outcome: Outcome<K, T>) -> Bool {
       outcome.spent.count_of(name) == 0
     }
   }
+}
+
+// The draws that are listed for a rule add up to what the trail says that it drew, and its pool had
+// that much. No rule without a pool is listed.
+spec fn Rulebook.draws_fairly(self, outcome: Outcome<K, T>) -> Bool {
+  every name, rule in @rules {
+    drawn = outcome.trail.sum(step => {
+      if step.rule == name { step.changes.sum(change => change.drawn) } else { 0 }
+    })
+
+    if rule.pool is some(pool) {
+      total_for(name, outcome.draws) == drawn and drawn <= pool.left
+    } else {
+      every draw in outcome.draws { draw.rule != name }
+    }
+  }
+}
+
+spec fn Rulebook.passes_rests_on(self, trail: [Step<K, T>]) -> Bool {
+  every step in trail {
+    @rules.get(step.rule) is some(rule)
+      and every change in step.changes { rule.passes_rest_on(change) }
+  }
+}
+
+// A rule with a pool draws something, and no more than the event has. What it doesn't draw still
+// reaches the same target as the same kind, and a prevent stops just what it paid for.
+spec fn Rule.passes_rest_on(self, change: Change<K, T>) -> Bool {
+  rest = change.before.amount - change.drawn
+  total = change.after.sum(event => event.amount)
+  (if @instead is :split(_) | :redirect(_) { total == change.before.amount })
+    and if @pool is none {
+      change.drawn == 0
+    } else {
+      0 < change.drawn <= change.before.amount
+        and (if @instead is :prevent { total == rest })
+        and if rest > 0 {
+          change.after.last() is some(last)
+            and last.kind == change.before.kind
+            and last.target == change.before.target
+            and if @instead is :alter(_) | :split(_) {
+              last.amount >= rest
+            } else {
+              last.amount == rest
+            }
+        }
+    }
 }
 
 // Each option matches one of the pause's events that another option of its tier matches too.

@@ -1,0 +1,83 @@
+// Shows that a lawful resolution takes from each pool just what it drew, and loses no rest.
+
+part of instead
+
+proof fn Rulebook.draws_are_limited(self, proposed: Event<K, T>, trail: [Step<K, T>], name: Text) {
+  require @allows(proposed, trail)
+  claim if @rules.get(name) is some(rule) and rule.pool is some(pool) {
+    drawn_by(name, trail) <= pool.left
+  }
+
+  claim drawn_by(name, trail) == trail.sum(step => {
+    if step.rule == name { step.changes.sum(change => change.drawn) } else { 0 }
+  })
+
+  decreases trail.size
+
+  if trail.size > 0 { @draws_are_limited(proposed, trail[..trail.size - 1], name) }
+}
+
+proof fn Rulebook.outcome_draws_fairly(self, proposed: Event<K, T>, outcome: Outcome<K, T>) {
+  require @is_lawful(proposed, :done(outcome))
+  claim @draws_fairly(outcome)
+
+  prove every name, rule in @rules {
+    drawn = outcome.trail.sum(step => {
+      if step.rule == name { step.changes.sum(change => change.drawn) } else { 0 }
+    })
+
+    if rule.pool is some(pool) {
+      total_for(name, outcome.draws) == drawn and drawn <= pool.left
+    } else {
+      every draw in outcome.draws { draw.rule != name }
+    }
+  } by {
+    @draws_add_up(outcome.trail, name)
+    @draws_are_limited(proposed, outcome.trail, name)
+  }
+}
+
+// A rule with a pool draws something from each event that it reaches, and any other draws nothing.
+proof fn Rule.draws_something(self, events: [Event<K, T>], gone: Int) {
+  require every event in events { @is_about(event) }
+  claim every portion in @portions_of(events, gone) { (portion.drawn > 0) == (@pool is not none) }
+  decreases events.size
+
+  if events.size > 0 { @draws_something(events[..events.size - 1], gone) }
+}
+
+proof fn Rule.effect_passes_rest_on(self, change: Change<K, T>) {
+  require change.after == @instead.outcome_of(change.before, change.drawn)
+  require not @instead.overflows(change.before, change.drawn)
+  require change.drawn <= change.before.amount, (change.drawn > 0) == (@pool is not none)
+  claim @passes_rest_on(change)
+
+  @instead.is_harmless(change.before, change.drawn)
+}
+
+proof fn Rule.step_passes_rests_on(
+  self,
+  step: Step<K, T>,
+  trail: [Step<K, T>],
+  parts: [Lineage<K, T>],
+) {
+  require @explains(step, trail, parts)
+  claim every i, change in step.changes { @passes_rest_on(change) } by {
+    @draws_something(@within_charges(step.rule, trail, parts), drawn_by(step.rule, trail))
+    portion = @reached(step.rule, trail, parts)[i]
+    prove portion.event == change.before and portion.drawn == change.drawn
+    @effect_passes_rest_on(change)
+  }
+}
+
+proof fn Rulebook.trail_passes_rests_on(self, proposed: Event<K, T>, trail: [Step<K, T>]) {
+  require @allows(proposed, trail)
+  claim @passes_rests_on(trail)
+  decreases trail.size
+
+  if trail.last() is some(step) {
+    earlier = trail[..trail.size - 1]
+    @trail_passes_rests_on(proposed, earlier)
+    @rules[step.rule].step_passes_rests_on(step, earlier, @parts_after(proposed, earlier))
+  }
+}
