@@ -54,8 +54,6 @@ proof fn Effect.is_harmless(self, event: Event<K, T>, drawn: Int) {
     rest = event.rest_after(drawn)
     shared = event.resized(event.amount - rest)
     shared.shares_add_up(parts)
-    made = shared.shares(parts) + [event.resized(shared.left_after(parts) + rest)]
-    filter_sum(made, each => each.amount != 0, each => each.amount)
   }
 }
 

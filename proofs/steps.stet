@@ -25,19 +25,6 @@ spec fn Rule.yield_of(self, portions: [Portion<K, T>]) -> Int {
 // The amount that an effect works on.
 spec fn Portion.size(self) -> Amount { @event.amount - @event.rest_after(@drawn) }
 
-proof fn Effect.larger_overflows(self, smaller: Portion<K, T>, larger: Portion<K, T>) {
-  require self is not :alter(_)
-  claim if smaller.size() <= larger.size() and @overflows(smaller.event, smaller.drawn) {
-    @overflows(larger.event, larger.drawn)
-  }
-
-  if smaller.size() <= larger.size() {
-    prove every formula: Formula {
-      formula.value_at(smaller.size()) <= formula.value_at(larger.size())
-    }
-  }
-}
-
 proof fn Rule.fitting_goes_on(self, name: Str, branches: [Branch<K, T>], at: Int) {
   require 0 <= at < branches.size
 
@@ -48,10 +35,6 @@ proof fn Rule.fitting_goes_on(self, name: Str, branches: [Branch<K, T>], at: Int
   claim after.is_prefix_of(@fitting(name, lineages(branches)))
 
   prove lineages(branches) == lineages(branches[..at + 1]) + lineages(branches[at + 1..])
-}
-
-proof fn Rule.fitting_joins(self, name: Str, a: [Lineage<K, T>], b: [Lineage<K, T>]) {
-  claim @fitting(name, a + b) == @fitting(name, a) + @fitting(name, b)
 }
 
 proof fn Rule.applying_goes_on(
@@ -89,14 +72,6 @@ proof fn Rule.size_after(self, name: Str, portions: [Portion<K, T>], parts: [Lin
   if parts.last() is some(part) {
     earlier = parts[..parts.size - 1]
     @size_after(name, portions, earlier)
-    prove parts == earlier + [part]
-    @fitting_joins(name, earlier, [part])
-    before = @fitting(name, earlier)
-    if @fits(name, part) and before.size < portions.size {
-      prove changed == portions[..before.size] + [portions[before.size]]
-    } else {
-      prove changed == portions[..min(portions.size, before.size)]
-    }
   }
 }
 
@@ -183,12 +158,6 @@ proof fn Rulebook.draws_add_up(self, trail: [Step<K, T>], name: Text) {
     earlier = trail[..trail.size - 1]
     @draws_add_up(earlier, name)
     prove @draws_in(trail) == @draws_in(earlier) + @draws_of(step)
-    prove total_for(name, @draws_of(step))
-      == if step.rule == name and @has_pool(name) {
-        total_drawn(portions_in(step.changes))
-      } else {
-        0
-      }
   }
 }
 

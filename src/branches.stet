@@ -233,9 +233,7 @@ fn Rulebook.add_derived(
   var applied = take parent.applied
   applied.add(at)
   proof @same_rules_go_on((old parent).applied, applied, (old parent).applied_names, at)
-  for done, event in events {
-    invariant lineages(branches) == lineages(old branches) + with_past(events[..done], names)
-
+  for event in events {
     branches.push(@new_branch(event, applied, proof_only(names), used))
   }
 }

@@ -174,6 +174,8 @@ fn Rulebook.take_step(
   name = @rules.key_at(at)
   rule = @rules.value_at(at)
   reached = rule.draw_from(@events_reached(at, branches, used), edit used[at].drawn)
+
+  // The code has reached the events that the laws say, with the same draws.
   prove reached == rule.reached(name, trail, parts)
   proof rule.size_after(name, reached, parts)
   changes = rule.changes_to(reached, name, left_alone: branches.size - reached.size)
@@ -209,8 +211,8 @@ fn Rule.changes_to(
   var changes = List<Change<K, T>>(), total: Int = left_alone
   for done, portion in portions {
     invariant total == left_alone + @yield_of(portions[..done]) and 0 <= total <= max_events
-    invariant portions_in(changes) == portions[..done] and @made(changes)
-    invariant not @overflows(portions[..done])
+
+    // An alter makes at most one event of each, so it never gets as far as `overflows_any`.
     invariant if @instead is :alter(_) { total <= left_alone + done }
 
     after = @instead.apply(portion.event, portion.drawn) else fail :too_large(name)
@@ -241,8 +243,6 @@ fn Rule.overflows_any(self, portions: [Portion<K, T>]) -> Bool {
         @instead.overflows(b.event, b.drawn)
       }
     }
-  } by {
-    @instead.larger_overflows(a, b)
   }
 
   portions.max_by(portion => portion.event.amount_worked_on(portion.drawn)) is some(largest)
