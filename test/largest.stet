@@ -1,6 +1,6 @@
 // Runs the largest resolutions through a built program.
 
-import instead { Effect, Event, Outcome, Part, Pattern, Rule, Rulebook }
+import instead { Effect, Event, Outcome, Part, Pattern, Pool, Rule, Rulebook }
 
 type Book = Rulebook<Text, Text>
 
@@ -45,7 +45,27 @@ fn the_most_events_each_cost_a_charge() {
   }
 }
 
+fn the_most_events_each_draw_from_a_pool() {
+  var book = blast_on(100_000)
+  book.add("dome", Rule {
+    when: Pattern {},
+    instead: :prevent,
+    tier: 1,
+    pool: Pool { left: 499_993 },
+  })
+
+  start = Clock.monotonic()
+  outcome = resolve(edit book)
+  Console.print("100,000 units under one dome took {Clock.monotonic() - start}")
+  if outcome.events.map(event => event.amount) != [2, 5]
+      or outcome.draws.size != 99_999
+      or book.rules["dome"].pool?.left != 0 {
+    panic("the dome should run out partway through the last unit but one")
+  }
+}
+
 fn main() {
   armored_units_take_under_a_second()
   the_most_events_each_cost_a_charge()
+  the_most_events_each_draw_from_a_pool()
 }
