@@ -2,7 +2,8 @@
 
 A Stet package for rules of the form "if this would happen, do that instead". You propose an event,
 and it applies your rules by tier, checks them again after each change, and pauses when someone has
-to choose the order. It returns the events that actually happen, the charges spent and the trail.
+to choose the order. It returns the events that actually happen, the charges spent, the draws from
+pools and the trail.
 
 Add it to your program with `stet add DIR games/instead`, where DIR is this folder.
 
@@ -49,6 +50,7 @@ one panics.
 | `instead` | Its effect, from the next table. |
 | `tier` | Lower tiers go first. The default is 0. |
 | `charges` | How many more events it can apply to. The default is no limit. |
+| `pool` | How much more it can draw from events, as [Pools](#pools) describes. The default is no pool. |
 
 | Effect | What happens instead |
 |-|-|
@@ -61,30 +63,82 @@ one panics.
 A `Part` may give a new `kind`, a new `target` and a formula for its `amount`. So
 `:split([Part { target: "squire", amount: :up_to(3) }])` has the squire take the first 3.
 
+## Pools
+
+Charges count events, and a pool counts amounts. A rule may have either, or both. This barrier
+prevents the next 10 damage:
+
+```stet
+import games/instead { Event, Pattern, Pool, Rule, Rulebook }
+
+fn main() {
+  var book = Rulebook<Text, Text> {}
+  book.add("barrier", Rule { when: Pattern {}, instead: :prevent, pool: Pool { left: 10 } })
+
+  for amount in [2, 5, 7, 4] {
+    progress = book.resolve(Event { kind: "damage", target: "knight", amount })
+    :done(outcome) = progress else panic("one rule can't tie")
+    taken = outcome.events.sum(event => event.amount)
+    left = book.rules["barrier"].pool?.left else panic("an empty pool stays in the book")
+    Console.print("A blow of {amount}: the knight takes {taken}, and the barrier has {left} left")
+  }
+}
+```
+
+```
+A blow of 2: the knight takes 0, and the barrier has 8 left
+A blow of 5: the knight takes 0, and the barrier has 3 left
+A blow of 7: the knight takes 4, and the barrier has 0 left
+A blow of 4: the knight takes 4, and the barrier has 0 left
+```
+
+**The draw** from an event is the least of its amount, what the pool's `share` makes of that amount,
+and what the pool has `left`. A share is any formula, and is the whole amount by default. So armor
+that stops a third of each blow, until it has stopped 100, is a `:prevent` with
+`Pool { left: 100, share: :scale(Fraction { numerator: 1, denominator: 3 }) }`.
+
+**The effect works on the draw,** as if that were the whole event, though the pattern is matched
+against all of it. The *rest* keeps the event's kind and target, and the same rule never draws from
+it. A rest of 0 is no event.
+
+| After | The rest is |
+|-|-|
+| `:prevent`, `:redirect` or `:replace` | An event of its own, following those that the effect made. |
+| `:alter` | Added to the altered amount. |
+| `:split` | Added to what the split leaves with the original event. |
+
+A change in the trail has the whole event `before`, all that takes its place `after`, and how much
+was `drawn`, which is 0 for a rule without a pool. `outcome.draws` lists each draw's `rule` and
+`amount`, in order.
+
+To refill a pool, write `if edit book.rules[name].pool is some(pool) { pool.left = 10 }`. Setting
+`book.rules[name].pool = none` takes it away, and the rule then works on the whole of each event.
+
 ## How an event resolves
 
 **Each part of a split is an event of its own.** A rule is *open* to an event if it matches it, has
-a charge left if it needs one, and has applied neither to that event nor to any that it was derived
-from. So a rule may be in a trail several times, for different parts. A resolution is done when no
-rule is open to any event.
+a charge left if it needs one, would draw more than 0 if it has a pool, and has applied neither to
+that event nor to any that it was derived from. So a rule may be in a trail several times, for
+different parts. A resolution is done when no rule is open to any event.
 
 **Each event costs a charge.** A step is one rule. It changes the events that it's open to, in the
-list's order, and leaves the rest alone once its charges run out. Charges used earlier in the
-resolution count as gone. `outcome.spent` names a rule once for each charge, in order.
+list's order, and leaves the others alone once its charges or its pool run out. Charges and draws
+from earlier in the resolution count as gone. `outcome.spent` names a rule once for each charge, in
+order.
 
 **Rules tie only over the same event.** Take the rules that are open to some event, in the lowest
 tier that has any. The earliest in the book that shares none of its events with another of them goes
 next, unasked. If each shares an event with another, there's a pause, which offers them all.
 
-So where charges are too few for all the parts, the order of the book and of the list can decide who
-gets them.
+So where charges or a pool won't stretch to all the parts, the order of the book and of the list can
+decide who gets them.
 
 ## Calls
 
 | Call | What it does |
 |-|-|
 | `book.add(name, rule)`, `book.remove(name)` | Adds or removes a rule. `add` fails with `:name_taken`. To recharge one, write `book.rules[name].charges = 3`. |
-| `book.resolve(event)` | Returns `:done(outcome)` and spends its charges, or returns `:paused(pause)` and spends nothing yet. |
+| `book.resolve(event)` | Returns `:done(outcome)` and spends its charges and draws, or returns `:paused(pause)` and spends nothing yet. |
 | `book.resume(pause, name)` | Carries on with that rule next, and returns the same way. It fails with `:not_offered` for a name that isn't in `pause.options`. |
 | `book.preview(event)`, `book.preview_choice(pause, name)` | Return what `resolve` and `resume` would, and never spend. |
 
@@ -92,10 +146,12 @@ The last four fail with `:too_large` if an amount wouldn't fit in an Int. They f
 if a step would leave more than 100,000 events, or make the trail longer than 100,000 steps. Both
 name the step's rule, and a step that does both is `:too_large`.
 
-A book and a pause are plain data, which you can copy or save. A pause reserves no charges, so you
+A book and a pause are plain data, which you can copy or save. A pause reserves nothing, so you
 can drop it, or resolve other events while it waits. If the book has changed so that it would no
 longer ask the same question, resuming fails with `:stale`, and you resolve `pause.proposed` again.
-The book doesn't remember pauses, so finishing one twice is like proposing its event twice.
+A change to a pool only does that if the pause's trail (with its draws), events or options would
+now differ. The book doesn't remember pauses, so finishing one twice is like proposing its event
+twice.
 
 Keep the rules in order when you save a book. Two books that differ only in their order are `==`,
 but they list a tie's options differently, so a pause from one can be stale in the other.
@@ -120,14 +176,14 @@ rules that strangers write.
 
 ## What's proved
 
-These hold for every book, event, pause and choice.
+These hold for every book, event, pause and choice, with or without pools.
 
 **What a call returns**
 - Every call ends, without a panic, and leaves at most 100,000 events. Each resume makes the trail
   longer, and it never has more than 100,000 steps, so the pauses end too.
 - No rule applies to an event that it has already changed, or to anything derived from that event.
-  So a rule that has changed all the events at once is never in the trail again. If an event is
-  never split, no rule is in its trail twice, and the trail is no longer than the book.
+  So a rule that has changed all the events at once is never in the trail again. If no step
+  leaves more than one event, no rule is in the trail twice, and it's no longer than the book.
 - Each rule in the trail was open to an event when it applied, and no rule in a lower tier was open
   to any. It's done only when no rule is open to any event.
 - A step is unasked just if its rule shares no event with another open rule of its tier, and then
@@ -135,21 +191,25 @@ These hold for every book, event, pause and choice.
 - It pauses only if each open rule of the lowest tier shares an event with another, and offers
   exactly those, once each, in the book's order.
 - Each step follows from the one before: it puts its rule's effect in the place of the events that
-  it's open to, in order, as far as its charges go, and keeps the others. The last step leaves the
-  events that are returned.
+  it's open to, in order, as far as its charges and its pool go, and keeps the others. The last step
+  leaves the events that are returned.
 - A resume keeps the trail that its pause showed, and its next step applies the chosen rule to the
   events that the pause showed.
 - None of the events that happen, or that a pause is waiting with, has an amount of 0.
-- A proposed event that no rule matches happens as it is, unless its amount is 0, and spends
-  nothing.
+- A proposed event that no rule matches happens as it is, unless its amount is 0, and spends and
+  draws nothing.
 
-**Patterns and effects**
+**Patterns, pools and effects**
 - A pattern matches just the events that pass both of its filters and both of its bounds. An amount
   may be equal to a bound.
+- A rule with a pool draws the least of the event's amount, its share and what it has left, and
+  never 0. A rule without one draws 0.
+- What wasn't drawn is passed on whole, with the event's kind and target.
 - Each effect produces exactly the kinds, targets and amounts, rounding included, that
   [src/meanings.stet](src/meanings.stet) sets out. That file calls none of the package's code.
 - A split or a redirect keeps the whole amount, and so does a whole resolution in a book that has
-  only those. A prevented event leaves nothing.
+  only those. A prevented event leaves only what a pool didn't draw, and nothing if the rule has
+  no pool.
 
 **When a call is refused**
 - A resume fails with `:stale` just if the book doesn't lead to that very pause. If it does, the
@@ -160,8 +220,10 @@ These hold for every book, event, pause and choice.
 
 **What changes the book**
 - A finished `resolve` or `resume` takes one charge from a limited rule for each event that it
-  changed, which is never more than it had. It lists just those as spent, in order, and changes
-  nothing else. One that pauses or fails changes nothing.
+  changed, which is never more than it had. It lists just those as spent, in order.
+- It takes from each pool exactly what the trail says that its rule drew, which is never more than
+  it had. It lists just those draws, in order, and changes nothing else in the book.
+- A call that pauses or fails changes nothing.
 - `resolve` and `resume` return or fail as their previews do. A preview can't change the book at
   all, which the compiler checks.
 - `add` puts its rule last, unless the name is taken, when it fails and changes nothing. `remove`
@@ -177,8 +239,8 @@ These hold for every book, event, pause and choice.
 ## What's only tested
 
 - Other types of kind and target, including floats that are NaN.
-- Saving a book or a pause, and the wording of a problem.
-- Large cases: 2,000 redirects in a ring, 60 rules that tie, and 100,000 events or steps.
+- Saving a book or a pause, opening one that an earlier version saved, and the wording of a problem.
+- Large cases: 2,000 redirects in a ring, 60 rules that tie, and 100,000 events, draws or steps.
 - How much work a call takes when a hundred or a thousand parts each have their own rules, and when
   it refuses a step that would make billions of events.
 
@@ -189,5 +251,5 @@ resume can be refused.
 
 ## What's checked at run time
 
-An amount or a count of charges can't be negative, and a denominator is at least 1. Where the
-compiler can't see that of a number that you give, it's tested, and a bad one panics.
+An amount, a pool or a count of charges can't be negative, and a denominator is at least 1. Where
+the compiler can't see that of a number that you give, it's tested, and a bad one panics.
