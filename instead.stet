@@ -20,6 +20,8 @@ pub data Rule<K: Owned + Copy + Equal, T: Owned + Copy + Equal> {
   charges: Size? = none,
   // How much more it can draw from events, or none to work on the whole of each.
   pool: Pool? = none,
+  // The least that it leaves with the original event, or all of an event that's smaller.
+  floor: Amount = 0,
 }
 
 // Rules by name. It's plain data, which you can copy, compare, save and edit.

@@ -39,26 +39,26 @@ proof fn Rule.step_is_harmless(self, name: Str, portions: [Portion<K, T>], parts
   if parts.last() is some(last) {
     @step_is_harmless(name, portions, parts[..parts.size - 1])
     if portions.get(@fitting(name, parts[..parts.size - 1]).size) is some(portion) {
-      @instead.is_harmless(last.event, portion.drawn)
+      @instead.is_harmless(last.event, portion.drawn, @floor)
     }
   }
 }
 
-proof fn Effect.is_harmless(self, event: Event<K, T>, drawn: Int) {
-  claim every each in @outcome_of(event, drawn) { each.amount > 0 }
+proof fn Effect.is_harmless(self, event: Event<K, T>, drawn: Int, floor: Amount) {
+  claim every each in @outcome_of(event, drawn, floor) { each.amount > 0 }
   claim if self is :split(_) | :redirect(_) {
-    @outcome_of(event, drawn).sum(each => each.amount) == event.amount
+    @outcome_of(event, drawn, floor).sum(each => each.amount) == event.amount
   }
 
   if self is :split(parts) {
     rest = event.rest_after(drawn)
     shared = event.resized(event.amount - rest)
-    shared.shares_add_up(parts)
+    shared.shares_add_up(parts, min(shared.amount, event.above(floor)))
   }
 }
 
-proof fn Event.shares_add_up(self, parts: [Part<K, T>]) {
-  claim @shares(parts).sum(share => share.amount) + @left_after(parts) == @amount
+proof fn Event.shares_add_up(self, parts: [Part<K, T>], spare: Amount) {
+  claim @shares(parts, spare).sum(share => share.amount) + @left_after(parts, spare) == spare
 }
 
 proof fn Rulebook.lawful_is_harmless(self, proposed: Event<K, T>, progress: Progress<K, T>) {

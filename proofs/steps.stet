@@ -5,7 +5,7 @@ part of instead
 // Each change is the rule's effect on its event.
 spec fn Rule.made(self, changes: [Change<K, T>]) -> Bool {
   every change in changes {
-    change.after == @instead.outcome_of(change.before, change.drawn)
+    change.after == @instead.outcome_of(change.before, change.drawn, @floor)
   }
 }
 
@@ -19,7 +19,7 @@ spec fn are_first_of<K: Owned + Copy + Equal, T: Owned + Copy + Equal>(
 
 // How many events the rule makes of these.
 spec fn Rule.yield_of(self, portions: [Portion<K, T>]) -> Int {
-  portions.sum(portion => @instead.outcome_of(portion.event, portion.drawn).size)
+  portions.sum(portion => @instead.outcome_of(portion.event, portion.drawn, @floor).size)
 }
 
 // The amount that an effect works on.
@@ -51,7 +51,7 @@ proof fn Rule.applying_goes_on(
   claim @applied_to(name, portions, lineages(branches[..at + 1]))
     == @applied_to(name, portions, earlier)
       + if @fits(name, part) and portions.get(@fitting(name, earlier).size) is some(portion) {
-        with_past(@instead.outcome_of(part.event, portion.drawn), part.applied + [name])
+        with_past(@instead.outcome_of(part.event, portion.drawn, @floor), part.applied + [name])
       } else {
         [part]
       }

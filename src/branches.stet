@@ -200,7 +200,7 @@ fn Rulebook.branches_after(
     }
 
     if changes.get(suited) is some(change) {
-      prove change.after == rule.instead.outcome_of(branch.event, change.drawn)
+      prove change.after == rule.instead.outcome_of(branch.event, change.drawn, rule.floor)
       @add_derived(edit after, at, branch, change.after, used)
     } else {
       // The rule has run out, so it's no longer one of this event's next rules.

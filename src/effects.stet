@@ -53,17 +53,17 @@ pub type Effect<K: Owned + Copy + Equal, T: Owned + Copy + Equal> =
   | redirect(T)
   // Shares the amount out. Each part in turn takes what its formula makes of the whole amount, or
   // all that's left if that's less. What no part takes stays with the original event, which is
-  // last.
+  // last. No part can take the rule's floor.
   | split(List<Part<K, T>>)
   // These happen in the event's place, and needn't add up to it.
   | replace(List<Part<K, T>>)
 
 // Returns the events that take this one's place, or none if an amount would be too large to hold.
 // What the effect doesn't work on is the rest, which is passed on.
-fn Effect.apply(self, event: Event<K, T>, drawn: Amount) -> List<Event<K, T>>? {
+fn Effect.apply(self, event: Event<K, T>, drawn: Amount, floor: Amount) -> List<Event<K, T>>? {
   proved require drawn <= event.amount
   claim (result is none) == @overflows(event, drawn)
-  claim if result is some(derived) { derived == @outcome_of(event, drawn) }
+  claim if result is some(derived) { derived == @outcome_of(event, drawn, floor) }
 
   // A split or a redirect is never refused, and neither makes nor loses any of the amount.
   claim if self is :split(_) | :redirect(_) {
@@ -71,9 +71,10 @@ fn Effect.apply(self, event: Event<K, T>, drawn: Amount) -> List<Event<K, T>>? {
   }
 
   claim if self is :prevent {
+    through = max(event.rest_after(drawn), min(floor, event.amount))
     result is some(derived)
-      and if 0 < drawn < event.amount {
-        derived == [Event { ..event, amount: event.amount - drawn }]
+      and if through > 0 {
+        derived == [Event { ..event, amount: through }]
       } else {
         derived.is_empty()
       }
@@ -81,22 +82,28 @@ fn Effect.apply(self, event: Event<K, T>, drawn: Amount) -> List<Event<K, T>>? {
 
   amount = event.amount_worked_on(drawn)
   rest: Amount = event.amount - amount
+
+  // This much stays with the original event, whatever the effect. A redirect or a split moves only
+  // what's over it, since neither may add to the amount.
+  kept: Amount = max(rest, min(floor, event.amount))
   var events: List<Event<K, T>> = match self {
     :prevent => []
-    :alter(formula) => [Event { ..event, amount: try Amount.of(formula.of(amount) + rest) }]
-    :redirect(target) => [Event { ..event, target, amount }]
-    :split(parts) => event.split(parts, amount)
+    :alter(formula) => [
+      Event { ..event, amount: try Amount.of(max(formula.of(amount) + rest, kept)) },
+    ]
+    :redirect(target) => [Event { ..event, target, amount: event.amount - kept }]
+    :split(parts) => event.split(parts, amount, kept)
     :replace(parts) => try event.replace(parts, amount)
   }
 
-  // An alter or a split has kept the rest with the original event, so later rules meet one blow.
-  if rest > 0 and self is :prevent | :redirect(_) | :replace(_) {
-    events.push(Event { ..event, amount: rest })
+  // An alter or a split has left that in the original event, so later rules meet one blow.
+  if kept > 0 and self is :prevent | :redirect(_) | :replace(_) {
+    events.push(Event { ..event, amount: kept })
   }
 
-  prove events.filter(derived => derived.amount > 0) == @outcome_of(event, drawn) by {
+  prove events.filter(derived => derived.amount > 0) == @outcome_of(event, drawn, floor) by {
     cases self
-    unfold @outcome_of(event, drawn)
+    unfold @outcome_of(event, drawn, floor)
   }
 
   // Dropping the events of amount 0 leaves the total alone.
@@ -110,24 +117,27 @@ fn Event.amount_worked_on(self, drawn: Amount) -> Amount {
   if drawn > 0 { drawn } else { @amount }
 }
 
-// Shares out this much of the event. All that no part takes stays with the original.
-fn Event.split(self, parts: [Part<K, T>], amount: Amount) -> List<Event<K, T>> {
-  proved require amount <= @amount
+// Works out each part's share from this much of the event. What's kept is out of their reach, and
+// stays with the original, along with all that no part takes.
+fn Event.split(self, parts: [Part<K, T>], amount: Amount, kept: Amount) -> List<Event<K, T>> {
+  proved require kept <= @amount
 
   spec shared = @resized(amount)
+  spec spare = @amount - kept
   claim result.sum(share => share.amount) == @amount
-  claim result == shared.shares(parts) + [@resized(shared.left_after(parts) + @amount - amount)]
+  claim result == shared.shares(parts, spare) + [@resized(shared.left_after(parts, spare) + kept)]
 
-  var shares = List<Event<K, T>>(), left = amount
+  var shares = List<Event<K, T>>(), left: Amount = @amount - kept
   for at, part in parts {
-    invariant shares == shared.shares(parts[..at]) and left == shared.left_after(parts[..at])
+    invariant shares == shared.shares(parts[..at], spare)
+      and left == shared.left_after(parts[..at], spare)
 
     share = Amount(min(part.amount.of(amount), left))
     shares.push(part.derive(self, share))
     left -= share
   }
 
-  shares.push(Event { ..self, amount: @amount - amount + left })
+  shares.push(Event { ..self, amount: kept + left })
   shares
 }
 

@@ -3,7 +3,7 @@ import ../tests/helpers { blow }
 const half = Fraction { numerator: 1, denominator: 2 }
 
 fn after(effect: Effect<Text, Text>, amount: Amount) -> List<Event<Text, Text>>? {
-  effect.apply(blow("knight", amount), drawn: 0)
+  effect.apply(blow("knight", amount), drawn: 0, floor: 0)
 }
 
 test "an event can be prevented or redirected" {
@@ -74,7 +74,7 @@ fn after_drawing(
   drawn: Amount,
   amount: Amount,
 ) -> List<Event<Text, Text>>? {
-  effect.apply(blow("knight", amount), drawn)
+  effect.apply(blow("knight", amount), drawn, floor: 0)
 }
 
 test "the rest follows what a prevent, a redirect or a replacement makes of the draw" {

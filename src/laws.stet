@@ -79,7 +79,7 @@ spec fn Rule.applied_to(
   earlier = parts[..parts.size - 1]
   @applied_to(name, portions, earlier)
     + if @fits(name, part) and portions.get(@fitting(name, earlier).size) is some(portion) {
-      with_past(@instead.outcome_of(part.event, portion.drawn), part.applied + [name])
+      with_past(@instead.outcome_of(part.event, portion.drawn, @floor), part.applied + [name])
     } else {
       [part]
     }
@@ -178,7 +178,7 @@ spec fn Rule.explains(self, step: Step<K, T>, trail: [Step<K, T>], parts: [Linea
     and not @passes_limit(step.rule, trail, parts)
     and portions_in(step.changes) == @reached(step.rule, trail, parts)
     and (every change in step.changes {
-      change.after == @instead.outcome_of(change.before, change.drawn)
+      change.after == @instead.outcome_of(change.before, change.drawn, @floor)
     })
     and step.events
       == @applied_to(step.rule, portions_in(step.changes), parts).map(part => part.event)

@@ -1,4 +1,4 @@
-// What patterns, pools and effects mean, as README.md gives it. None of this is compiled.
+// What patterns, pools, floors and effects mean, as README.md gives it. None of this is compiled.
 //
 // The code is proved against these terms, so they must never call it. A slip would then be in both.
 
@@ -90,36 +90,53 @@ spec fn Effect.overflows(self, event: Event<K, T>, drawn: Int) -> Bool {
 }
 
 // The events that take this one's place, unless the effect overflows.
-spec fn Effect.outcome_of(self, event: Event<K, T>, drawn: Int) -> [Event<K, T>] {
+spec fn Effect.outcome_of(self, event: Event<K, T>, drawn: Int, floor: Amount) -> [Event<K, T>] {
   opaque
 
   rest = event.rest_after(drawn)
   amount: Amount = event.amount - rest
+  spare: Amount = min(amount, event.above(floor))
   made: [Event<K, T>] = match self {
-    :prevent => [event.resized(rest)]
-    :alter(formula) => [event.resized(formula.value_at(amount) + rest)]
-    :redirect(target) => [Event { kind: event.kind, target, amount }, event.resized(rest)]
+    :prevent => [event.staying(rest, floor)]
+    :alter(formula) => [event.staying(formula.value_at(amount) + rest, floor)]
+    :redirect(target) => [
+      Event { kind: event.kind, target, amount: spare },
+      event.staying(rest, floor),
+    ]
     :split(parts) => {
       shared = event.resized(amount)
-      shared.shares(parts) + [event.resized(shared.left_after(parts) + rest)]
+      shared.shares(parts, spare) + [event.staying(shared.left_after(parts, amount) + rest, floor)]
     }
     :replace(parts) => {
-      parts.map(part => event.recast(part, part.amount.value_at(amount))) + [event.resized(rest)]
+      parts.map(part => event.recast(part, part.amount.value_at(amount)))
+        + [event.staying(rest, floor)]
     }
   }
 
   made.filter(each => each.amount != 0)
 }
 
-// Each part gets what it asks for, as far as the parts before it have left enough.
-spec fn Event.shares(self, parts: [Part<K, T>]) -> [Event<K, T>] {
-  part = parts.last() else return []
-  earlier = parts[..parts.size - 1]
-  @shares(earlier) + [@recast(part, min(part.amount.value_at(@amount), @left_after(earlier)))]
+// The original event, if this much would have stayed with it but for the floor.
+spec fn Event.staying(self, amount: Int, floor: Amount) -> Event<K, T> {
+  least = if @amount < floor { @amount } else { floor }
+  @resized(if amount < least { least } else { amount })
 }
 
-spec fn Event.left_after(self, parts: [Part<K, T>]) -> Int {
-  max(@amount - parts.sum(part => part.amount.value_at(@amount)), 0)
+// How far the event is above the floor.
+spec fn Event.above(self, floor: Amount) -> Amount {
+  if floor < @amount { @amount - floor } else { 0 }
+}
+
+// Each part gets what it asks for, as far as the parts before it have left enough of what's spare.
+spec fn Event.shares(self, parts: [Part<K, T>], spare: Amount) -> [Event<K, T>] {
+  part = parts.last() else return []
+  earlier = parts[..parts.size - 1]
+  @shares(earlier, spare)
+    + [@recast(part, min(part.amount.value_at(@amount), @left_after(earlier, spare)))]
+}
+
+spec fn Event.left_after(self, parts: [Part<K, T>], spare: Amount) -> Int {
+  max(spare - parts.sum(part => part.amount.value_at(@amount)), 0)
 }
 
 // The event with this amount, and with the part's kind and target where it gives them.

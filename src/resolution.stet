@@ -215,7 +215,7 @@ fn Rule.changes_to(
     // An alter makes at most one event of each, so it never gets as far as `overflows_any`.
     invariant if @instead is :alter(_) { total <= left_alone + done }
 
-    after = @instead.apply(portion.event, portion.drawn) else fail :too_large(name)
+    after = @instead.apply(portion.event, portion.drawn, @floor) else fail :too_large(name)
     total += after.size
 
     // The step could go on to make billions of events, so it stops here.
@@ -246,5 +246,5 @@ fn Rule.overflows_any(self, portions: [Portion<K, T>]) -> Bool {
   }
 
   portions.max_by(portion => portion.event.amount_worked_on(portion.drawn)) is some(largest)
-    and @instead.apply(largest.event, largest.drawn) is none
+    and @instead.apply(largest.event, largest.drawn, @floor) is none
 }

@@ -23,6 +23,8 @@ pub fn pooled(rule: Rule<Text, Text>, left: Amount, share: Formula = :same) -> R
   Rule { ..rule, pool: Pool { left, share } }
 }
 
+pub fn floored(rule: Rule<Text, Text>, floor: Amount) -> Rule<Text, Text> { Rule { ..rule, floor } }
+
 // A blow to the army becomes the same blow to the knight, the squire and the page.
 pub fn blast() -> Rule<Text, Text> {
   on("army", :replace(["knight", "squire", "page"].map(target => Part { target })))

@@ -3,7 +3,7 @@
 import tasks
 
 import ../instead { Effect, Part, Rulebook }
-import ./helpers { blow, book_of, charged, done, on, on_all, paused, pooled }
+import ./helpers { blow, book_of, charged, done, floored, on, on_all, paused, pooled }
 
 fn copies(count: Size) -> Effect<Text, Text> { :replace(List.filled(count, Part<Text, Text> {})) }
 
@@ -70,6 +70,15 @@ test "a rest counts toward the limit on events" {
   expect done(book.preview(blow("knight", 2))).events.size == 100_000
 
   book.rules["guard"] = pooled(guard, 5)
+  expect book.preview(blow("knight", 2)) fails :too_many("guard")
+}
+
+test "what a floor lets through counts toward the limit on events" {
+  guard = floored(on_all(each<Effect<Text, Text>>(:redirect("squire"), copies(1)), 1), 1)
+  var book = book_of([("swarm", on_all(copies(99_999))), ("guard", charged(guard, 1))])
+  expect done(book.preview(blow("knight", 2))).events.size == 100_000
+
+  book.rules["guard"].charges = 2
   expect book.preview(blow("knight", 2)) fails :too_many("guard")
 }
 

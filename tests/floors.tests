@@ -1,0 +1,109 @@
+// A rule's floor always gets through it.
+
+import ../instead { Amount, Change, Effect, Event, Fraction, Part, Pattern, Rule }
+import ./helpers { applied, blow, book_of, charged, done, floored, paused }
+
+const most = Int.max_value()
+const half = Fraction { numerator: 1, denominator: 2 }
+
+// A rule about damage to the knight.
+fn on_knight(instead: Effect<Text, Text>, tier: Int = 0) -> Rule<Text, Text> {
+  Rule { when: Pattern { kinds: :only(["damage"]), targets: :only(["knight"]) }, instead, tier }
+}
+
+fn plate() -> Rule<Text, Text> { floored(on_knight(:alter(:minus(3))), 1) }
+
+// What happens in place of a blow to the knight, in a book that has just this rule.
+fn after(rule: Rule<Text, Text>, amount: Amount) -> List<Event<Text, Text>> {
+  done(book_of([("rule", rule)]).preview(blow("knight", amount))).events
+}
+
+test "plate always lets 1 through" {
+  var book = book_of([("plate", plate())])
+  cases: List<(Amount, Amount)> = [(8, 5), (4, 1), (3, 1), (2, 1)]
+  for (amount, taken) in cases {
+    outcome = done(book.resolve(blow("knight", amount)))
+    expect outcome.events == [blow("knight", taken)] and applied(outcome) == ["plate"]
+    expect outcome.trail[0].changes
+      == [Change { before: blow("knight", amount), after: outcome.events }]
+  }
+}
+
+test "a ward lets a small blow through whole, and still pays its charge" {
+  var book = book_of([("ward", charged(floored(on_knight(:prevent), 5), 2))])
+  expect done(book.resolve(blow("knight", 9))).events == [blow("knight", 5)]
+
+  small = done(book.resolve(blow("knight", 2)))
+  expect small.events == [blow("knight", 2)] and small.spent == ["ward"]
+  expect book.rules["ward"].charges == 0
+
+  last = done(book.resolve(blow("knight", 9)))
+  expect last.events == [blow("knight", 9)] and last.trail.is_empty()
+}
+
+test "the floor follows a replacement's parts, and its rule doesn't apply to it again" {
+  var book = book_of([("feather", floored(on_knight(:replace([Part { kind: "healing" }])), 2))])
+  outcome = done(book.resolve(blow("knight", 7)))
+  expect outcome.events
+    == [Event { kind: "healing", target: "knight", amount: 7 }, blow("knight", 2)]
+  expect outcome.trail.size == 1
+}
+
+test "nothing that an effect makes counts toward the floor, even if it's like the original" {
+  expect after(floored(on_knight(:replace([Part {}])), 2), 7)
+    == [blow("knight", 7), blow("knight", 2)]
+
+  instead: Effect<Text, Text> = each(:redirect("knight"), :split([Part {}]))
+  expect after(floored(on_knight(instead), 2), 7) == [blow("knight", 5), blow("knight", 2)]
+}
+
+test "a floor adds nothing to a split that leaves enough" {
+  guard = on_knight(:split([Part { target: "squire", amount: :scale(half) }]))
+  expect after(floored(guard, each(2, 5)), 10) == [blow("squire", 5), blow("knight", 5)]
+}
+
+test "a split's last parts give way to the floor, so that it makes no amount" {
+  guard = on_knight(:split(["squire", "page"].map(target => Part { target, amount: :scale(half) })))
+  expect after(floored(guard, 2), 10) == [blow("squire", 5), blow("page", 3), blow("knight", 2)]
+  expect after(floored(guard, 6), 10) == [blow("squire", 4), blow("knight", 6)]
+}
+
+test "a redirect moves only what's above the floor, so that it makes no amount" {
+  decoy = floored(on_knight(:redirect("squire")), 2)
+  expect after(decoy, 7) == [blow("squire", 5), blow("knight", 2)]
+  expect after(decoy, most) == [blow("squire", most - 2), blow("knight", 2)]
+}
+
+test "an event that's no larger than the floor gets through whole, and no larger" {
+  instead: Effect<Text, Text> = each(
+    :prevent,
+    :alter(:exactly(0)),
+    :redirect("squire"),
+    :split([Part { target: "squire" }]),
+    :replace([]),
+  )
+
+  (floor, amount) = each<(Amount, Amount)>((3, 3), (4, 3), (most, 1), (most, most))
+  expect after(floored(on_knight(instead), floor), amount) == [blow("knight", amount)]
+  expect after(floored(on_knight(instead), floor), 0).is_empty()
+}
+
+test "a floor doesn't hold back an amount that grows, or hide its overflow" {
+  fury = floored(on_knight(:alter(:times(2))), 9)
+  expect after(fury, 3) == [blow("knight", 6)]
+  expect book_of([("fury", fury)]).preview(blow("knight", most)) fails :too_large("fury")
+}
+
+test "a later rule may go below the floor" {
+  var book = book_of([("plate", plate()), ("charm", on_knight(:alter(:minus(1)), 1))])
+  outcome = done(book.resolve(blow("knight", 2)))
+  expect outcome.events.is_empty() and applied(outcome) == ["plate", "charm"]
+}
+
+test "what gets through is still there for the other rule of a tie" {
+  var book = book_of([("plate", plate()), ("fury", on_knight(:alter(:times(2))))])
+  pause = paused(book.resolve(blow("knight", 2)))
+  expect pause.options == ["plate", "fury"]
+  expect done(book.preview_choice(pause, "plate")).events == [blow("knight", 2)]
+  expect done(book.resume(pause, "fury")).events == [blow("knight", 1)]
+}
