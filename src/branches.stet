@@ -11,7 +11,7 @@ data Usage { charges: Size = 0, drawn: Amount = 0 }
 inline fn Rule.wants(self, event: Event<K, T>) -> Bool {
   claim result == @is_about(event)
 
-  @when.matches(event) and (@pool is not some(pool) or pool.wants(event.amount) > 0)
+  @when.matches(event) and (@pool is not some(pool) or pool.wants(event.amount, @floor) > 0)
 }
 
 // One of the events that would happen if the resolution stopped now.

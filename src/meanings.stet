@@ -35,10 +35,13 @@ spec fn Formula.value_at(self, amount: Amount) -> Int {
   }
 }
 
-// The rule matches the whole event, and if it has a pool, its share of the event isn't 0.
+// The rule matches the whole event, and if it has a pool, the event is above its floor and its
+// share of the event isn't 0.
 spec fn Rule.is_about(self, event: Event<K, T>) -> Bool {
   @when.covers(event)
-    and if @pool is some(pool) { min(event.amount, pool.share.value_at(event.amount)) > 0 }
+    and if @pool is some(pool) {
+      min(event.above(@floor), pool.share.value_at(event.amount)) > 0
+    }
 }
 
 // The events that the rule gets to before its pool runs out, if `gone` was drawn earlier, and what
@@ -60,8 +63,12 @@ spec fn Rule.portions_of(self, events: [Event<K, T>], gone: Int) -> [Portion<K, 
   pool = @pool else return earlier + [Portion { event, drawn: 0 }]
   left = pool.left - gone - total_drawn(earlier)
   if left <= 0 { return earlier }
-  earlier
-    + [Portion { event, drawn: min(min(event.amount, pool.share.value_at(event.amount)), left) }]
+  earlier + [
+    Portion {
+      event,
+      drawn: min(min(event.above(@floor), pool.share.value_at(event.amount)), left),
+    },
+  ]
 }
 
 spec fn total_drawn<K: Owned + Copy + Equal, T: Owned + Copy + Equal>(

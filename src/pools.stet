@@ -3,14 +3,16 @@
 part of instead
 
 // A rule with a pool works on only what it draws from each event. That's the least of the event's
-// amount, what `share` makes of that amount, and what's `left`.
+// amount less the rule's floor, what `share` makes of the whole amount, and what's `left`.
 pub data Pool { left: Amount, share: Formula = :same }
 
 // What a rule drew from its pool for one event.
 pub data Draw { rule: Text, amount: Amount }
 
 // What the pool would draw from an event of this amount, if it had enough left.
-fn Pool.wants(self, amount: Amount) -> Amount { Amount(min(@share.of(amount), amount)) }
+fn Pool.wants(self, amount: Amount, floor: Amount) -> Amount {
+  Amount(min(@share.of(amount), max(amount - floor, 0)))
+}
 
 // An event that a step changes, and what its rule draws from it, which is 0 without a pool.
 data Portion<K: Owned + Copy + Equal, T: Owned + Copy + Equal> { event: Event<K, T>, drawn: Amount }
@@ -30,7 +32,7 @@ fn Rule.draw_from(self, take events: List<Event<K, T>>, edit gone: Amount) -> Li
     var drawn: Amount = 0
     if @pool is some(pool) {
       if gone >= pool.left { break }
-      drawn = min(pool.wants(event.amount), pool.left - gone)
+      drawn = min(pool.wants(event.amount, @floor), pool.left - gone)
     }
 
     gone += drawn

@@ -1,7 +1,7 @@
 // A rule's floor always gets through it.
 
-import ../instead { Amount, Change, Effect, Event, Fraction, Part, Pattern, Rule }
-import ./helpers { applied, blow, book_of, charged, done, floored, paused }
+import ../instead { Amount, Change, Draw, Effect, Event, Fraction, Part, Pattern, Rule }
+import ./helpers { applied, blow, book_of, charged, done, floored, paused, pooled }
 
 const most = Int.max_value()
 const half = Fraction { numerator: 1, denominator: 2 }
@@ -106,4 +106,61 @@ test "what gets through is still there for the other rule of a tie" {
   expect pause.options == ["plate", "fury"]
   expect done(book.preview_choice(pause, "plate")).events == [blow("knight", 2)]
   expect done(book.resume(pause, "fury")).events == [blow("knight", 1)]
+}
+
+test "a barrier doesn't pay for what gets through" {
+  var book = book_of([("barrier", floored(pooled(on_knight(:prevent), 10), 1))])
+  first = done(book.resolve(blow("knight", 5)))
+  expect first.events == [blow("knight", 1)]
+    and first.draws == [Draw { rule: "barrier", amount: 4 }]
+  expect book.rules["barrier"].pool?.left == 6
+
+  slight = done(book.resolve(blow("knight", 1)))
+  expect slight.events == [blow("knight", 1)] and slight.trail.is_empty()
+
+  last = done(book.resolve(blow("knight", 9)))
+  expect last.events == [blow("knight", 3)] and last.draws == [Draw { rule: "barrier", amount: 6 }]
+  expect book.rules["barrier"].pool?.left == 0
+}
+
+test "a pool's share is of the whole amount, floor and all" {
+  var book = book_of([("armor", floored(pooled(on_knight(:prevent), 100, :scale(half)), 4))])
+  cases: List<(Amount, Amount, Amount)> = [(20, 10, 10), (6, 4, 2)]
+  for (amount, taken, drawn) in cases {
+    outcome = done(book.resolve(blow("knight", amount)))
+    expect outcome.events == [blow("knight", taken)]
+    expect outcome.draws == [Draw { rule: "armor", amount: drawn }]
+  }
+
+  expect book.rules["armor"].pool?.left == 88
+}
+
+test "a pool's rest is its floor, and isn't added to it" {
+  (instead, events) = each<(Effect<Text, Text>, List<Event<Text, Text>>)>(
+    (:alter(:scale(half)), [blow("knight", 6)]),
+    (:redirect("squire"), [blow("squire", 8), blow("knight", 2)]),
+    (
+      :split([Part { target: "squire", amount: :scale(half) }]),
+      [blow("squire", 4), blow("knight", 6)],
+    ),
+    (:replace([Part { target: "squire" }]), [blow("squire", 8), blow("knight", 2)]),
+  )
+
+  expect after(floored(pooled(on_knight(instead), 100), 2), 10) == events
+}
+
+test "a rule whose floor leaves nothing to draw spends nothing and ties with nothing" {
+  barrier = charged(floored(pooled(on_knight(:prevent), 10), each(5, 6, most)), 1)
+  book = book_of([("barrier", barrier), ("charm", on_knight(:alter(:minus(1))))])
+  outcome = done(book.preview(blow("knight", 5)))
+  expect applied(outcome) == ["charm"] and outcome.spent.is_empty() and outcome.draws.is_empty()
+}
+
+test "a step passes over a part that's within the floor, and draws from the next" {
+  parts: List<Part<Text, Text>> = [Part { amount: :up_to(2) }, Part {}, Part {}]
+  dome = charged(floored(pooled(on_knight(:prevent, 1), 5), 2), 2)
+  book = book_of([("flurry", on_knight(:replace(parts))), ("dome", dome)])
+  outcome = done(book.preview(blow("knight", 6)))
+  expect outcome.events == [blow("knight", 2), blow("knight", 2), blow("knight", 5)]
+  expect outcome.draws.map(draw => draw.amount) == [4, 1]
 }
