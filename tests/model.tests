@@ -60,16 +60,35 @@ fn replaced(name: Str, effect: Effect<Int, Int>, event: Event<Int, Int>) -> Even
   events
 }
 
-fn drawn_from(pool: Pool, event: Event<Int, Int>) -> Amount {
-  Amount(min(worked_out(pool.share, event.amount), min(event.amount, pool.left)))
+fn floor_for(rule: Rule<Int, Int>, event: Event<Int, Int>) -> Amount {
+  if event.amount < rule.floor { event.amount } else { rule.floor }
 }
 
-// The effect works on the draw as if that were the whole event, and the rest is then put back.
+fn drawn_from(pool: Pool, event: Event<Int, Int>, floor: Amount) -> Amount {
+  Amount(min(worked_out(pool.share, event.amount), min(event.amount - floor, pool.left)))
+}
+
+// A split or a redirect can't add to the amount, so what it moved last comes back.
+fn take_back(edit moved: Events, amount: i128) {
+  var owed = amount
+  while owed > 0 {
+    last = moved.remove(moved.size - 1)
+    if last.amount > owed {
+      moved.push(Event { ..last, amount: Amount(last.amount - owed) })
+    }
+
+    owed -= last.amount
+  }
+}
+
+// The effect works on the draw as if that were the whole event, and the rest is then put back. If
+// too little has stayed, it's brought up to the floor.
 fn replaced_in_part(
   name: Str,
   effect: Effect<Int, Int>,
   event: Event<Int, Int>,
   drawn: Amount,
+  floor: Amount,
 ) -> Events {
   var events = replaced(name, effect, Event { ..event, amount: drawn })
   var rest: i128 = event.amount - drawn
@@ -82,6 +101,11 @@ fn replaced_in_part(
   }
 
   if has_kept_some { rest += events.remove(events.size - 1).amount }
+  if rest < floor {
+    if effect is :split(_) | :redirect(_) { take_back(edit events, floor - rest) }
+    rest = floor
+  }
+
   if rest > most { fail Problem.too_large(name) }
   if rest > 0 { events.push(Event { ..event, amount: Amount(rest) }) }
   events
@@ -108,7 +132,8 @@ fn Model.events(self) -> Events { @strands.map(strand => strand.event) }
 
 fn Model.is_open(self, name: Str, strand: Strand) -> Bool {
   rule = @book.rules[name]
-  if rule.pool is some(pool) and drawn_from(pool, strand.event) == 0 { return false }
+  floor = floor_for(rule, strand.event)
+  if rule.pool is some(pool) and drawn_from(pool, strand.event, floor) == 0 { return false }
   is_about(rule, strand.event) and (rule.charges else 1) > 0 and not strand.made_by.has(name)
 }
 
@@ -134,15 +159,18 @@ fn Model.apply(edit self, name: Str, was_chosen: Bool) {
     }
 
     effect = copy @book.rules[name].instead
+    floor = floor_for(@book.rules[name], strand.event)
     var drawn: Amount = 0
     if edit @book.rules[name].pool is some(pool) {
-      drawn = drawn_from(pool, strand.event)
+      drawn = drawn_from(pool, strand.event, floor)
       pool.left -= drawn
       @outcome.draws.push(Draw { rule: name, amount: drawn })
     }
 
     after = if drawn > 0 {
-      replaced_in_part(name, effect, strand.event, drawn)
+      replaced_in_part(name, effect, strand.event, drawn, floor)
+    } else if floor > 0 {
+      replaced_in_part(name, effect, strand.event, strand.event.amount, floor)
     } else {
       replaced(name, effect, strand.event)
     }
@@ -257,7 +285,8 @@ fn draw_rule(edit rng: random.Rng) -> Rule<Int, Int> {
 
   charges: Size? = if rng.below(2) == 0 { rng.below(4) } else { none }
   pool: Pool? = if rng.below(3) == 0 { draw_pool(edit rng) } else { none }
-  Rule { when, instead, tier: rng.below(3) - 1, charges, pool }
+  floor: Amount = if rng.below(3) == 0 { draw_amount(edit rng, 8) } else { 0 }
+  Rule { when, instead, tier: rng.below(3) - 1, charges, pool, floor }
 }
 
 fn draw_book(edit rng: random.Rng) -> Book {
@@ -343,13 +372,14 @@ fn change_book(edit book: Book, edit rng: random.Rng) {
     return
   }
 
-  match rng.below(7) {
+  match rng.below(8) {
     0 => book.rules[name].charges = drawn.charges
     1 => book.rules[name].tier = drawn.tier
     2 => book.rules[name].when = drawn.when
     3 => book.rules[name].instead = drawn.instead
     4 => _ = book.remove(name)
     5 => book.rules[name].pool = drawn.pool
+    6 => book.rules[name].floor = drawn.floor
     // This only changes the book's order.
     else => book.add(name, book.remove(name) else panic("the book has this rule"))
   }
