@@ -3,7 +3,7 @@ import codec
 import json { Json }
 
 import ../instead { Event, Part, Pattern, Pause, Pool, Rule, Rulebook }
-import ./helpers { applied, blow, book_of, charged, done, on, on_all, paused, pooled }
+import ./helpers { applied, blow, book_of, charged, done, floored, on, on_all, paused, pooled }
 
 fn fury_and_armor() -> Rulebook<Text, Text> {
   book_of([
@@ -137,6 +137,19 @@ test "a pause is stale if only a draw in its trail would differ" {
   expect book.resume(pause, "ward") fails :stale
 }
 
+test "a pause is stale after a change of floor only if its trail would differ" {
+  var book = fury_and_armor()
+  book.add("plate", floored(on_all(:alter(:minus(3)), -1), 1))
+  pause = paused(book.resolve(blow("knight", 5)))
+
+  book.rules["plate"].floor = 3
+  expect book.preview_choice(pause, "armor") fails :stale
+
+  book.rules["plate"].floor = 2
+  book.rules["armor"].floor = 1
+  expect done(book.resume(pause, "armor")).events == [blow("knight", 2)]
+}
+
 data SavedGame is Json, Bytes { book: Rulebook<Text, Text>, pause: Pause<Text, Text> }
 
 test "a book and a pause can be saved, and resumed later" {
@@ -155,6 +168,17 @@ test "a saved game keeps its pools and its draws" {
   var game = json.decode<SavedGame>(json.encode(saved))
   expect done(game.book.resume(game.pause, "fury")).events == [blow("knight", 8)]
   expect game.book.rules["barrier"].pool == Pool { left: 7, share: :up_to(3) }
+}
+
+test "a saved game keeps its floors" {
+  var book = fury_and_armor()
+  book.add("ward", floored(on_all(:prevent, -1), 3))
+  saved = SavedGame { book, pause: paused(book.preview(blow("knight", 8))) }
+  expect bytes.try_decode<SavedGame>(bytes.encode(saved)) == saved
+
+  var game = json.decode<SavedGame>(json.encode(saved))
+  expect game == saved
+  expect done(game.book.resume(game.pause, "fury")).events == [blow("knight", 4)]
 }
 
 // A pause after a split, as it was saved when one charge covered every part.
@@ -196,4 +220,22 @@ test "a game that was saved as bytes before there were pools still resumes" {
   outcome = done(game.book.resume(game.pause, "ward"))
   expect applied(outcome) == ["rage", "ward"] and outcome.spent == ["rage"]
   expect outcome.draws.is_empty() and game.book.rules.all((_, rule) => rule.pool is none)
+}
+
+// A pause after a draw, in the binary format, as it was saved before there were floors.
+const game_before_floors: List<Text> = [
+  "gqxLCaOBLydmR2JhcnJpZXKFE5w8rl7oWOlu+uDAcmmC8VU6/sGryAMKIISZOQzL3fsX/B//////////fwDAhBPAhBNE",
+  "ZnVyeYUTnDyuXuhY6W764MGlTcHdswLgAISZOQzL3fsX/B//////////fwDAhBPAhBNEd2FyZIUTnDyuXuhY6W764MBy",
+  "aeAAhJk5DMvd+xf8H/////////9/AMCEE8CEE4QWH9d+jYNc8aEEhK/9vGPsXPEAR2JhcnJpZXKhA5Yxp2Z7xwOhA8w5",
+  "UDsougVGZGFtYWdlRmtuaWdodIPMOVA7KLoIRmRhbWFnZUZrbmlnaHShA8w5UDsougVGZGFtYWdlRmtuaWdodIPMOVA7",
+  "KLoIRmRhbWFnZUZrbmlnaHRiRGZ1cnlEd2FyZKEDzDlQOyi6BUZkYW1hZ2VGa25pZ2h0",
+]
+
+test "a game that was saved as bytes before there were floors still resumes" {
+  saved = codec.from_base64(game_before_floors.join("")) else panic("it isn't base64")
+  var game = bytes.try_decode<SavedGame>(saved) else panic("it didn't open")
+  outcome = done(game.book.resume(game.pause, "ward"))
+  expect applied(outcome) == ["barrier", "ward"] and outcome.events.is_empty()
+  expect game.book.rules["barrier"].pool?.left == 7
+  expect game.book.rules.all((_, rule) => rule.floor == 0)
 }
