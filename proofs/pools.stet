@@ -49,7 +49,7 @@ proof fn Rule.draws_something(self, events: [Event<K, T>], gone: Int) {
 proof fn Rule.effect_passes_rest_on(self, change: Change<K, T>) {
   require change.after == @instead.outcome_of(change.before, change.drawn, @floor)
   require not @instead.overflows(change.before, change.drawn)
-  require change.drawn <= change.before.amount, (change.drawn > 0) == (@pool is not none)
+  require change.drawn <= change.before.above(@floor), (change.drawn > 0) == (@pool is not none)
   claim @passes_rest_on(change)
 
   @instead.is_harmless(change.before, change.drawn, @floor)
