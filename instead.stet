@@ -4,7 +4,8 @@ pub module
 
 part src/events, src/effects, src/pools, src/resolution, src/branches, src/comparing
 part src/meanings, src/laws
-part proofs/ties, proofs/steps, proofs/one_way, proofs/resuming, proofs/harms, proofs/pools
+part proofs/ties, proofs/steps, proofs/one_way, proofs/resuming, proofs/harms
+part proofs/pools, proofs/floors
 
 import bitset { BitSet }
 

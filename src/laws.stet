@@ -444,6 +444,7 @@ spec fn Rulebook.is_harmless(self, proposed: Event<K, T>, progress: Progress<K, 
     and never_comes_back(progress.steps())
     and @never_picks(progress.steps())
     and @passes_rests_on(progress.steps())
+    and @keeps_floors(progress.steps())
     and match progress {
       :done(outcome) => @charges_fairly(outcome) and @draws_fairly(outcome)
       :paused(pause) => pause.options.all_distinct(name => name) and @is_worth_asking(pause)
@@ -542,6 +543,30 @@ spec fn Rule.passes_rest_on(self, change: Change<K, T>) -> Bool {
               last.amount == rest
             }
         }
+    }
+}
+
+spec fn Rulebook.keeps_floors(self, trail: [Step<K, T>]) -> Bool {
+  every step in trail {
+    @rules.get(step.rule) is some(rule)
+      and every change in step.changes { rule.keeps_floor(change) }
+  }
+}
+
+// The floor, or all of a smaller event, still reaches the same target as the same kind, and no pool
+// pays for it. A floor never makes a prevented event worse than it was.
+spec fn Rule.keeps_floor(self, change: Change<K, T>) -> Bool {
+  least = min(@floor, change.before.amount)
+  total = change.after.sum(event => event.amount)
+  change.drawn + least <= change.before.amount
+    and (if @instead is :prevent {
+      total <= change.before.amount and if @pool is none { total == least }
+    })
+    and if least > 0 {
+      change.after.last() is some(last)
+        and last.kind == change.before.kind
+        and last.target == change.before.target
+        and last.amount >= least
     }
 }
 

@@ -1,0 +1,37 @@
+// Shows that each rule of a lawful resolution lets its floor through.
+
+part of instead
+
+proof fn Rule.effect_keeps_floor(self, change: Change<K, T>) {
+  require change.after == @instead.outcome_of(change.before, change.drawn, @floor)
+  require not @instead.overflows(change.before, change.drawn)
+  require change.drawn <= change.before.above(@floor), @pool is not none or change.drawn == 0
+  claim @keeps_floor(change)
+}
+
+proof fn Rule.step_keeps_floor(
+  self,
+  step: Step<K, T>,
+  trail: [Step<K, T>],
+  parts: [Lineage<K, T>],
+) {
+  require @explains(step, trail, parts)
+  claim every i, change in step.changes { @keeps_floor(change) } by {
+    @draws_something(@within_charges(step.rule, trail, parts), drawn_by(step.rule, trail))
+    portion = @reached(step.rule, trail, parts)[i]
+    prove portion.event == change.before and portion.drawn == change.drawn
+    @effect_keeps_floor(change)
+  }
+}
+
+proof fn Rulebook.trail_keeps_floors(self, proposed: Event<K, T>, trail: [Step<K, T>]) {
+  require @allows(proposed, trail)
+  claim @keeps_floors(trail)
+  decreases trail.size
+
+  if trail.last() is some(step) {
+    earlier = trail[..trail.size - 1]
+    @trail_keeps_floors(proposed, earlier)
+    @rules[step.rule].step_keeps_floor(step, earlier, @parts_after(proposed, earlier))
+  }
+}
