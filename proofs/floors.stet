@@ -2,13 +2,6 @@
 
 part of instead
 
-proof fn Rule.effect_keeps_floor(self, change: Change<K, T>) {
-  require change.after == @instead.outcome_of(change.before, change.drawn, @floor)
-  require not @instead.overflows(change.before, change.drawn)
-  require change.drawn <= change.before.above(@floor), @pool is not none or change.drawn == 0
-  claim @keeps_floor(change)
-}
-
 proof fn Rule.step_keeps_floor(
   self,
   step: Step<K, T>,
@@ -20,7 +13,6 @@ proof fn Rule.step_keeps_floor(
     @draws_something(@within_charges(step.rule, trail, parts), drawn_by(step.rule, trail))
     portion = @reached(step.rule, trail, parts)[i]
     prove portion.event == change.before and portion.drawn == change.drawn
-    @effect_keeps_floor(change)
   }
 }
 
