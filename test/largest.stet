@@ -64,8 +64,24 @@ fn the_most_events_each_draw_from_a_pool() {
   }
 }
 
+fn the_most_events_come_through_a_floor() {
+  var book = blast_on(50_000)
+  book.add("decoy", Rule { when: Pattern {}, instead: :redirect("squire"), tier: 1, floor: 2 })
+  book.add("plate", Rule { when: Pattern {}, instead: :alter(:minus(3)), tier: 2, floor: 1 })
+
+  start = Clock.monotonic()
+  outcome = resolve(edit book)
+  Console.print("100,000 blows through a floor took {Clock.monotonic() - start}")
+  if outcome.trail[1].events.sum(event => event.amount) != 250_000
+      or outcome.events.size != 100_000
+      or outcome.events.any(event => event.amount != 1) {
+    panic("the decoy should share out each blow, and the plate let 1 of each part through")
+  }
+}
+
 fn main() {
   armored_units_take_under_a_second()
   the_most_events_each_cost_a_charge()
   the_most_events_each_draw_from_a_pool()
+  the_most_events_come_through_a_floor()
 }
