@@ -51,6 +51,7 @@ one panics.
 | `tier` | Lower tiers go first. The default is 0. |
 | `charges` | How many more events it can apply to. The default is no limit. |
 | `pool` | How much more it can draw from events, as [Pools](#pools) describes. The default is no pool. |
+| `floor` | How much of an event always gets through it, as [Floors](#floors) describes. The default is 0. |
 
 | Effect | What happens instead |
 |-|-|
@@ -92,10 +93,10 @@ A blow of 7: the knight takes 4, and the barrier has 0 left
 A blow of 4: the knight takes 4, and the barrier has 0 left
 ```
 
-**The draw** from an event is the least of its amount, what the pool's `share` makes of that amount,
-and what the pool has `left`. A share is any formula, and is the whole amount by default. So armor
-that stops a third of each blow, until it has stopped 100, is a `:prevent` with
-`Pool { left: 100, share: :scale(Fraction { numerator: 1, denominator: 3 }) }`.
+**The draw** from an event is the least of its amount less the rule's floor, what the pool's `share`
+makes of the whole amount, and what the pool has `left`. A share is any formula, and is the whole
+amount by default. So armor that stops a third of each blow, until it has stopped 100, is a
+`:prevent` with `Pool { left: 100, share: :scale(Fraction { numerator: 1, denominator: 3 }) }`.
 
 **The effect works on the draw,** as if that were the whole event, though the pattern is matched
 against all of it. The *rest* keeps the event's kind and target, and the same rule never draws from
@@ -113,6 +114,51 @@ was `drawn`, which is 0 for a rule without a pool. `outcome.draws` lists each dr
 
 To refill a pool, write `if edit book.rules[name].pool is some(pool) { pool.left = 10 }`. Setting
 `book.rules[name].pool = none` takes it away, and the rule then works on the whole of each event.
+
+## Floors
+
+Whatever its effect, a rule leaves at least its `floor` with the original event, or all of an event
+that's smaller. This armor takes 3 off each blow, but a blow always deals at least 1:
+
+```stet
+import games/instead { Event, Pattern, Rule, Rulebook }
+
+fn main() {
+  var book = Rulebook<Text, Text> {}
+  book.add("plate", Rule { when: Pattern {}, instead: :alter(:minus(3)), floor: 1 })
+
+  for amount in [8, 4, 3, 2] {
+    progress = book.resolve(Event { kind: "damage", target: "knight", amount })
+    :done(outcome) = progress else panic("one rule can't tie")
+    taken = outcome.events.sum(event => event.amount)
+    Console.print("A blow of {amount}: the knight takes {taken}")
+  }
+}
+```
+
+```
+A blow of 8: the knight takes 5
+A blow of 4: the knight takes 1
+A blow of 3: the knight takes 1
+A blow of 2: the knight takes 1
+```
+
+If enough stays with the original event already, the floor adds nothing. Otherwise:
+
+| After | The floor |
+|-|-|
+| `:prevent` | Is all that happens. |
+| `:alter` | Takes the place of the altered amount. |
+| `:redirect` | Stays behind, as an event that follows the redirected one. Only what's above it moves, so with a floor of 2, a blow of 7 becomes 5 to the squire and 2 to the knight. |
+| `:split` | Stays with the original event. Shares are still worked out from the whole amount, and the last parts get less, so that it all adds up. |
+| `:replace` | Is an event of its own, following the parts. They're worked out as usual, and don't count toward it. |
+
+**A pool doesn't pay for what gets through.** Its rule draws no more than the event's amount less
+the floor, so it isn't open to an event that's no larger than the floor. A rule without a pool is,
+and pays its charge even if the floor leaves the event as it was.
+
+**A floor binds only its own rule,** so a later rule may take the event lower. What gets through is
+derived from the event, is in the change's `after`, and counts toward the limit on events.
 
 ## How an event resolves
 
@@ -176,7 +222,7 @@ rules that strangers write.
 
 ## What's proved
 
-These hold for every book, event, pause and choice, with or without pools.
+These hold for every book, event, pause and choice, with or without pools and floors.
 
 **What a call returns**
 - Every call ends, without a panic, and leaves at most 100,000 events. Each resume makes the trail
@@ -199,17 +245,19 @@ These hold for every book, event, pause and choice, with or without pools.
 - A proposed event that no rule matches happens as it is, unless its amount is 0, and spends and
   draws nothing.
 
-**Patterns, pools and effects**
+**Patterns, pools, floors and effects**
 - A pattern matches just the events that pass both of its filters and both of its bounds. An amount
   may be equal to a bound.
-- A rule with a pool draws the least of the event's amount, its share and what it has left, and
-  never 0. A rule without one draws 0.
+- A rule with a pool draws the least of the event's amount less the floor, its share of the whole
+  amount and what it has left, and never 0. A rule without one draws 0.
+- Each change leaves at least its rule's floor, or all of a smaller event, with the event's kind and
+  target. No pool pays for that.
 - What wasn't drawn is passed on whole, with the event's kind and target.
 - Each effect produces exactly the kinds, targets and amounts, rounding included, that
   [src/meanings.stet](src/meanings.stet) sets out. That file calls none of the package's code.
 - A split or a redirect keeps the whole amount, and so does a whole resolution in a book that has
-  only those. A prevented event leaves only what a pool didn't draw, and nothing if the rule has
-  no pool.
+  only those, whatever their floors. A prevented event leaves only what a pool didn't draw. If the
+  rule has no pool, it leaves just the floor, or all of a smaller event.
 
 **When a call is refused**
 - A resume fails with `:stale` just if the book doesn't lead to that very pause. If it does, the
