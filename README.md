@@ -228,12 +228,12 @@ These hold for every book, event, pause and choice, with or without pools and fl
 - Every call ends, without a panic, and leaves at most 100,000 events. Each resume makes the trail
   longer, and it never has more than 100,000 steps, so the pauses end too.
 - No rule applies to an event that it has already changed, or to anything derived from that event.
-  So a rule that has changed all the events at once is never in the trail again. If no step
-  leaves more than one event, no rule is in the trail twice, and it's no longer than the book.
+  So a rule that has changed all the events at once is never in the trail again. If no step leaves
+  more than one event, each rule is in the trail at most once.
 - Each rule in the trail was open to an event when it applied, and no rule in a lower tier was open
   to any. It's done only when no rule is open to any event.
-- A step is unasked just if its rule shares no event with another open rule of its tier, and then
-  it's the earliest such rule in the book. Every other step was the caller's choice.
+- A rule goes unasked only if it shares no event with another open rule of its tier, and it's the
+  earliest such rule in the book. Every other step was the caller's choice.
 - It pauses only if each open rule of the lowest tier shares an event with another, and offers
   exactly those, once each, in the book's order.
 - Each step follows from the one before: it puts its rule's effect in the place of the events that
@@ -251,7 +251,7 @@ These hold for every book, event, pause and choice, with or without pools and fl
 - A rule with a pool draws the least of the event's amount less the floor, its share of the whole
   amount and what it has left, and never 0. A rule without one draws 0.
 - Each change leaves at least its rule's floor, or all of a smaller event, with the event's kind and
-  target. No pool pays for that.
+  target. No pool pays for that. A later rule may still take the event lower.
 - What wasn't drawn is passed on whole, with the event's kind and target.
 - Each effect produces exactly the kinds, targets and amounts, rounding included, that
   [src/meanings.stet](src/meanings.stet) sets out. That file calls none of the package's code.
@@ -260,8 +260,8 @@ These hold for every book, event, pause and choice, with or without pools and fl
   rule has no pool, it leaves just the floor, or all of a smaller event.
 
 **When a call is refused**
-- A resume fails with `:stale` just if the book doesn't lead to that very pause. If it does, the
-  resume fails with `:not_offered` just if the choice isn't one of the options.
+- A resume fails with `:stale` if the book doesn't lead to that very pause. Otherwise it fails with
+  `:not_offered` if the choice isn't one of the options.
 - Apart from that, a resolve or a resume succeeds, unless a rule whose turn has come would make an
   amount that doesn't fit in an Int, or pass one of the two limits. Then it fails with that rule's
   name: as `:too_large` if an amount doesn't fit, and otherwise as `:too_many`.
@@ -280,14 +280,17 @@ These hold for every book, event, pause and choice, with or without pools and fl
 **Where the proofs stop**
 - They're checked with Text kinds and targets, and take every kind and target to be equal to itself.
 - They rely on the claims of Stet's own `bitset` library.
-- They assume that memory doesn't run out, and say nothing of how long a call takes.
-- They take a pause's word for the choices in its trail. One that's made by hand is accepted if the
-  book could have led to it.
+- They assume that memory doesn't run out, and say nothing of how long a call takes. A book that's
+  within both limits can still take gigabytes or minutes.
+- They take a pause's word for the event that was proposed, and for the choices so far. A pause
+  that's forged or edited is accepted if the book could have led to it, so keep pauses where a
+  player can't change them.
 
 ## What's only tested
 
 - Other types of kind and target, including floats that are NaN.
 - Saving a book or a pause, opening one that an earlier version saved, and the wording of a problem.
+- That a book whose floors are all 0 resolves as it did before there were floors.
 - Large cases: 2,000 redirects in a ring, 60 rules that tie, and 100,000 events, draws or steps.
 - How much work a call takes when a hundred or a thousand parts each have their own rules, and when
   it refuses a step that would make billions of events.
@@ -299,5 +302,6 @@ resume can be refused.
 
 ## What's checked at run time
 
-An amount, a pool or a count of charges can't be negative, and a denominator is at least 1. Where
-the compiler can't see that of a number that you give, it's tested, and a bad one panics.
+An amount, a floor, a pool or a count of charges can't be negative, and a denominator is at least 1.
+Charges go up to 2^56, so write `none` for no limit. Where the compiler can't see that a number of
+yours is in range, it's tested, and a bad one panics.
