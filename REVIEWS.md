@@ -1,5 +1,66 @@
 # Reviews
 
+## 2027-01-09, at a9cb168 (a second look, as a program that imports it)
+
+No wrong answer, lost data or panic was found. But a program that imports the package can't be
+released. The two bugs of cost in the review below are still open, and weren't tried again.
+
+### What was tried
+- Releasing programs that add the package, and upgrading one with saved types through two versions.
+- 3,000 random games, with 3,526 pauses and amounts around 2^31, 2^53 and the limit, built as
+  native, development, JavaScript and Wasm programs. All four printed the same. Each game was also
+  unchanged by saving at every call, by up to 69 idle rules before each rule, and by removing one of
+  those during a pause.
+- Targets with their own `equals`, empty records, recursive types, and a book as a target. Names and
+  rules borrowed from the very book that the call edits.
+- Eight tasks that share one book and pause at once, for 4,000 blows. The pool and charges added up.
+- Every one-byte change to a saved game. None panicked, and no refusal changed the book.
+  Hand-written JSON with a repeated name or a number out of range is refused.
+- Small books whose rules feed each other, and books of up to 100,000 rules.
+
+### Bugs
+**1. A program that imports the package can't be released.**
+- Input: `stet new app tool`, and in it `stet add DIR games/instead`. Make README.md's first example
+  its src/main.stet, delete the starter's other sources and tests, and run `stet release`.
+- Right: a release in out/. SPEC.md asks for "a package that other programs import", and
+  `stet release` is how one is shipped. The starter releases before the package is added.
+- Seen: `FAILED: 8 errors. Nothing was built.` Each says that a guard is unproved, that
+  `must only panic explicitly` covers it, and "Its author needs to fix it". They're at
+  src/branches.stet:104, src/effects.stet:84 and 130, and src/resolution.stet:108, 117, 128, 181 and
+  184. The importing program has no `must` line of its own.
+- The other two examples and a copy of the demo fail too, as do Int or variant kinds and targets,
+  and a release for JavaScript. It doesn't help to pass `--fresh` or `--thorough`, to run
+  `stet prove deps` first, or to claim `never panics` in the caller.
+- It's easy to miss. The importer's `stet check`, `stet build` and `stet prove` pass, and so does
+  `stet release` in the package's own folder. A Text program releases against 53b5193, and fails
+  against the next commit, 4373e1c, and each later version that was tried.
+
+**2. With a float or its own `equals` in a target, the release fails in another way.**
+- Input: the same, with a main that adds one rule of minus 3 to a `Rulebook<Text, F64>`, and
+  resolves a blow of 5 to the target 0.5.
+- Right: a release that prints 2, as the built program does. README.md lists other types, floats
+  included, as tested, and doesn't say that they can't be shipped.
+- Seen: after a minute, `5 claims aren't proved`, all inside the package, such as
+  `Rulebook.new_branch<Text, F64>`. A record that holds a float fails likewise, and a record that's
+  compared by its id fails on 3 claims.
+- Check this apart from bug 1, since floats already failed at aa260b7, where Texts released. Both
+  the Text and the F64 program did release against a scratch copy without the package's `must` line.
+
+### For the owner to decide
+Each was seen, and none breaks a stated rule.
+- **Twenty ordinary rules can take over 11 GB.** Give 20 units a rule each, that replaces damage to
+  that unit with the same damage, and half of it to each of the others, as chain lightning might. A
+  blow of 4 takes 3 ms, and one of 8 takes 490 MB. One of 16 passed 11 GB in 11 s with neither limit
+  refusing it, and was stopped there. This is the trail's memory, which the ticket for pools settled,
+  but README.md's warning speaks of thousands of parts and of strangers' rules. A caller's
+  `tasks.isolated` with a limit of 64 MB stopped it in 31 ms.
+- **A misspelled field in a hand-written book widens its rule.** `json.decode` skips it, so a prevent
+  with `"target"` for `"targets"` protects everyone, and one with `"charge": 0` never runs out.
+  `json.decode_strict` refuses both, and README.md doesn't mention it.
+- **Two more slow cases.** Removing 100,000 rules one by one, oldest first, takes 76 s, where adding
+  them takes 9 ms and one `book.rules.retain` takes 14 ms. For 10,000 it's 0.7 s. One event through
+  a ring of 100,000 redirects takes 34 s, so README.md's 0.1 s for 100,000 steps needs a small book.
+
 ## 2027-01-09, at 4ec79a6 (floors)
 
 No wrong answer, lost data or panic was found. There are two bugs of cost, which take thousands of
