@@ -1,0 +1,32 @@
+#!/bin/sh
+# Releases programs that add the package, as a user's would, and runs them. Nothing else builds the
+# package the way that an importer's release does.
+set -eu
+
+package=$PWD
+scratch=$(mktemp -d)
+trap 'rm -rf "$scratch"' EXIT
+stet new "$scratch/app" tool empty >/dev/null
+cd "$scratch/app"
+stet add "$package" games/instead >/dev/null
+
+# Takes a name and what the release should print, and reads the main program from standard input.
+releases() {
+  cat >src/main.stet
+  if ! stet release >"$scratch/log" 2>&1; then
+    cat "$scratch/log"
+    echo "$1 wasn't released"
+    exit 1
+  fi
+
+  printed=$(out/main)
+  if [ "$printed" != "$2" ]; then
+    echo "$1 printed: $printed"
+    exit 1
+  fi
+}
+
+awk '/^```/ { fences++; next } fences == 1' "$package/README.md" |
+  releases "README.md's first example" "Which goes first: fury or shield?
+4 damage to knight
+Spent: shield"
