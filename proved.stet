@@ -1,5 +1,6 @@
 // A generic function is proved for the types that it's called with. These calls have the package
-// proved for kinds and targets that are Texts. Users can't import this file.
+// proved for kinds and targets that are Texts, and for two types whose `==` is odd. Users can't
+// import this file.
 
 import ./instead { Event, Pause, Progress, Rule, Rulebook }
 
@@ -34,4 +35,24 @@ pub proof fn a_later_pause_takes_each_option(
       and pause.options.has(choice) {
     if book.preview_choice(pause, choice) fails problem { problem is :too_large(_) | :too_many(_) }
   }
+}
+
+// Two units can be equal without being the same.
+pub type Unit { id: Int, name: Text }
+
+Unit is Equal {
+  fn equals(self, other: Unit) -> Bool { @id == other.id }
+}
+
+// A program whose proofs reach the package has its claims proved again for its own types, so they
+// mustn't take `==` to mean "the same". A float needn't even be equal to itself.
+pub fn call_with_odd_types(
+  edit book: Rulebook<F64, Unit>,
+  name: Str,
+  rule: Rule<F64, Unit>,
+  event: Event<F64, Unit>,
+) {
+  book.add(name, rule)
+  if book.resolve(event) is :paused(pause) { _ = book.resume(pause, name) }
+  _ = book.remove(name)
 }

@@ -62,3 +62,69 @@ fn main() {
   Console.print("{outcome.events.sum(event => event.amount)}")
 }
 END
+
+# This makes every call, with one value as both the kind and the target, and prints 4.
+every_call='
+import games/instead { Event, Pattern, Rule, Rulebook }
+
+fn amount_taken<V: Owned + Copy + Equal>(value: V) -> Int {
+  var book = Rulebook<V, V> {}
+  when = Pattern<V, V> { kinds: :only([value]), targets: :only([value]) }
+  book.add("fury", Rule { when, instead: :alter(:times(2)) })
+  book.add("plate", Rule { when, instead: :alter(:minus(3)), charges: 1 })
+  book.add("ward", Rule { when, instead: :prevent })
+  _ = book.remove("ward")
+
+  event = Event { kind: value, target: value, amount: 5 }
+  :paused(shown) = book.preview(event) else return 0
+  :paused(pause) = book.resolve(event) else return 0
+  if not when.matches(event) or book.preview_choice(shown, "fury") is not :done(_) { return 0 }
+  :done(outcome) = book.resume(pause, "plate") else return 0
+  outcome.events.first()?.amount else 0
+}
+
+type Side = left | right
+type Tree = leaf | pair(Tree, Tree)
+data Nobody {}
+data Spot { x: F64, y: F32 }
+
+// Its `equals` can overflow, and holds of values that differ.
+type Near { at: Int }
+
+Near is Equal {
+  fn equals(self, other: Near) -> Bool { (@at - other.at).abs() <= 1 }
+}
+'
+
+releases "a program with many types of kind and target" "4 4 4 4 4 4 4 4 4 4 4" <<END
+$every_call
+fn main() {
+  amounts = [
+    amount_taken(7),
+    amount_taken(0.5),
+    amount_taken(Side.left),
+    amount_taken(Tree.pair(:leaf, :leaf)),
+    amount_taken(Nobody {}),
+    amount_taken(Spot { x: 0.5, y: -0.0 }),
+    amount_taken(Near { at: 7 }),
+    amount_taken<Text?>(none),
+    amount_taken(Set.of([1, 2])),
+    amount_taken(Frozen.of((true, 'a'))),
+    amount_taken(Rulebook<Text, F64> {}),
+  ]
+
+  Console.print(amounts.map(amount => "{amount}").join(" "))
+}
+END
+
+# A claim about code that calls the package has its claims proved again, for the program's types.
+releases "a program with a claim of its own" 4 <<END
+$every_call
+fn main() { Console.print("{claimed_amount()}") }
+
+fn claimed_amount() -> Int {
+  claim if succeeds { result >= 0 }
+
+  amount_taken((Spot { x: 0.5, y: -0.0 }, Set.of([1, 2]), Tree.leaf))
+}
+END
