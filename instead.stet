@@ -9,8 +9,6 @@ part proofs/pools, proofs/floors
 
 import bitset { BitSet }
 
-must only panic explicitly
-
 // If an event that matches `when` would happen, `instead` says what happens in its place.
 pub data Rule<K: Owned + Copy + Equal, T: Owned + Copy + Equal> {
   when: Pattern<K, T>,

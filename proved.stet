@@ -4,6 +4,10 @@
 
 import ./instead { Event, Pause, Progress, Rule, Rulebook }
 
+// This covers the whole package. It can't go in instead.stet, where each importer's release would
+// have to prove the guards again, and couldn't prove those that rest on a `proved require`.
+must only panic explicitly
+
 pub type Book = Rulebook<Text, Text>
 
 pub fn add(edit book: Book, name: Str, rule: Rule<Text, Text>) { book.add(name, rule) }
