@@ -58,7 +58,7 @@ pub fn Rulebook.add(edit self, name: Str, take rule: Rule<K, T>) fails Problem {
   } else {
     succeeds
       and @rules.keys() == (old @rules).keys() + [name]
-      and @rules.values() == (old @rules).values() + [old rule]
+      and identical(@rules.values(), (old @rules).values() + [old rule])
   }
 
   if @rules.has(name) { fail :name_taken(name) }
@@ -67,8 +67,8 @@ pub fn Rulebook.add(edit self, name: Str, take rule: Rule<K, T>) fails Problem {
 
 // Removes a rule and returns it, or returns none if no rule has that name.
 pub fn Rulebook.remove(edit self, name: Str) -> Rule<K, T>? {
-  claim result == (old @rules).get(name)
-  claim @rules.entry_list() == (old @rules).entry_list().filter(entry => entry.key != name)
+  claim identical(result, (old @rules).get(name))
+  claim identical(@rules.entry_list(), (old @rules).entry_list().filter(entry => entry.key != name))
 
   rule = copy try @rules.get(name)
 
@@ -94,7 +94,7 @@ pub fn Rulebook.preview(self, event: Event<K, T>) -> Progress<K, T> fails Proble
   claim if event.amount > 0 and @ignores(event) {
     succeeds
       and result is :done(outcome)
-      and outcome.events == [event]
+      and identical(outcome.events, [event])
       and outcome.spent.is_empty()
       and outcome.draws.is_empty()
   }
@@ -120,14 +120,16 @@ pub fn Rulebook.preview_choice(self, pause: Pause<K, T>, choice: Str) -> Progres
     chosen_in(result.steps()) == chosen_in(pause.trail) + [choice]
   }
 
-  claim if succeeds { @carries_on(pause, choice, result.steps()) }
-  claim (fails :stale) == not @would_ask(pause)
-  claim if @would_ask(pause) and not pause.options.has(choice) {
+  // Whether a pause is stale goes by `==`, which for some types isn't whether it's the very same.
+  spec is_exact = pause.compares_exactly()
+  claim if is_exact and succeeds { @carries_on(pause, choice, result.steps()) }
+  claim if is_exact { (fails :stale) == not @would_ask(pause) }
+  claim if is_exact and @would_ask(pause) and not pause.options.has(choice) {
     fails :not_offered(name) and name == choice
   }
 
   // Any other choice is only refused if a rule whose turn has come would overflow or pass a limit.
-  claim if @would_ask(pause) and pause.options.has(choice) and fails problem {
+  claim if is_exact and @would_ask(pause) and pause.options.has(choice) and fails problem {
     problem is :too_large(_) | :too_many(_)
       and @runs_into(pause.proposed, chosen_in(pause.trail) + [choice], problem)
   }
@@ -144,10 +146,10 @@ pub fn Rulebook.preview_choice(self, pause: Pause<K, T>, choice: Str) -> Progres
   }
 
   proof if @would_ask(pause) { @lawful_is_unique(pause.proposed, :paused(pause), replayed) }
-  if replayed is not :paused(again) or not again.is_same_as(pause) { fail :stale }
+  if replayed is not :paused(again) or not pause.is_same_as(again) { fail :stale }
 
   choices.push(choice)
-  proof @replay_passes_pause(pause, choice, choices)
+  proof if @would_ask(pause) { @replay_passes_pause(pause, choice, choices) }
   @play(pause.proposed, choices)
 }
 
@@ -157,7 +159,7 @@ pub fn Rulebook.resolve(edit self, event: Event<K, T>) -> Progress<K, T> fails P
   claim terminates
   claim never panics
   claim succeeds == ((old self).preview(event) succeeds)
-  claim if succeeds { result == (old self).preview(event) }
+  claim if succeeds { identical(result, (old self).preview(event)) }
   claim if fails problem { (old self).preview(event) fails shown and shown == problem }
   claim if succeeds and result is :done(outcome) {
     @has_spent(old self, outcome.spent, outcome.draws)
@@ -176,7 +178,7 @@ pub fn Rulebook.resume(edit self, pause: Pause<K, T>, choice: Str) -> Progress<K
   claim terminates
   claim never panics
   claim succeeds == ((old self).preview_choice(pause, choice) succeeds)
-  claim if succeeds { result == (old self).preview_choice(pause, choice) }
+  claim if succeeds { identical(result, (old self).preview_choice(pause, choice)) }
   claim if fails problem {
     (old self).preview_choice(pause, choice) fails shown and shown == problem
   }

@@ -12,7 +12,7 @@ proof fn Rule.step_keeps_floor(
   claim every i, change in step.changes { @keeps_floor(change) } by {
     @draws_something(@within_charges(step.rule, trail, parts), drawn_by(step.rule, trail))
     portion = @reached(step.rule, trail, parts)[i]
-    prove portion.event == change.before and portion.drawn == change.drawn
+    prove identical(portion.event, change.before) and portion.drawn == change.drawn
   }
 }
 

@@ -6,7 +6,10 @@ proof fn Rulebook.trail_is_harmless(self, proposed: Event<K, T>, trail: [Step<K,
   require @allows(proposed, trail)
   claim every event in events_after(proposed, trail) { event.amount > 0 }
   claim every step in trail { @rules.has(step.rule) }
-  claim events_after(proposed, trail) == @parts_after(proposed, trail).map(part => part.event)
+  claim identical(
+    events_after(proposed, trail),
+    @parts_after(proposed, trail).map(part => part.event),
+  )
   claim events_after(proposed, trail).size <= 100_000 and trail.size <= 100_000
   claim if @only_moves_amounts() {
     events_after(proposed, trail).sum(event => event.amount) == proposed.amount
@@ -219,10 +222,13 @@ proof fn Rulebook.step_robs_no_rule(
 
   rule = @rules[step.rule]
   @unasked_is_alone(step.rule, trail, parts)
-  prove every i, change in step.changes { change.before == rule.fitting(step.rule, parts)[i] }
+  prove every i, change in step.changes {
+    identical(change.before, rule.fitting(step.rule, parts)[i])
+  }
+
   prove every change in step.changes {
     any part in parts {
-      part.event == change.before and @is_open(step.rule, trail, part)
+      identical(part.event, change.before) and @is_open(step.rule, trail, part)
     }
   }
 
@@ -306,7 +312,7 @@ proof fn Rulebook.contender_has_match(
   spec trail = pause.trail
 
   require @is_foremost(name, trail, parts), not @is_alone(name, trail, parts)
-  require pause.events == parts.map(part => part.event)
+  require identical(pause.events, parts.map(part => part.event))
   require every other, _ in @rules {
     if @is_foremost(other, trail, parts) { pause.options.has(other) }
   }

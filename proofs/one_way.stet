@@ -59,7 +59,7 @@ proof fn Rulebook.trails_agree(
 ) {
   require @leads_to(proposed, choices, a), @leads_to(proposed, choices, b)
   require 0 <= size <= min(a.size, b.size)
-  claim a[..size] == b[..size]
+  claim identical(a[..size], b[..size])
   decreases size
 
   if size > 0 {
@@ -128,7 +128,7 @@ proof fn Rulebook.lawful_is_unique(
 ) {
   require @is_lawful(proposed, a), @is_lawful(proposed, b)
   require chosen_in(a.steps()) == chosen_in(b.steps())
-  claim a == b
+  claim identical(a, b)
 
   @lawful_halts(proposed, a)
   @lawful_halts(proposed, b)

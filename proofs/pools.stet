@@ -47,7 +47,7 @@ proof fn Rule.draws_something(self, events: [Event<K, T>], gone: Int) {
 }
 
 proof fn Rule.effect_passes_rest_on(self, change: Change<K, T>) {
-  require change.after == @instead.outcome_of(change.before, change.drawn, @floor)
+  require identical(change.after, @instead.outcome_of(change.before, change.drawn, @floor))
   require not @instead.overflows(change.before, change.drawn)
   require change.drawn <= change.before.above(@floor), (change.drawn > 0) == (@pool is not none)
   claim @passes_rest_on(change)
@@ -65,7 +65,7 @@ proof fn Rule.step_passes_rests_on(
   claim every i, change in step.changes { @passes_rest_on(change) } by {
     @draws_something(@within_charges(step.rule, trail, parts), drawn_by(step.rule, trail))
     portion = @reached(step.rule, trail, parts)[i]
-    prove portion.event == change.before and portion.drawn == change.drawn
+    prove identical(portion.event, change.before) and portion.drawn == change.drawn
     @effect_passes_rest_on(change)
   }
 }

@@ -13,7 +13,7 @@ proof fn Rulebook.passes_pause(
   require @would_ask(pause), choices == chosen_in(pause.trail) + [choice]
   require @halts_at(pause.proposed, choices, trail)
   claim if trail.size <= pause.trail.size {
-    trail == pause.trail
+    identical(trail, pause.trail)
   } else {
     pause.options.has(choice) and @carries_on(pause, choice, trail) and chosen_in(trail) == choices
   }
@@ -69,3 +69,6 @@ spec fn Pause.may_refuse(self, choice: Str, problem: Problem) -> Bool {
     problem is :not_offered(name) and name == choice
   }
 }
+
+// So for Texts, what preview_choice claims about stale pauses holds with no condition.
+pub proof fn texts_compare_exactly(pause: Pause<Text, Text>) { claim pause.compares_exactly() }

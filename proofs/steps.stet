@@ -5,7 +5,7 @@ part of instead
 // Each change is the rule's effect on its event.
 spec fn Rule.made(self, changes: [Change<K, T>]) -> Bool {
   every change in changes {
-    change.after == @instead.outcome_of(change.before, change.drawn, @floor)
+    identical(change.after, @instead.outcome_of(change.before, change.drawn, @floor))
   }
 }
 
@@ -14,7 +14,8 @@ spec fn are_first_of<K: Owned + Copy + Equal, T: Owned + Copy + Equal>(
   portions: [Portion<K, T>],
   events: [Event<K, T>],
 ) -> Bool {
-  portions.size <= events.size and every i, portion in portions { portion.event == events[i] }
+  portions.size <= events.size
+    and every i, portion in portions { identical(portion.event, events[i]) }
 }
 
 // How many events the rule makes of these.
@@ -30,11 +31,13 @@ proof fn Rule.fitting_goes_on(self, name: Str, branches: [Branch<K, T>], at: Int
 
   spec before = @fitting(name, lineages(branches[..at]))
   spec after = @fitting(name, lineages(branches[..at + 1]))
-  claim after
-    == if @fits(name, branches[at].lineage()) { before + [branches[at].event] } else { before }
+  claim identical(
+    after,
+    if @fits(name, branches[at].lineage()) { before + [branches[at].event] } else { before },
+  )
   claim after.is_prefix_of(@fitting(name, lineages(branches)))
 
-  prove lineages(branches) == lineages(branches[..at + 1]) + lineages(branches[at + 1..])
+  prove identical(lineages(branches), lineages(branches[..at + 1]) + lineages(branches[at + 1..]))
 }
 
 proof fn Rule.applying_goes_on(
@@ -48,13 +51,15 @@ proof fn Rule.applying_goes_on(
 
   spec earlier = lineages(branches[..at])
   spec part = branches[at].lineage()
-  claim @applied_to(name, portions, lineages(branches[..at + 1]))
-    == @applied_to(name, portions, earlier)
+  claim identical(
+    @applied_to(name, portions, lineages(branches[..at + 1])),
+    @applied_to(name, portions, earlier)
       + if @fits(name, part) and portions.get(@fitting(name, earlier).size) is some(portion) {
         with_past(@instead.outcome_of(part.event, portion.drawn, @floor), part.applied + [name])
       } else {
         [part]
-      }
+      },
+  )
 }
 
 // A step leaves the events that it didn't change, and what it made of the others.
@@ -130,8 +135,10 @@ proof fn Rulebook.trail_goes_on(
   require @rules[step.rule].explains(step, trail, parts)
 
   claim @allows(proposed, trail + [step])
-  claim @parts_after(proposed, trail + [step])
-    == @rules[step.rule].applied_to(step.rule, portions_in(step.changes), parts)
+  claim identical(
+    @parts_after(proposed, trail + [step]),
+    @rules[step.rule].applied_to(step.rule, portions_in(step.changes), parts),
+  )
 
   claim @spent_in(trail + [step]) == @spent_in(trail) + @spent_by(step)
   claim @draws_in(trail + [step]) == @draws_in(trail) + @draws_of(step)

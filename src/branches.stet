@@ -36,7 +36,7 @@ fn Rulebook.new_branch(
   proved require @has_same_rules(applied, applied_names)
 
   spec part = Lineage { event: old event, applied: old applied_names }
-  claim result.lineage() == part and @is_up_to_date(result, used)
+  claim identical(result.lineage(), part) and @is_up_to_date(result, used)
 
   var next = List<Size>(), lowest_tier = Int.max_value()
   for at in 0..@rules.size {
@@ -142,17 +142,16 @@ fn Rulebook.events_reached(
   proved require if @rules.value_at(at).charges is some(limit) { used[at].charges <= limit }
 
   spec fitting = @rules.value_at(at).fitting(@rules.key_at(at), lineages(branches))
-  claim result
-    == if @rules.value_at(at).charges is some(limit) {
-      fitting[..min(fitting.size, limit - used[at].charges)]
-    } else {
-      fitting
-    }
+  claim if @rules.value_at(at).charges is some(limit) {
+    identical(result, fitting[..min(fitting.size, limit - used[at].charges)])
+  } else {
+    identical(result, fitting)
+  }
 
   rule = @rules.value_at(at)
   var events = List<Event<K, T>>()
   for done, branch in branches {
-    invariant events == rule.fitting(@rules.key_at(at), lineages(branches[..done]))
+    invariant identical(events, rule.fitting(@rules.key_at(at), lineages(branches[..done])))
 
     proof rule.fitting_goes_on(@rules.key_at(at), branches, done)
     if rule.charges == used[at].charges + events.size { break }
@@ -183,14 +182,14 @@ fn Rulebook.branches_after(
   spec portions = portions_in(changes)
   proved require rule.made(changes)
     and are_first_of(portions, rule.fitting(name, lineages(branches)))
-  claim lineages(result) == rule.applied_to(name, portions, lineages(all))
+  claim identical(lineages(result), rule.applied_to(name, portions, lineages(all)))
   claim @are_up_to_date(result, used)
 
   var after = List<Branch<K, T>>(), suited: Size = 0
   after.reserve(branches.size)
   for done, branch in take branches {
     invariant suited == rule.fitting(name, lineages(all[..done])).size and suited <= done
-    invariant lineages(after) == rule.applied_to(name, portions, lineages(all[..done]))
+    invariant identical(lineages(after), rule.applied_to(name, portions, lineages(all[..done])))
 
     proof rule.fitting_goes_on(name, all, done)
     proof rule.applying_goes_on(name, portions, all, done)
@@ -200,7 +199,7 @@ fn Rulebook.branches_after(
     }
 
     if changes.get(suited) is some(change) {
-      prove change.after == rule.instead.outcome_of(branch.event, change.drawn, rule.floor)
+      prove identical(change.after, rule.instead.outcome_of(branch.event, change.drawn, rule.floor))
       @add_derived(edit after, at, branch, change.after, used)
     } else {
       // The rule has run out, so it's no longer one of this event's next rules.
@@ -227,7 +226,7 @@ fn Rulebook.add_derived(
   proved require @are_up_to_date(branches, used)
 
   spec names = (old parent).applied_names + [@rules.key_at(at)]
-  claim lineages(branches) == lineages(old branches) + with_past(events, names)
+  claim identical(lineages(branches), lineages(old branches) + with_past(events, names))
   claim @are_up_to_date(branches, used)
 
   var applied = take parent.applied

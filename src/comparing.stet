@@ -5,7 +5,7 @@ part of instead
 // This is `==`, except for a kind or a target that isn't equal to itself, such as a position with a
 // NaN in it. A pause that holds one would otherwise be stale from the start.
 fn Pause.is_same_as(self, other: Pause<K, T>) -> Bool {
-  claim if self == self { result == (self == other) }
+  claim if @compares_exactly() { result == identical(self, other) }
 
   if self == other { return true }
   self != self and @comparable() == other.comparable()

@@ -63,7 +63,7 @@ pub type Effect<K: Owned + Copy + Equal, T: Owned + Copy + Equal> =
 fn Effect.apply(self, event: Event<K, T>, drawn: Amount, floor: Amount) -> List<Event<K, T>>? {
   proved require drawn <= event.amount
   claim (result is none) == @overflows(event, drawn)
-  claim if result is some(derived) { derived == @outcome_of(event, drawn, floor) }
+  claim if result is some(derived) { identical(derived, @outcome_of(event, drawn, floor)) }
 
   // A split or a redirect is never refused, and neither makes nor loses any of the amount.
   claim if self is :split(_) | :redirect(_) {
@@ -74,7 +74,7 @@ fn Effect.apply(self, event: Event<K, T>, drawn: Amount, floor: Amount) -> List<
     through = max(event.rest_after(drawn), min(floor, event.amount))
     result is some(derived)
       and if through > 0 {
-        derived == [Event { ..event, amount: through }]
+        identical(derived, [Event { ..event, amount: through }])
       } else {
         derived.is_empty()
       }
@@ -101,7 +101,10 @@ fn Effect.apply(self, event: Event<K, T>, drawn: Amount, floor: Amount) -> List<
     events.push(Event { ..event, amount: kept })
   }
 
-  prove events.filter(derived => derived.amount > 0) == @outcome_of(event, drawn, floor) by {
+  prove identical(
+    events.filter(derived => derived.amount > 0),
+    @outcome_of(event, drawn, floor),
+  ) by {
     cases self
     unfold @outcome_of(event, drawn, floor)
   }
@@ -125,11 +128,14 @@ fn Event.split(self, parts: [Part<K, T>], amount: Amount, kept: Amount) -> List<
   spec shared = @resized(amount)
   spec spare = @amount - kept
   claim result.sum(share => share.amount) == @amount
-  claim result == shared.shares(parts, spare) + [@resized(shared.left_after(parts, spare) + kept)]
+  claim identical(
+    result,
+    shared.shares(parts, spare) + [@resized(shared.left_after(parts, spare) + kept)],
+  )
 
   var shares = List<Event<K, T>>(), left: Amount = @amount - kept
   for at, part in parts {
-    invariant shares == shared.shares(parts[..at], spare)
+    invariant identical(shares, shared.shares(parts[..at], spare))
       and left == shared.left_after(parts[..at], spare)
 
     share = Amount(min(part.amount.of(amount), left))
@@ -145,7 +151,7 @@ fn Event.split(self, parts: [Part<K, T>], amount: Amount, kept: Amount) -> List<
 fn Event.replace(self, parts: [Part<K, T>], amount: Amount) -> List<Event<K, T>>? {
   claim (result is none) == any part in parts { part.amount.value_at(amount) > Int.max_value() }
   claim if result is some(derived) {
-    derived == parts.map(part => @recast(part, part.amount.value_at(amount)))
+    identical(derived, parts.map(part => @recast(part, part.amount.value_at(amount))))
   }
 
   var events = List<Event<K, T>>()

@@ -176,12 +176,14 @@ spec fn Rule.reached(
 spec fn Rule.explains(self, step: Step<K, T>, trail: [Step<K, T>], parts: [Lineage<K, T>]) -> Bool {
   not @overflows(@reached(step.rule, trail, parts))
     and not @passes_limit(step.rule, trail, parts)
-    and portions_in(step.changes) == @reached(step.rule, trail, parts)
+    and identical(portions_in(step.changes), @reached(step.rule, trail, parts))
     and (every change in step.changes {
-      change.after == @instead.outcome_of(change.before, change.drawn, @floor)
+      identical(change.after, @instead.outcome_of(change.before, change.drawn, @floor))
     })
-    and step.events
-      == @applied_to(step.rule, portions_in(step.changes), parts).map(part => part.event)
+    and identical(
+      step.events,
+      @applied_to(step.rule, portions_in(step.changes), parts).map(part => part.event),
+    )
 }
 
 // The rule would make too large an amount from one of these events.
@@ -225,12 +227,12 @@ spec fn Rulebook.stops_rightly(self, proposed: Event<K, T>, progress: Progress<K
   parts = @parts_after(proposed, progress.steps())
   match progress {
     :done(Outcome { events, trail, .. }) => {
-      events == events_after(proposed, trail)
+      identical(events, events_after(proposed, trail))
         and every name, _ in @rules { not @is_ready(name, trail, parts) }
     }
     :paused(Pause { events, trail, options, proposed: kept }) => {
-      kept == proposed
-        and events == events_after(proposed, trail)
+      identical(kept, proposed)
+        and identical(events, events_after(proposed, trail))
         and options.size >= 2
         and @is_in_order(options)
         and (every name in options { @may_go_next(name, trail, parts) })
@@ -264,6 +266,12 @@ spec fn Rulebook.is_lawful(self, proposed: Event<K, T>, progress: Progress<K, T>
 // The book as it is now leads to this very pause.
 spec fn Rulebook.would_ask(self, pause: Pause<K, T>) -> Bool {
   @is_lawful(pause.proposed, :paused(pause))
+}
+
+// The only pause that's `==` to this one is the very same. That's so of every pause whose kinds and
+// targets are Texts, whole numbers or the like, but a NaN or a type's own `equals` can undo it.
+spec fn Pause.compares_exactly(self) -> Bool {
+  self == self and every other: Pause<K, T> { (self == other) == identical(self, other) }
 }
 
 // The trail is the pause's, then the choice applied to the events that the pause showed, and then
@@ -390,7 +398,7 @@ spec fn Rulebook.has_spent(self, earlier: Rulebook<K, T>, names: [Text], draws: 
     was = earlier.rules.value_at(at)
     now = @rules.value_at(at)
     @rules.key_at(at) == name
-      and now == Rule { ..was, charges: now.charges, pool: now.pool }
+      and identical(now, Rule { ..was, charges: now.charges, pool: now.pool })
       and (if was.pool is some(before) {
         now.pool is some(after)
           and after.share == before.share
@@ -535,8 +543,8 @@ spec fn Rule.passes_rest_on(self, change: Change<K, T>) -> Bool {
         and (if @instead is :prevent { total == rest })
         and if rest > 0 {
           change.after.last() is some(last)
-            and last.kind == change.before.kind
-            and last.target == change.before.target
+            and identical(last.kind, change.before.kind)
+            and identical(last.target, change.before.target)
             and if @instead is :alter(_) | :split(_) {
               last.amount >= rest
             } else {
@@ -564,8 +572,8 @@ spec fn Rule.keeps_floor(self, change: Change<K, T>) -> Bool {
     })
     and if least > 0 {
       change.after.last() is some(last)
-        and last.kind == change.before.kind
-        and last.target == change.before.target
+        and identical(last.kind, change.before.kind)
+        and identical(last.target, change.before.target)
         and last.amount >= least
     }
 }

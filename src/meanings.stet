@@ -48,7 +48,7 @@ spec fn Rule.is_about(self, event: Event<K, T>) -> Bool {
 // it draws from each.
 spec fn Rule.portions_of(self, events: [Event<K, T>], gone: Int) -> [Portion<K, T>] {
   claim result.size <= events.size and every i, portion in result {
-    portion.event == events[i] and portion.drawn <= events[i].above(@floor)
+    identical(portion.event, events[i]) and portion.drawn <= events[i].above(@floor)
   }
 
   claim if @pool is some(pool) {

@@ -20,13 +20,13 @@ data Portion<K: Owned + Copy + Equal, T: Owned + Copy + Equal> { event: Event<K,
 // Draws from each event in turn, and leaves out those that come after the pool has run out. `gone`
 // is what the rule has drawn so far in the resolution.
 fn Rule.draw_from(self, take events: List<Event<K, T>>, edit gone: Amount) -> List<Portion<K, T>> {
-  claim result == @portions_of(old events, old gone)
+  claim identical(result, @portions_of(old events, old gone))
   claim gone == old gone + total_drawn(result)
 
   var portions = List<Portion<K, T>>()
   portions.reserve(events.size)
   for done, event in take events {
-    invariant portions == @portions_of((old events)[..done], old gone)
+    invariant identical(portions, @portions_of((old events)[..done], old gone))
     invariant gone == old gone + total_drawn(portions)
 
     var drawn: Amount = 0

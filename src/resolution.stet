@@ -77,8 +77,8 @@ fn Rulebook.play(self, proposed: Event<K, T>, choices: [Text]) -> Progress<K, T>
 
   loop {
     invariant @are_counted(used, trail) and @are_up_to_date(branches, used)
-    invariant lineages(branches) == @parts_after(proposed, trail)
-    invariant branches.map(branch => branch.event) == events_after(proposed, trail)
+    invariant identical(lineages(branches), @parts_after(proposed, trail))
+    invariant identical(branches.map(branch => branch.event), events_after(proposed, trail))
     invariant @allows(proposed, trail)
     invariant answered <= choices.size and chosen_in(trail) == choices[..answered]
     invariant spent == @spent_in(trail) and draws == @draws_in(trail)
@@ -162,9 +162,10 @@ fn Rulebook.take_step(
   }
 
   claim if succeeds {
-    lineages(branches)
-        == @rules.value_at(at).applied_to(result.rule, portions_in(result.changes), parts)
-      and branches.map(branch => branch.event) == result.events
+    identical(
+      lineages(branches),
+      @rules.value_at(at).applied_to(result.rule, portions_in(result.changes), parts),
+    ) and identical(branches.map(branch => branch.event), result.events)
   }
 
   claim if succeeds {
@@ -176,7 +177,7 @@ fn Rulebook.take_step(
   reached = rule.draw_from(@events_reached(at, branches, used), edit used[at].drawn)
 
   // The code has reached the events that the laws say, with the same draws.
-  prove reached == rule.reached(name, trail, parts)
+  prove identical(reached, rule.reached(name, trail, parts))
   proof rule.size_after(name, reached, parts)
   changes = rule.changes_to(reached, name, left_alone: branches.size - reached.size)
   if trail.size >= max_steps { fail :too_many(name) }
@@ -205,7 +206,7 @@ fn Rule.changes_to(
   } else if left_alone + @yield_of(portions) > max_events {
     fails :too_many(rule) and rule == name
   } else {
-    succeeds and portions_in(result) == portions and @made(result)
+    succeeds and identical(portions_in(result), portions) and @made(result)
   }
 
   var changes = List<Change<K, T>>(), total: Int = left_alone
