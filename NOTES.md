@@ -1,10 +1,7 @@
 # Notes
 
 ## Open questions about the spec
-- Should a floor on a split or a redirect come out of what's moved, or be added on top? The ticket
-  for floors brings what stays "up to the floor", and doesn't say where that amount comes from.
-  Adding it would break rule 7, so it comes out of what's moved: with a floor of 2, a redirect of 7
-  gives the squire 5 and the knight 2, and not 7 and 2. A `:replace` gives 7 and 2.
+None.
 
 ## Rules that must always hold
 A rule is *open* to an event if it matches it, has a charge left if it needs one, would draw more
@@ -27,14 +24,17 @@ left.
 7. A split or a redirect neither makes nor loses any of the amount, whatever its floor.
 8. A resumed resolution carries on from the trail and the events that its pause showed.
 9. A call is refused only for one of README.md's reasons, which include a step that would leave more
-   than 100,000 events or make the trail longer than 100,000 steps. So a pause is never stale on a
-   book that hasn't changed.
+   than 100,000 events, make the trail longer than 100,000 steps, or break rule 14. So a pause that
+   this version made is never stale on a book that hasn't changed.
 10. A pool loses exactly what its rule drew, and never more than it had.
 11. The part of an event that wasn't drawn is passed on whole, so a split or a redirect with a pool
     neither makes nor loses any amount.
 12. A rule never leaves the original event with less than its floor, or than the event had if that's
     less. A pool never pays for what the floor lets through.
 13. A floor of 0 changes nothing about how a rule resolves, and costs next to no time.
+14. No trail's steps leave more than 10,000,000 events in all, counting those that they left alone
+    and the steps from before a pause. A refused call changes nothing.
+15. A program that imports the package can be released, whatever its kinds and targets.
 
 ## Other rules that a user would notice
 - A rule that's open to an event applies, and pays its charge and its draw, even if its effect
@@ -51,6 +51,7 @@ left.
   event that the rule has no charge or pool left for is left alone, so it can't overflow.
 - A pause is stale only if its trail (with its draws), events or options would now differ. If a rule,
   its pool or its floor was edited in some other way, resuming uses it as it is now. That goes too
-  for a pause that was saved by an earlier version of the package.
+  for a pause that was saved by an earlier version of the package. If its trail is already past
+  one of today's limits it's stale, and proposing its event again runs into that limit.
 - A kind or a target that isn't equal to itself, such as a NaN, is in no pattern's list. In deciding
   whether a pause is stale, all such values count as the same.

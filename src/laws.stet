@@ -446,6 +446,7 @@ spec fn Rulebook.is_harmless(self, proposed: Event<K, T>, progress: Progress<K, 
     and (if @only_moves_amounts() { events.sum(event => event.amount) == proposed.amount })
     and events.size <= 100_000
     and progress.steps().size <= 100_000
+    and progress.steps().sum(step => step.events.size) <= 10_000_000
     and (if is_never_split(progress.steps()) {
       progress.steps().all_distinct(step => step.rule) and progress.steps().size <= @rules.size
     })

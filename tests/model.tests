@@ -188,6 +188,7 @@ fn Model.apply(edit self, name: Str, was_chosen: Bool) {
 
   @outcome.trail.push(Step { rule: name, was_chosen, changes, events: @events() })
   if @strands.size > 100_000 or @outcome.trail.size > 100_000 { fail Problem.too_many(name) }
+  if @outcome.trail.sum(step => step.events.size) > 10_000_000 { fail Problem.too_many(name) }
 }
 
 // Applies rules until it's done or there's a tie.
