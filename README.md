@@ -189,8 +189,13 @@ decide who gets them.
 | `book.preview(event)`, `book.preview_choice(pause, name)` | Return what `resolve` and `resume` would, and never spend. |
 
 The last four fail with `:too_large` if an amount wouldn't fit in an Int. They fail with `:too_many`
-if a step would leave more than 100,000 events, or make the trail longer than 100,000 steps. Both
-name the step's rule, and a step that does both is `:too_large`.
+if a step would pass one of three limits:
+- A step may leave 100,000 events.
+- A trail may have 100,000 steps.
+- The events that a trail's steps leave may add up to 10,000,000. Each step counts all that it
+  leaves, changed or not, and so do the steps from before a pause.
+
+Both problems name the step's rule, and a step that has both is `:too_large`.
 
 A book and a pause are plain data, which you can copy or save. A pause reserves nothing, so you
 can drop it, or resolve other events while it waits. If the book has changed so that it would no
@@ -227,6 +232,7 @@ These hold for every book, event, pause and choice, with or without pools and fl
 **What a call returns**
 - Every call ends, without a panic, and leaves at most 100,000 events. Each resume makes the trail
   longer, and it never has more than 100,000 steps, so the pauses end too.
+- The events that a trail's steps leave never add up to more than 10,000,000.
 - No rule applies to an event that it has already changed, or to anything derived from that event.
   So a rule that has changed all the events at once is never in the trail again. If no step leaves
   more than one event, each rule is in the trail at most once.
@@ -263,7 +269,7 @@ These hold for every book, event, pause and choice, with or without pools and fl
 - A resume fails with `:stale` if the book doesn't lead to that very pause. Otherwise it fails with
   `:not_offered` if the choice isn't one of the options.
 - Apart from that, a resolve or a resume succeeds, unless a rule whose turn has come would make an
-  amount that doesn't fit in an Int, or pass one of the two limits. Then it fails with that rule's
+  amount that doesn't fit in an Int, or pass one of the three limits. Then it fails with that rule's
   name: as `:too_large` if an amount doesn't fit, and otherwise as `:too_many`.
 
 **What changes the book**

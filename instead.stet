@@ -37,7 +37,8 @@ pub type Problem =
   | not_offered(Text)
   // The book no longer leads to this pause. Propose its event again.
   | stale
-  // This rule would leave more than 100,000 events, or make the trail longer than 100,000 steps.
+  // This rule would leave more than 100,000 events, make the trail longer than 100,000 steps, or
+  // bring the events that all of its steps leave to more than 10,000,000.
   | too_many(Text)
 
 Problem is Shown {

@@ -11,6 +11,7 @@ proof fn Rulebook.trail_is_harmless(self, proposed: Event<K, T>, trail: [Step<K,
     @parts_after(proposed, trail).map(part => part.event),
   )
   claim events_after(proposed, trail).size <= 100_000 and trail.size <= 100_000
+  claim events_in(trail) <= 10_000_000
   claim if @only_moves_amounts() {
     events_after(proposed, trail).sum(event => event.amount) == proposed.amount
   }

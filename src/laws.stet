@@ -191,10 +191,16 @@ spec fn Rule.overflows(self, portions: [Portion<K, T>]) -> Bool {
   any portion in portions { @instead.overflows(portion.event, portion.drawn) }
 }
 
-// The rule's step would leave more than 100,000 events, or make the trail longer than 100,000
-// steps.
+// The events that the trail's steps leave, added up.
+spec fn events_in<K: Owned + Copy + Equal, T: Owned + Copy + Equal>(trail: [Step<K, T>]) -> Int {
+  trail.sum(step => step.events.size)
+}
+
+// The rule's step would leave more than 100,000 events, make the trail longer than 100,000 steps,
+// or bring the events in it to more than 10,000,000.
 spec fn Rule.passes_limit(self, name: Str, trail: [Step<K, T>], parts: [Lineage<K, T>]) -> Bool {
-  @applied_to(name, @reached(name, trail, parts), parts).size > 100_000 or trail.size + 1 > 100_000
+  left = @applied_to(name, @reached(name, trail, parts), parts).size
+  left > 100_000 or trail.size + 1 > 100_000 or events_in(trail) + left > 10_000_000
 }
 
 // The rule's step is refused with this problem. An overflow comes before a limit.

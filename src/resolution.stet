@@ -5,6 +5,9 @@ part of instead
 const max_events = 100_000
 const max_steps = 100_000
 
+// Each step keeps all the events that it leaves, so this is what limits a trail's memory.
+const max_trail_events = 10_000_000
+
 // What a rule did to one event.
 pub data Change<K: Owned + Copy + Equal, T: Owned + Copy + Equal> {
   before: Event<K, T>,
@@ -68,7 +71,7 @@ fn Rulebook.play(self, proposed: Event<K, T>, choices: [Text]) -> Progress<K, T>
 
   claim if fails problem { @runs_into(proposed, choices, problem) }
 
-  var answered: Size = 0
+  var answered: Size = 0, room: Size = max_trail_events
   var trail = List<Step<K, T>>(), spent = List<Text>(), draws = List<Draw>()
   var branches = List<Branch<K, T>>(), used = List.filled(@rules.size, Usage {})
   if proposed.amount > 0 {
@@ -83,6 +86,7 @@ fn Rulebook.play(self, proposed: Event<K, T>, choices: [Text]) -> Progress<K, T>
     invariant answered <= choices.size and chosen_in(trail) == choices[..answered]
     invariant spent == @spent_in(trail) and draws == @draws_in(trail)
     invariant branches.size <= max_events and trail.size <= max_steps
+    invariant room == max_trail_events - events_in(trail)
     decreases max_steps - trail.size
 
     spec parts = @parts_after(proposed, trail)
@@ -125,7 +129,7 @@ fn Rulebook.play(self, proposed: Event<K, T>, choices: [Text]) -> Progress<K, T>
       }
     }
 
-    step = @take_step(at, edit branches, edit used, trail, was_chosen: tied.size > 1)
+    step = @take_step(at, edit branches, edit used, edit room, trail, was_chosen: tied.size > 1)
     prove @is_in_turn(step, trail, parts)
     if @rules.value_at(at).charges is not none { spent.grow_by(step.changes.size, step.rule) }
     if @rules.value_at(at).pool is not none {
@@ -138,17 +142,19 @@ fn Rulebook.play(self, proposed: Event<K, T>, choices: [Text]) -> Progress<K, T>
 }
 
 // Applies a rule to the events that it's open to, and returns the step that follows the trail.
+// `room` is how many more events the trail can hold.
 fn Rulebook.take_step(
   self,
   at: Size,
   edit branches: List<Branch<K, T>>,
   edit used: [Usage],
+  edit room: Size,
   trail: [Step<K, T>],
   was_chosen: Bool,
 ) -> Step<K, T> fails Problem {
   require at < @rules.size, used.size == @rules.size
   proved require @are_counted(used, trail) and @are_up_to_date(branches, used)
-  proved require branches.size <= max_events
+  proved require branches.size <= max_events and room == max_trail_events - events_in(trail)
 
   spec parts = lineages(old branches)
   claim if fails problem {
@@ -169,7 +175,9 @@ fn Rulebook.take_step(
   }
 
   claim if succeeds {
-    @are_counted(used, trail + [result]) and @are_up_to_date(branches, used)
+    @are_counted(used, trail + [result])
+      and @are_up_to_date(branches, used)
+      and room == old room - result.events.size
   }
 
   name = @rules.key_at(at)
@@ -179,9 +187,10 @@ fn Rulebook.take_step(
   // The code has reached the events that the laws say, with the same draws.
   prove identical(reached, rule.reached(name, trail, parts))
   proof rule.size_after(name, reached, parts)
-  changes = rule.changes_to(reached, name, left_alone: branches.size - reached.size)
-  if trail.size >= max_steps { fail :too_many(name) }
+  (changes, total) = rule.changes_to(reached, name, left_alone: branches.size - reached.size)
+  if trail.size >= max_steps or total > room { fail :too_many(name) }
 
+  room -= total
   if rule.charges is not none { used[at].charges += changes.size }
 
   // Only the branches that this rule fits need their next rules found again.
@@ -192,13 +201,14 @@ fn Rulebook.take_step(
   step
 }
 
-// Returns what the rule makes of each event. `left_alone` counts the others that the step keeps.
+// Returns what the rule makes of each event, and how many events the step leaves in all.
+// `left_alone` counts the others that it keeps.
 fn Rule.changes_to(
   self,
   portions: [Portion<K, T>],
   name: Str,
   left_alone: Size,
-) -> List<Change<K, T>> fails Problem {
+) -> (List<Change<K, T>>, Int) fails Problem {
   proved require left_alone + portions.size <= max_events
   proved require every portion in portions { portion.drawn <= portion.event.amount }
   claim if @overflows(portions) {
@@ -206,7 +216,10 @@ fn Rule.changes_to(
   } else if left_alone + @yield_of(portions) > max_events {
     fails :too_many(rule) and rule == name
   } else {
-    succeeds and identical(portions_in(result), portions) and @made(result)
+    succeeds
+      and identical(portions_in(result.0), portions)
+      and @made(result.0)
+      and result.1 == left_alone + @yield_of(portions)
   }
 
   var changes = List<Change<K, T>>(), total: Int = left_alone
@@ -228,7 +241,7 @@ fn Rule.changes_to(
     changes.push(Change { before: portion.event, after, drawn: portion.drawn })
   }
 
-  changes
+  (changes, total)
 }
 
 // No formula makes less of a larger amount, so only the largest has to be tried. That wouldn't do

@@ -1,4 +1,5 @@
-// A step may leave up to 100,000 events, and make a trail of up to 100,000 steps.
+// A step may leave up to 100,000 events, and make a trail of up to 100,000 steps. The third
+// limit is in totals.tests.
 
 import tasks
 
