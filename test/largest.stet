@@ -1,8 +1,12 @@
 // Runs the largest resolutions through a built program.
 
-import instead { Effect, Event, Outcome, Part, Pattern, Pool, Rule, Rulebook }
+import instead { Amount, Effect, Event, Outcome, Part, Pattern, Pool, Rule, Rulebook }
 
 type Book = Rulebook<Text, Text>
+
+fn blow(target: Str, amount: Amount) -> Event<Text, Text> {
+  Event { kind: "damage", target, amount }
+}
 
 fn on(target: Str, instead: Effect<Text, Text>) -> Rule<Text, Text> {
   Rule { when: Pattern { targets: :only([target]) }, instead }
@@ -15,7 +19,7 @@ fn blast_on(units: Size) -> Book {
 }
 
 fn resolve(edit book: Book) -> Outcome<Text, Text> {
-  progress = book.resolve(Event { kind: "damage", target: "army", amount: 5 })
+  progress = book.resolve(blow("army", 5))
   :done(outcome) = progress else panic("it paused")
   outcome
 }
@@ -79,9 +83,58 @@ fn the_most_events_come_through_a_floor() {
   }
 }
 
+// The wards match everything, so each one that runs out leaves all the other units to the next.
+fn under_wards(units: Size, ward: fn(Int) -> Rule<Text, Text>) -> (Book, Outcome<Text, Text>) {
+  var book = blast_on(units)
+  book.rules["blast"].tier = -1
+  for n in 0..units { book.add("ward {n}", ward(n)) }
+
+  start = Clock.monotonic()
+  outcome = resolve(edit book)
+  elapsed = Clock.monotonic() - start
+  Console.print("{units.with_commas()} wards that run out took {elapsed}")
+  if elapsed >= 10s { panic("it should take a few seconds at most") }
+  (book, outcome)
+}
+
+fn wards_are_spent_in_turn(newest_first: Bool) {
+  (_, outcome) = under_wards(4000, n => Rule {
+    when: Pattern {},
+    instead: :prevent,
+    tier: if newest_first { 4000 - n } else { n },
+    charges: 1,
+  })
+
+  in_turn = List.filled_by(4000, n => "ward {if newest_first { 3999 - n } else { n }}")
+  if not outcome.events.is_empty() or outcome.trail.size != 4001 or outcome.spent != in_turn {
+    panic("each ward should stop one blow, in the order of their tiers")
+  }
+}
+
+fn pools_are_emptied_in_turn() {
+  (book, outcome) = under_wards(3000, n => Rule {
+    when: Pattern {},
+    instead: :prevent,
+    tier: n,
+    pool: Pool { left: 3 },
+    floor: 1,
+  })
+
+  taken = List.filled_by(3000, n => blow("unit {n}", if n < 2250 { 1 } else { 5 }))
+  if outcome.events != taken
+      or outcome.trail.size != 3001
+      or outcome.draws.size != 4500
+      or book.rules.any((_, rule) => rule.pool is some(pool) and pool.left > 0) {
+    panic("the pools should all be emptied, and bring 2,250 blows down to the floor")
+  }
+}
+
 fn main() {
   armored_units_take_under_a_second()
   the_most_events_each_cost_a_charge()
   the_most_events_each_draw_from_a_pool()
   the_most_events_come_through_a_floor()
+  wards_are_spent_in_turn(newest_first: false)
+  wards_are_spent_in_turn(newest_first: true)
+  pools_are_emptied_in_turn()
 }
