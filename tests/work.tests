@@ -1,9 +1,10 @@
 // Limits how much work a call takes. A test counts CPU time in steps, so these repeat exactly.
 
+import random
 import tasks
 
 import ../instead { Effect, Part, Pattern, Problem, Progress, Rule, Rulebook }
-import ./helpers { blow, done, on }
+import ./helpers { blow, charged, done, floored, on, pooled }
 
 fn within_cpu(
   limit: Duration,
@@ -76,4 +77,30 @@ test "a step that changes one part takes work for each rule and each part, not f
   limit = 1us * (steps * (rules + parts)) / 2
 
   expect done(within_cpu(limit, () => book.preview(blow("army", 5)))).trail.size == steps
+}
+
+// A rule that's about most of the units, and runs out after a few of them.
+fn draw_ward(edit rng: random.Rng, tier: Int) -> Rule<Text, Text> {
+  instead: Effect<Text, Text> = match rng.below(5) {
+    0 => :prevent
+    1 => :alter(:minus(1))
+    2 => :redirect("squire")
+    3 => :split([Part { target: "squire", amount: :up_to(1) }])
+    else => :replace([Part { kind: "fear" }])
+  }
+
+  when = Pattern<Text, Text> { targets: :all_but(["army", "unit {rng.below(10)}"]) }
+  ward = floored(Rule { when, instead, tier }, rng.below(2))
+  if rng.below(2) == 0 { charged(ward, rng.below(3)) } else { pooled(ward, rng.below(6)) }
+}
+
+test "an event is checked against each rule about once, however many run out" (seed: u64) {
+  var rng = random.new(seed), tiers = List.filled_by(80, n => n), book = blast_on(80)
+  rng.shuffle(edit tiers)
+  for tier in tiers { book.add("ward {tier}", draw_ward(edit rng, tier)) }
+
+  trail = done(book.preview(blow("army", 5))).trail
+  made = trail.sum(step => step.changes.sum(change => change.after.size))
+  work = made * book.rules.size + trail.sum(step => step.events.size)
+  expect done(within_cpu(1us * work / 4, () => book.preview(blow("army", 5)))).trail == trail
 }
