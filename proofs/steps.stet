@@ -86,7 +86,8 @@ proof fn Rulebook.same_rules_go_on(self, before: BitSet, after: BitSet, names: [
   claim @has_same_rules(after, names + [@rules.key_at(at)])
 }
 
-// Using a rule's charges or its pool makes no difference to a branch that it doesn't fit.
+// Using a rule's charges or its pool makes no difference to a branch that it doesn't fit, or to
+// any other rule.
 proof fn Rulebook.others_stay_up_to_date(
   self,
   at: Size,
@@ -100,6 +101,8 @@ proof fn Rulebook.others_stay_up_to_date(
   claim every branch in branches {
     @rules.value_at(at).fits(@rules.key_at(at), branch.lineage()) or @is_up_to_date(branch, after)
   }
+
+  claim every branch in branches { @is_up_to_date_but_for(at, branch, after) }
 }
 
 proof fn Rulebook.counting_goes_on(

@@ -65,6 +65,46 @@ spec fn Rulebook.is_up_to_date(self, branch: Branch<K, T>, used: [Usage]) -> Boo
     }
 }
 
+// The branch would be up to date if this one rule were still as able as it was.
+spec fn Rulebook.is_up_to_date_but_for(
+  self,
+  but: Int,
+  branch: Branch<K, T>,
+  used: [Usage],
+) -> Bool {
+  tier = @tier_of(branch)
+  @has_same_rules(branch.applied, branch.applied_names)
+    and @are_positions(branch.next)
+    and (every at in branch.next {
+      (at == but or @is_able(at, branch.lineage(), used)) and @tier_at(at) == tier
+    })
+    and every at in 0..@rules.size {
+      if at != but and @is_able(at, branch.lineage(), used) {
+        branch.next.size > 0
+          and tier <= @tier_at(at)
+          and if tier == @tier_at(at) { branch.next.has(at) }
+      }
+    }
+}
+
+spec fn Rulebook.has_run_out(self, at: Int, used: [Usage]) -> Bool {
+  0 <= at < min(@rules.size, used.size)
+    and (@rules.value_at(at).charges == used[at].charges
+      or (@rules.value_at(at).pool is some(pool) and pool.left == used[at].drawn))
+}
+
+// These are the positions of all the rules, by tier and then in the book's order.
+spec fn Rulebook.is_tier_order(self, positions: [Size]) -> Bool {
+  (every at in positions { at < @rules.size })
+    and (every at in 0..@rules.size { positions.has(at) })
+    and every j in 0..positions.size {
+      every i in 0..j {
+        @tier_at(positions[i]) < @tier_at(positions[j])
+          or (@tier_at(positions[i]) == @tier_at(positions[j]) and positions[i] < positions[j])
+      }
+    }
+}
+
 spec fn Rulebook.are_up_to_date(self, branches: [Branch<K, T>], used: [Usage]) -> Bool {
   every branch in branches { @is_up_to_date(branch, used) }
 }

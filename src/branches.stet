@@ -1,5 +1,6 @@
 // Keeps track of which rules are open to each event. A rule is known here by its position in the
-// book, and `used` has what each has used so far in the resolution.
+// book, and `used` has what each has used so far in the resolution. `by_tier` has all the positions
+// in the order of their tiers, and is empty until that's first needed.
 
 part of instead
 
@@ -12,6 +13,11 @@ inline fn Rule.wants(self, event: Event<K, T>) -> Bool {
   claim result == @is_about(event)
 
   @when.matches(event) and (@pool is not some(pool) or pool.wants(event.amount, @floor) > 0)
+}
+
+// Whether the rule would change this event, and hasn't run out.
+inline fn Rule.can_take(self, event: Event<K, T>, used: Usage) -> Bool {
+  @charges != used.charges and @wants(event) and @pool?.left != used.drawn
 }
 
 // One of the events that would happen if the resolution stopped now.
@@ -56,14 +62,86 @@ fn Rulebook.new_branch(
     invariant next.size > 0 or lowest_tier == Int.max_value()
 
     rule = @rules.value_at(at)
-    if rule.tier > lowest_tier or applied.has(at) or rule.charges == used[at].charges { continue }
-    if not rule.wants(event) or rule.pool?.left == used[at].drawn { continue }
+    if rule.tier > lowest_tier or applied.has(at) or not rule.can_take(event, used[at]) { continue }
     if rule.tier < lowest_tier { next.clear() }
     lowest_tier = rule.tier
     next.push(at)
   }
 
   Branch { event, applied, applied_names, next }
+}
+
+// Takes a rule that has run out off the branch's next rules. A rule that isn't open to a branch
+// never will be, so if none is left, the search only has to go on from the tier above.
+fn Rulebook.drop_rule(
+  self,
+  at: Size,
+  edit branch: Branch<K, T>,
+  used: [Usage],
+  edit by_tier: List<Size>,
+) {
+  require at < @rules.size, used.size == @rules.size
+  proved require @has_run_out(at, used) and @is_up_to_date_but_for(at, branch, used)
+  proved require by_tier.is_empty() or @is_tier_order(by_tier)
+  claim identical(branch.lineage(), (old branch).lineage()) and @is_up_to_date(branch, used)
+  claim by_tier.is_empty() or @is_tier_order(by_tier)
+
+  branch.next.retain(each => each != at)
+  if not branch.next.is_empty() { return }
+
+  // Few calls get here, so the others don't pay for the sort.
+  if by_tier.is_empty() { by_tier = @positions_by_tier() }
+  branch.next = @next_above(@rules.value_at(at).tier, branch, used, by_tier)
+}
+
+// Returns the rules that are open to the branch, in the lowest tier above this one that has any.
+fn Rulebook.next_above(
+  self,
+  passed: Int,
+  branch: Branch<K, T>,
+  used: [Usage],
+  by_tier: [Size],
+) -> List<Size> {
+  require used.size == @rules.size
+  proved require @has_same_rules(branch.applied, branch.applied_names) and @is_tier_order(by_tier)
+
+  spec part = branch.lineage()
+  proved require every at in 0..@rules.size {
+    if @is_able(at, part, used) { @tier_at(at) > passed }
+  }
+
+  claim @is_up_to_date(Branch { ..branch, next: result }, used)
+
+  var next = List<Size>(), tier = passed
+  start = by_tier.partition_point(at => @rules.value_at(at).tier <= passed)
+  for n in start..by_tier.size {
+    invariant is_ascending(next)
+    invariant every i in next {
+      by_tier[..n].has(i) and @is_able(i, part, used) and @tier_at(i) == tier
+    }
+
+    invariant every i in by_tier[..n] {
+      if @is_able(i, part, used) { next.has(i) }
+    }
+
+    at = by_tier[n]
+    rule = @rules.value_at(at)
+    if rule.tier > tier and not next.is_empty() { break }
+    if branch.applied.has(at) or not rule.can_take(branch.event, used[at]) { continue }
+    tier = rule.tier
+    next.push(at)
+  }
+
+  next
+}
+
+// Lists the rules from the lowest tier up, and those of one tier in the book's order.
+fn Rulebook.positions_by_tier(self) -> List<Size> {
+  claim @is_tier_order(result)
+
+  var pairs = List<(Int, Size)>.filled_by(@rules.size, at => (@rules.value_at(at).tier, at))
+  pairs.sort_by_int(pair => pair.0)
+  pairs.map(pair => pair.1)
 }
 
 // Whether the rule is open to this branch, as long as it hasn't run out.
@@ -168,6 +246,7 @@ fn Rulebook.branches_after(
   changes: [Change<K, T>],
   take branches: List<Branch<K, T>>,
   used: [Usage],
+  edit by_tier: List<Size>,
 ) -> List<Branch<K, T>> {
   require at < @rules.size, used.size == @rules.size
 
@@ -175,15 +254,19 @@ fn Rulebook.branches_after(
   spec rule = @rules.value_at(at)
   spec all = old branches
   proved require every branch in branches {
-    @has_same_rules(branch.applied, branch.applied_names)
+    @is_up_to_date_but_for(at, branch, used)
       and (rule.fits(name, branch.lineage()) or @is_up_to_date(branch, used))
   }
 
   spec portions = portions_in(changes)
   proved require rule.made(changes)
     and are_first_of(portions, rule.fitting(name, lineages(branches)))
+  proved require changes.size == rule.fitting(name, lineages(branches)).size
+    or @has_run_out(at, used)
+  proved require by_tier.is_empty() or @is_tier_order(by_tier)
   claim identical(lineages(result), rule.applied_to(name, portions, lineages(all)))
   claim @are_up_to_date(result, used)
+  claim by_tier.is_empty() or @is_tier_order(by_tier)
 
   var after = List<Branch<K, T>>(), suited: Size = 0
   after.reserve(branches.size)
@@ -202,8 +285,9 @@ fn Rulebook.branches_after(
       prove identical(change.after, rule.instead.outcome_of(branch.event, change.drawn, rule.floor))
       @add_derived(edit after, at, branch, change.after, used)
     } else {
-      // The rule has run out, so it's no longer one of this event's next rules.
-      after.push(@new_branch(branch.event, branch.applied, branch.applied_names, used))
+      var unreached = branch
+      @drop_rule(at, edit unreached, used, edit by_tier)
+      after.push(unreached)
     }
 
     suited += 1

@@ -74,6 +74,7 @@ fn Rulebook.play(self, proposed: Event<K, T>, choices: [Text]) -> Progress<K, T>
   var answered: Size = 0, room: Size = max_trail_events
   var trail = List<Step<K, T>>(), spent = List<Text>(), draws = List<Draw>()
   var branches = List<Branch<K, T>>(), used = List.filled(@rules.size, Usage {})
+  var by_tier = List<Size>()
   if proposed.amount > 0 {
     branches.push(@new_branch(proposed, BitSet.new(), proof_only([]), used))
   }
@@ -87,6 +88,7 @@ fn Rulebook.play(self, proposed: Event<K, T>, choices: [Text]) -> Progress<K, T>
     invariant spent == @spent_in(trail) and draws == @draws_in(trail)
     invariant branches.size <= max_events and trail.size <= max_steps
     invariant room == max_trail_events - events_in(trail)
+    invariant by_tier.is_empty() or @is_tier_order(by_tier)
     decreases max_steps - trail.size
 
     spec parts = @parts_after(proposed, trail)
@@ -129,7 +131,15 @@ fn Rulebook.play(self, proposed: Event<K, T>, choices: [Text]) -> Progress<K, T>
       }
     }
 
-    step = @take_step(at, edit branches, edit used, edit room, trail, was_chosen: tied.size > 1)
+    step = @take_step(
+      at,
+      edit branches,
+      edit used,
+      edit by_tier,
+      edit room,
+      trail,
+      was_chosen: tied.size > 1,
+    )
     prove @is_in_turn(step, trail, parts)
     if @rules.value_at(at).charges is not none { spent.grow_by(step.changes.size, step.rule) }
     if @rules.value_at(at).pool is not none {
@@ -148,6 +158,7 @@ fn Rulebook.take_step(
   at: Size,
   edit branches: List<Branch<K, T>>,
   edit used: [Usage],
+  edit by_tier: List<Size>,
   edit room: Size,
   trail: [Step<K, T>],
   was_chosen: Bool,
@@ -155,6 +166,7 @@ fn Rulebook.take_step(
   require at < @rules.size, used.size == @rules.size
   proved require @are_counted(used, trail) and @are_up_to_date(branches, used)
   proved require branches.size <= max_events and room == max_trail_events - events_in(trail)
+  proved require by_tier.is_empty() or @is_tier_order(by_tier)
 
   spec parts = lineages(old branches)
   claim if fails problem {
@@ -177,6 +189,7 @@ fn Rulebook.take_step(
   claim if succeeds {
     @are_counted(used, trail + [result])
       and @are_up_to_date(branches, used)
+      and (by_tier.is_empty() or @is_tier_order(by_tier))
       and room == old room - result.events.size
   }
 
@@ -195,7 +208,7 @@ fn Rulebook.take_step(
 
   // Only the branches that this rule fits need their next rules found again.
   proof @others_stay_up_to_date(at, branches, old used, used)
-  branches = @branches_after(at, changes, branches, used)
+  branches = @branches_after(at, changes, branches, used, edit by_tier)
   step = Step { rule: name, was_chosen, changes, events: branches.map(branch => branch.event) }
   proof @counting_goes_on(old used, used, trail, step, at)
   step
