@@ -1,5 +1,7 @@
 // Runs the largest resolutions through a built program.
 
+import tasks
+
 import instead { Amount, Effect, Event, Outcome, Part, Pattern, Pool, Rule, Rulebook }
 
 type Book = Rulebook<Text, Text>
@@ -129,6 +131,28 @@ fn pools_are_emptied_in_turn() {
   }
 }
 
+fn after_blast_in_50_mb(instead: Effect<Text, Text>) -> Outcome<Text, Text> {
+  tasks.isolated(limits: tasks.Limits { memory: 50_000_000 }, () => {
+    var book = blast_on(3000)
+    book.add("walls", Rule { when: Pattern {}, instead, tier: 1 })
+    resolve(edit book)
+  })
+}
+
+fn parts_that_get_nothing_take_no_memory() {
+  walls = List.filled_by(3000, n => Part<Text, Text> { target: "wall {n}", amount: :up_to(5) })
+  split = after_blast_in_50_mb(:split(walls))
+  if split.events != List.filled(3000, blow("wall 0", 5)) or split.trail.size != 2 {
+    panic("the first wall should take all of each blow")
+  }
+
+  zeros = List.filled(3000, Part<Text, Text> { amount: :minus(5) })
+  replaced = after_blast_in_50_mb(:replace(zeros))
+  if not replaced.events.is_empty() or replaced.trail.size != 2 {
+    panic("parts that all come to 0 should leave no events")
+  }
+}
+
 fn main() {
   armored_units_take_under_a_second()
   the_most_events_each_cost_a_charge()
@@ -137,4 +161,5 @@ fn main() {
   wards_are_spent_in_turn(newest_first: false)
   wards_are_spent_in_turn(newest_first: true)
   pools_are_emptied_in_turn()
+  parts_that_get_nothing_take_no_memory()
 }
