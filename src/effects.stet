@@ -43,7 +43,11 @@ pub data Part<K: Owned + Copy + Equal, T: Owned + Copy + Equal> {
   amount: Formula = :same,
 }
 
+// This is never called for a part that gets nothing. The trail keeps each list of derived events,
+// and would keep the room for any that were dropped from it later.
 fn Part.derive(self, event: Event<K, T>, amount: Amount) -> Event<K, T> {
+  proved require amount > 0
+
   Event { kind: @kind else event.kind, target: @target else event.target, amount }
 }
 
@@ -130,16 +134,17 @@ fn Event.split(self, parts: [Part<K, T>], amount: Amount, kept: Amount) -> List<
   claim result.sum(share => share.amount) == @amount
   claim identical(
     result,
-    shared.shares(parts, spare) + [@resized(shared.left_after(parts, spare) + kept)],
+    shared.shares(parts, spare).filter(share => share.amount > 0)
+      + [@resized(shared.left_after(parts, spare) + kept)],
   )
 
   var shares = List<Event<K, T>>(), left: Amount = @amount - kept
   for at, part in parts {
-    invariant identical(shares, shared.shares(parts[..at], spare))
+    invariant identical(shares, shared.shares(parts[..at], spare).filter(share => share.amount > 0))
       and left == shared.left_after(parts[..at], spare)
 
     share = Amount(min(part.amount.of(amount), left))
-    shares.push(part.derive(self, share))
+    if share > 0 { shares.push(part.derive(self, share)) }
     left -= share
   }
 
@@ -151,12 +156,14 @@ fn Event.split(self, parts: [Part<K, T>], amount: Amount, kept: Amount) -> List<
 fn Event.replace(self, parts: [Part<K, T>], amount: Amount) -> List<Event<K, T>>? {
   claim (result is none) == any part in parts { part.amount.value_at(amount) > Int.max_value() }
   claim if result is some(derived) {
-    identical(derived, parts.map(part => @recast(part, part.amount.value_at(amount))))
+    made = parts.map(part => @recast(part, part.amount.value_at(amount)))
+    identical(derived, made.filter(each => each.amount > 0))
   }
 
   var events = List<Event<K, T>>()
   for part in parts {
-    events.push(part.derive(self, try Amount.of(part.amount.of(amount))))
+    size = try Amount.of(part.amount.of(amount))
+    if size > 0 { events.push(part.derive(self, size)) }
   }
 
   events
