@@ -229,6 +229,7 @@ fn Rulebook.events_reached(
   rule = @rules.value_at(at)
   var events = List<Event<K, T>>()
   for done, branch in branches {
+    // Until the charges run out, it has every event that the rule fits.
     invariant identical(events, rule.fitting(@rules.key_at(at), lineages(branches[..done])))
 
     proof rule.fitting_goes_on(@rules.key_at(at), branches, done)
