@@ -105,10 +105,7 @@ fn Effect.apply(self, event: Event<K, T>, drawn: Amount, floor: Amount) -> List<
     events.push(Event { ..event, amount: kept })
   }
 
-  prove identical(
-    events.filter(derived => derived.amount > 0),
-    @outcome_of(event, drawn, floor),
-  ) by {
+  prove identical(happening(events), @outcome_of(event, drawn, floor)) by {
     cases self
     unfold @outcome_of(event, drawn, floor)
   }
@@ -133,14 +130,13 @@ fn Event.split(self, parts: [Part<K, T>], amount: Amount, kept: Amount) -> List<
   spec spare = @amount - kept
   claim result.sum(share => share.amount) == @amount
   claim identical(
-    result,
-    shared.shares(parts, spare).filter(share => share.amount > 0)
-      + [@resized(shared.left_after(parts, spare) + kept)],
+    happening(result),
+    happening(shared.shares(parts, spare) + [@resized(shared.left_after(parts, spare) + kept)]),
   )
 
   var shares = List<Event<K, T>>(), left: Amount = @amount - kept
   for at, part in parts {
-    invariant identical(shares, shared.shares(parts[..at], spare).filter(share => share.amount > 0))
+    invariant identical(happening(shares), happening(shared.shares(parts[..at], spare)))
       and left == shared.left_after(parts[..at], spare)
 
     share = Amount(min(part.amount.of(amount), left))
@@ -157,7 +153,7 @@ fn Event.replace(self, parts: [Part<K, T>], amount: Amount) -> List<Event<K, T>>
   claim (result is none) == any part in parts { part.amount.value_at(amount) > Int.max_value() }
   claim if result is some(derived) {
     made = parts.map(part => @recast(part, part.amount.value_at(amount)))
-    identical(derived, made.filter(each => each.amount > 0))
+    identical(happening(derived), happening(made))
   }
 
   var events = List<Event<K, T>>()

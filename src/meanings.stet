@@ -120,7 +120,14 @@ spec fn Effect.outcome_of(self, event: Event<K, T>, drawn: Int, floor: Amount) -
     }
   }
 
-  made.filter(each => each.amount != 0)
+  happening(made)
+}
+
+// An amount of 0 is no event.
+spec fn happening<K: Owned + Copy + Equal, T: Owned + Copy + Equal>(
+  events: [Event<K, T>],
+) -> [Event<K, T>] {
+  events.filter(event => event.amount != 0)
 }
 
 // The original event, if this much would have stayed with it but for the floor.
