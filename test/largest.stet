@@ -2,7 +2,7 @@
 
 import tasks
 
-import instead { Amount, Effect, Event, Outcome, Part, Pattern, Pool, Rule, Rulebook }
+import instead { Amount, Effect, Event, Fraction, Outcome, Part, Pattern, Pool, Rule, Rulebook }
 
 type Book = Rulebook<Text, Text>
 
@@ -85,6 +85,24 @@ fn the_most_events_come_through_a_floor() {
   }
 }
 
+fn chain_lightning_is_refused_in_about_a_gigabyte() {
+  half = Fraction { numerator: 1, denominator: 2 }
+  arcs = List.filled_by(20, n => Part<Text, Text> { target: "unit {n}", amount: :scale(half) })
+  var book = Book {}
+  for n in 0..20 {
+    parts = [Part<Text, Text> {}] + arcs[..n] + arcs[n + 1..]
+    book.add("arc {n}", on("unit {n}", :replace(parts)))
+  }
+
+  tasks.isolated(limits: tasks.Limits { memory: 1_500_000_000 }, () => {
+    _ = book.preview(blow("unit 0", 16)) catch problem {
+      if problem == :too_many("arc 1") { return }
+    }
+
+    panic("unit 1's rule should make too many events")
+  })
+}
+
 // The wards match everything, so each one that runs out leaves all the other units to the next.
 fn under_wards(units: Size, ward: fn(Int) -> Rule<Text, Text>) -> (Book, Outcome<Text, Text>) {
   var book = blast_on(units)
@@ -158,6 +176,7 @@ fn main() {
   the_most_events_each_cost_a_charge()
   the_most_events_each_draw_from_a_pool()
   the_most_events_come_through_a_floor()
+  chain_lightning_is_refused_in_about_a_gigabyte()
   wards_are_spent_in_turn(newest_first: false)
   wards_are_spent_in_turn(newest_first: true)
   pools_are_emptied_in_turn()
