@@ -1,7 +1,9 @@
 # Notes
 
 ## Open questions about the spec
-None.
+- Does rule 15 cover a program whose own proofs reach the package, and whose kind or target has an
+  `equals` that could panic? The package's claims can't be proved for such a type, so that program
+  has to mend its `equals`, or keep its claims off these calls. It releases if it has none.
 
 ## Rules that must always hold
 A rule is *open* to an event if it matches it, has a charge left if it needs one, would draw more
@@ -49,9 +51,9 @@ left.
 - Derived events take their original's place in the list, and equal events are never merged.
 - An amount that's too large refuses the whole call, even if a later rule would have reduced it. An
   event that the rule has no charge or pool left for is left alone, so it can't overflow.
-- A pause is stale only if its trail (with its draws), events or options would now differ. If a rule,
-  its pool or its floor was edited in some other way, resuming uses it as it is now. That goes too
-  for a pause that was saved by an earlier version of the package. If its trail is already past
+- A pause is stale only if its trail (with its draws), events or options would now differ. If a
+  rule, its pool or its floor was edited in some other way, resuming uses it as it is now. That goes
+  too for a pause that was saved by an earlier version of the package. If its trail is already past
   one of today's limits it's stale, and proposing its event again runs into that limit.
 - A kind or a target that isn't equal to itself, such as a NaN, is in no pattern's list. In deciding
   whether a pause is stale, all such values count as the same.

@@ -218,12 +218,24 @@ Each choice replays the steps before it. So these take about:
 | Every choice for 100 parts that each have two rules that tie, or 400 | 0.1 s, or 10 s |
 | Every choice among 100 rules that tie, and each change all of 100 parts | 0.5 s |
 | 1,000 rules in different tiers that each change all of 1,000 parts | 1 s |
+| 4,000 parts, and 4,000 rules in different tiers that match them all and have one charge | 2 s |
 | 16 rules that each double every event, to 65,536 | 30 ms |
 | A trail of 100,000 steps, with few events at a time | 0.1 s |
 
-The limits count events and steps apart, but a trail's memory grows with the two multiplied. So
-1,000 parts that each have their own rule take about 100 MB, and 10,000 take 9 GB. Be careful with
-rules that strangers write.
+Most of a large call's memory is its trail, so the third limit decides how much it can take. With
+short Texts as kinds and targets, that's about:
+
+| A call with 10,000,000 events in its trail | Memory |
+|-|-|
+| If each step changes few of them, as when 3,161 parts each have their own rule | 1 GB |
+| If each step changes them all | 4 GB |
+| A resume of such a trail, with the pause that you hold | Twice as much |
+
+Longer Texts take more, since each event has its own copy, and numbers take less. A part that gets
+nothing takes none. In a large book, each event of the latest step also takes up to a bit for each
+rule, and 8 to 16 bytes for each rule that ties over it. So 1,000 rules that tie over 100,000 events
+take another 1 GB or so. If strangers write your rules, make the call inside `tasks.isolated`, with
+limits on memory and time.
 
 ## What's proved
 
@@ -284,22 +296,32 @@ These hold for every book, event, pause and choice, with or without pools and fl
   takes out and returns just the rule that's named. Both keep the others in order.
 
 **Where the proofs stop**
-- They're checked with Text kinds and targets, and take every kind and target to be equal to itself.
+- They're checked with Text kinds and targets, and with floats and a record that has its own
+  `equals`. Whether a pause is stale goes by `==`. So if that can't tell a pause from all others, as
+  with a NaN or a unit that's compared by its id, it isn't proved when its resume is refused, or
+  that it keeps the pause's trail.
+- A program whose own proofs reach these calls has the claims proved again for its types, which adds
+  some 10 s to a release. That fails if a type's own `equals` could panic. Such a caller can
+  `claim never panics`, but Stet doesn't accept `must not panic` over a resolve or a resume.
 - They rely on the claims of Stet's own `bitset` library.
 - They assume that memory doesn't run out, and say nothing of how long a call takes. A book that's
-  within both limits can still take gigabytes or minutes.
+  within the three limits can still take gigabytes or minutes.
 - They take a pause's word for the event that was proposed, and for the choices so far. A pause
   that's forged or edited is accepted if the book could have led to it, so keep pauses where a
   player can't change them.
 
 ## What's only tested
 
-- Other types of kind and target, including floats that are NaN.
+- Other types of kind and target, and resuming a pause that holds a NaN.
+- That a program which imports the package can be released, for over a dozen types of kind and
+  target.
 - Saving a book or a pause, opening one that an earlier version saved, and the wording of a problem.
 - That a book whose floors are all 0 resolves as it did before there were floors.
-- Large cases: 2,000 redirects in a ring, 60 rules that tie, and 100,000 events, draws or steps.
-- How much work a call takes when a hundred or a thousand parts each have their own rules, and when
-  it refuses a step that would make billions of events.
+- Large cases: 2,000 redirects in a ring, 60 rules that tie, 100,000 events, draws or steps, and
+  10,000,000 events in a trail.
+- How much work a call takes when a hundred or a thousand parts each have their own rules, when
+  thousands of rules run out, and when it refuses a step that would make billions of events.
+- How much memory a call takes when most parts get nothing, and when a trail gets too full.
 
 Beside the examples, the tests run random books, events and choices against a separate, plain model.
 Several pauses wait at once while the book changes, some are tampered with, some choices weren't
