@@ -1,4 +1,4 @@
-import ./tests/helpers { applied, blow, book_of, charged, done, on, on_all, paused }
+import ./tests/helpers { applied, blow, book_of, charged, done, most, on, on_all, paused }
 
 test "a name can't be used twice" {
   var book = book_of([("ward", on_all(:prevent))])
@@ -67,7 +67,7 @@ test "a resolution that pauses or fails spends nothing" {
   ])
 
   expect paused(book.resolve(blow("knight", 5))).trail.size == 2
-  expect book.resolve(blow("knight", Int.max_value() / 2)) fails :too_large("frenzy")
+  expect book.resolve(blow("knight", most / 2)) fails :too_large("frenzy")
   expect book.rules["fury"].charges == 1
 }
 

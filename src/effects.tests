@@ -1,6 +1,4 @@
-import ../tests/helpers { blow }
-
-const half = Fraction { numerator: 1, denominator: 2 }
+import ../tests/helpers { blow, half, most }
 
 fn after(effect: Effect<Text, Text>, amount: Amount) -> List<Event<Text, Text>>? {
   effect.apply(blow("knight", amount), drawn: 0, floor: 0)
@@ -29,12 +27,11 @@ test "each formula alters the amount" {
 }
 
 test "an event whose amount falls to 0 is gone" {
-  expect after(:alter(:minus(each(5, 6, Int.max_value()))), 5) == []
+  expect after(:alter(:minus(each(5, 6, most))), 5) == []
   expect after(:replace([Part { amount: :times(0) }]), 5) == []
 }
 
 test "an amount is refused only if the answer itself is too large" {
-  most = Int.max_value()
   expect after(:alter(:plus(1)), most) is none
   expect after(:replace([Part {}, Part { amount: :times(2) }]), most) is none
   expect after(:alter(:plus(1)), most - 1) == [blow("knight", most)]
@@ -110,7 +107,6 @@ test "a rest of 0 is no event" {
 }
 
 test "the rest counts toward an overflow only where it's added" {
-  most = Int.max_value()
   expect after_drawing(:alter(:times(2)), 1, most) is none
   expect after_drawing(:alter(:times(2)), 1, most - 1) == [blow("knight", most)]
   expect after_drawing(:replace([Part { amount: :times(2) }]), 1, most)

@@ -1,4 +1,4 @@
-import ../tests/helpers { applied, blow, book_of, done, on, on_all, paused }
+import ../tests/helpers { applied, blow, book_of, done, most, on, on_all, paused }
 
 const guard = Effect<Text, Text>.split([Part { target: "squire", amount: :up_to(3) }])
 
@@ -91,5 +91,5 @@ test "a tie pauses, and offers only the matching rules of the lowest tier" {
 
 test "an amount that's too large is refused, with the rule's name" {
   book = book_of([("fury", on_all(:alter(:times(2))))])
-  expect book.preview(blow("knight", Int.max_value())) fails :too_large("fury")
+  expect book.preview(blow("knight", most)) fails :too_large("fury")
 }

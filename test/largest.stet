@@ -2,23 +2,10 @@
 
 import tasks
 
-import instead { Amount, Effect, Event, Fraction, Outcome, Part, Pattern, Pool, Rule, Rulebook }
+import instead { Effect, Outcome, Part, Pattern, Pool, Rule, Rulebook }
+import ../tests/helpers { blast_on, blow, half, on }
 
 type Book = Rulebook<Text, Text>
-
-fn blow(target: Str, amount: Amount) -> Event<Text, Text> {
-  Event { kind: "damage", target, amount }
-}
-
-fn on(target: Str, instead: Effect<Text, Text>) -> Rule<Text, Text> {
-  Rule { when: Pattern { targets: :only([target]) }, instead }
-}
-
-fn blast_on(units: Size) -> Book {
-  var book = Book {}
-  book.add("blast", on("army", :replace(List.filled_by(units, n => Part { target: "unit {n}" }))))
-  book
-}
 
 fn resolve(edit book: Book) -> Outcome<Text, Text> {
   progress = book.resolve(blow("army", 5))
@@ -86,7 +73,6 @@ fn the_most_events_come_through_a_floor() {
 }
 
 fn chain_lightning_is_refused_in_about_a_gigabyte() {
-  half = Fraction { numerator: 1, denominator: 2 }
   arcs = List.filled_by(20, n => Part<Text, Text> { target: "unit {n}", amount: :scale(half) })
   var book = Book {}
   for n in 0..20 {

@@ -3,7 +3,8 @@ import codec
 import json { Json }
 
 import ../instead { Event, Part, Pattern, Pause, Pool, Rule, Rulebook }
-import ./helpers { applied, blow, book_of, charged, done, floored, on, on_all, paused, pooled }
+import ./helpers { applied, blow, book_of, charged, done, floored, most, on, on_all, paused }
+import ./helpers { pooled }
 
 fn fury_and_armor() -> Rulebook<Text, Text> {
   book_of([
@@ -66,7 +67,7 @@ test "a pause goes stale if a change to the book alters its question" {
     0 => _ = book.remove("armor")
     1 => book.add("rival", on_all(:prevent))
     2 => book.add("earlier", on_all(:alter(:plus(1)), -1))
-    else => book.add("overflows", on_all(:alter(:times(Int.max_value())), -1))
+    else => book.add("overflows", on_all(:alter(:times(most)), -1))
   }
 
   expect book.resume(pause, "fury") fails :stale

@@ -1,10 +1,8 @@
 // What a rule with a pool draws within one resolution, and what becomes of the rest.
 
-import ../instead { Amount, Change, Draw, Event, Fraction, Part, Pattern, Rule, Step }
-import ./helpers { applied, blast, blow, book_of, charged, done, on, on_the_three, paused, pooled }
-
-const most = Int.max_value()
-const half = Fraction { numerator: 1, denominator: 2 }
+import ../instead { Amount, Change, Draw, Event, Part, Pattern, Rule, Step }
+import ./helpers { applied, blast, blow, book_of, charged, done, half, most, on, on_the_three }
+import ./helpers { paused, pooled }
 
 fn drawn_in(step: Step<Text, Text>) -> List<Amount> { step.changes.map(change => change.drawn) }
 

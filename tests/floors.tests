@@ -1,10 +1,7 @@
 // A rule's floor always gets through it.
 
-import ../instead { Amount, Change, Draw, Effect, Event, Fraction, Part, Pattern, Rule }
-import ./helpers { applied, blow, book_of, charged, done, floored, paused, pooled }
-
-const most = Int.max_value()
-const half = Fraction { numerator: 1, denominator: 2 }
+import ../instead { Amount, Change, Draw, Effect, Event, Part, Pattern, Rule }
+import ./helpers { applied, blow, book_of, charged, done, floored, half, most, paused, pooled }
 
 // A rule about damage to the knight.
 fn on_knight(instead: Effect<Text, Text>, tier: Int = 0) -> Rule<Text, Text> {

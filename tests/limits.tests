@@ -4,7 +4,7 @@
 import tasks
 
 import ../instead { Effect, Part, Rulebook }
-import ./helpers { blow, book_of, charged, done, floored, on, on_all, paused, pooled }
+import ./helpers { blow, book_of, charged, done, floored, most, on, on_all, paused, pooled }
 
 fn copies(count: Size) -> Effect<Text, Text> { :replace(List.filled(count, Part<Text, Text> {})) }
 
@@ -56,7 +56,7 @@ test "a choice that passes the limit is refused, and another can be made" {
 
 test "an overflow is reported in place of the limit, wherever in the step it is" {
   var parts = List.filled(5, Part<Text, Text> {})
-  parts[each(0..5)].amount = :exactly(Int.max_value())
+  parts[each(0..5)].amount = :exactly(most)
   book = book_of([
     ("blast", on_all(:replace(parts))),
     ("swarm", on_all(:replace(List.filled(40_000, Part<Text, Text> { amount: :plus(1) })), 1)),
@@ -86,8 +86,7 @@ test "what a floor lets through counts toward the limit on events" {
 test "an overflow is reported in place of the limit only if the draw makes one" {
   // Each of the five events would make 40,000, and only a draw of 2 or more would overflow.
   parts = List.filled(4, Part<Text, Text> {}) + [Part { amount: :exactly(9) }]
-  swarm =
-    on_all(:replace(List.filled(40_000, Part<Text, Text> { amount: :times(Int.max_value()) })), 1)
+  swarm = on_all(:replace(List.filled(40_000, Part<Text, Text> { amount: :times(most) })), 1)
   var book = book_of([("blast", on_all(:replace(parts))), ("swarm", pooled(swarm, 5))])
   expect book.preview(blow("knight", 1)) fails :too_many("swarm")
 
@@ -132,5 +131,5 @@ test "the step after that is refused, as an overflow if it is one" {
   var book = longest_book()
   book.add("fury", on("knight", :alter(:times(2)), 17))
   expect book.preview(blow("army", 5)) fails :too_many("fury")
-  expect book.preview(blow("army", Int.max_value())) fails :too_large("fury")
+  expect book.preview(blow("army", most)) fails :too_large("fury")
 }

@@ -4,11 +4,10 @@ import random
 
 import ../instead { Amount, Change, Draw, Effect, Event, Filter, Formula, Fraction, Outcome, Part }
 import ../instead { Pattern, Pause, Pool, Problem, Progress, Rule, Rulebook, Step }
+import ./helpers { most }
 
 type Book = Rulebook<Int, Int>
 type Events = List<Event<Int, Int>>
-
-const most = Int.max_value()
 
 fn passes(filter: Filter<Int>, value: Int) -> Bool {
   (filter is not :only(list) or list.has(value))

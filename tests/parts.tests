@@ -1,7 +1,8 @@
 // Each part of a split is an event of its own.
 
-import ../instead { Fraction, Part, Rule, Rulebook }
-import ./helpers { applied, blast, blow, book_of, charged, done, on, on_the_three, paused }
+import ../instead { Part, Rule, Rulebook }
+import ./helpers { applied, blast, blow, book_of, charged, done, half, most, on, on_the_three }
+import ./helpers { paused }
 
 fn immune_squire(charges: Size?) -> Rulebook<Text, Text> {
   book_of([
@@ -53,7 +54,6 @@ test "a part that a rule had no charge for goes on to the next tier" {
 }
 
 test "a part that a rule has no charge for can't overflow" {
-  most = Int.max_value()
   parts: List<Part<Text, Text>> = [
     Part { target: "knight", amount: :up_to(1) },
     Part { target: "page" },
@@ -69,7 +69,6 @@ test "a part that a rule has no charge for can't overflow" {
 }
 
 test "a rule doesn't apply to a part that came back to it by way of another" {
-  half = Fraction { numerator: 1, denominator: 2 }
   book = book_of([
     ("bond", on("knight", :split([Part { target: "squire", amount: :scale(half) }]))),
     ("oath", on("squire", :split([Part { target: "knight", amount: :scale(half) }]))),

@@ -1,9 +1,8 @@
 // A pool wears down from one call to the next.
 
 import ../instead { Amount, Draw, Fraction, Pool, Rulebook }
-import ./helpers { applied, blast, blow, book_of, charged, done, on, on_the_three, paused, pooled }
-
-const most = Int.max_value()
+import ./helpers { applied, blast, blow, book_of, charged, done, most, on, on_the_three, paused }
+import ./helpers { pooled }
 
 fn left_in(book: Rulebook<Text, Text>, name: Str) -> Amount? { book.rules[name].pool?.left }
 

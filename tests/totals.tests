@@ -3,32 +3,15 @@
 
 import tasks
 
-import ../instead { Amount, Effect, Event, Fraction, Outcome, Part, Pattern, Pause, Pool }
-import ../instead { Progress, Rule, Rulebook }
+import ../instead { Part, Pattern, Pool, Rule, Rulebook }
+import ./helpers { blow, done, half, most, on, paused }
 
 type Book = Rulebook<Int, Int>
 
 const army = -1
 
-fn blow(target: Int, amount: Amount) -> Event<Int, Int> { Event { kind: 0, target, amount } }
-
-fn on(target: Int, instead: Effect<Int, Int>, tier: Int = 0) -> Rule<Int, Int> {
-  Rule { when: Pattern { targets: :only([target]) }, instead, tier }
-}
-
-fn done(take progress: Progress<Int, Int>) -> Outcome<Int, Int> {
-  :done(outcome) = take progress else panic("it paused")
-  outcome
-}
-
-fn paused(take progress: Progress<Int, Int>) -> Pause<Int, Int> {
-  :paused(pause) = take progress else panic("it didn't pause")
-  pause
-}
-
 // Each of twenty units takes its blow, and passes half of it on to each of the others.
 fn chain_lightning() -> Book {
-  half = Fraction { numerator: 1, denominator: 2 }
   arcs = List.filled_by(20, n => Part<Int, Int> { target: n, amount: :scale(half) })
   var book = Book {}
   for n in 0..20 {
@@ -92,9 +75,7 @@ test "an overflow is reported in place of the limit, even in the step's last eve
   var book = fullest_book()
   fury = Rule<Int, Int> { when: Pattern {}, instead: :alter(:times(2)), tier: 99 }
   book.add("fury", fury)
-  if edit book.rules["blast"].instead is :replace(parts) {
-    parts[99_999].amount = :exactly(Int.max_value())
-  }
+  if edit book.rules["blast"].instead is :replace(parts) { parts[99_999].amount = :exactly(most) }
 
   expect book.preview(blow(army, 5)) fails :too_large("fury")
 }

@@ -3,21 +3,14 @@
 import random
 import tasks
 
-import ../instead { Effect, Part, Pattern, Problem, Progress, Rule, Rulebook }
-import ./helpers { blow, charged, done, floored, on, pooled }
+import ../instead { Effect, Part, Pattern, Problem, Progress, Rule }
+import ./helpers { blast_on, blow, charged, done, floored, on, pooled }
 
 fn within_cpu(
   limit: Duration,
   work: concurrent fn() -> Progress<Text, Text> fails Problem,
 ) -> Progress<Text, Text> {
   tasks.isolated(limits: tasks.Limits { cpu: :total(limit) }, work)
-}
-
-// A book in which a blow to the army becomes a blow to each of its units.
-fn blast_on(units: Size) -> Rulebook<Text, Text> {
-  var book = Rulebook<Text, Text> {}
-  book.add("blast", on("army", :replace(List.filled_by(units, n => Part { target: "unit {n}" }))))
-  book
 }
 
 test "a blast on 1,000 units that each have their own armor asks nothing, and is quick" {
