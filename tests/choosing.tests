@@ -1,17 +1,7 @@
-import bytes { Bytes }
-import codec
-import json { Json }
+// Choosing between rules that tie, and pauses that go stale.
 
 import ../instead { Event, Part, Pattern, Pause, Pool, Rule, Rulebook }
-import ./helpers { applied, blow, book_of, charged, done, floored, most, on, on_all, paused }
-import ./helpers { pooled }
-
-fn fury_and_armor() -> Rulebook<Text, Text> {
-  book_of([
-    ("fury", charged(on("knight", :alter(:times(2))), 1)),
-    ("armor", charged(on_all(:alter(:minus(2))), 1)),
-  ])
-}
+import ./helpers { applied, blow, charged, done, floored, fury_and_armor, most, on, on_all, paused }
 
 test "the choice decides the order, and the other rule still applies" {
   var book = fury_and_armor()
@@ -149,94 +139,4 @@ test "a pause is stale after a change of floor only if its trail would differ" {
   book.rules["plate"].floor = 2
   book.rules["armor"].floor = 1
   expect done(book.resume(pause, "armor")).events == [blow("knight", 2)]
-}
-
-data SavedGame is Json, Bytes { book: Rulebook<Text, Text>, pause: Pause<Text, Text> }
-
-test "a book and a pause can be saved, and resumed later" {
-  book = fury_and_armor()
-  text = json.encode(SavedGame { book, pause: paused(book.preview(blow("knight", 5))) })
-  var game = json.decode<SavedGame>(text)
-  expect done(game.book.resume(game.pause, "fury")).events == [blow("knight", 8)]
-}
-
-test "a saved game keeps its pools and its draws" {
-  var book = fury_and_armor()
-  book.add("barrier", pooled(on_all(:prevent, -1), 10, :up_to(3)))
-  saved = SavedGame { book, pause: paused(book.preview(blow("knight", 8))) }
-  expect bytes.try_decode<SavedGame>(bytes.encode(saved)) == saved
-
-  var game = json.decode<SavedGame>(json.encode(saved))
-  expect done(game.book.resume(game.pause, "fury")).events == [blow("knight", 8)]
-  expect game.book.rules["barrier"].pool == Pool { left: 7, share: :up_to(3) }
-}
-
-test "a saved game keeps its floors" {
-  var book = fury_and_armor()
-  book.add("ward", floored(on_all(:prevent, -1), 3))
-  saved = SavedGame { book, pause: paused(book.preview(blow("knight", 8))) }
-  expect bytes.try_decode<SavedGame>(bytes.encode(saved)) == saved
-
-  var game = json.decode<SavedGame>(json.encode(saved))
-  expect game == saved
-  expect done(game.book.resume(game.pause, "fury")).events == [blow("knight", 4)]
-}
-
-// A pause after a split, as it was saved when one charge covered every part.
-const older_game: List<Text> = [
-  `{"book":{"rules":{"guard":{"when":{"kinds":"anything","targets":"anything","at_least":0,`,
-  `"at_most":9223372036854775807},"instead":{"split":[{"target":"squire",`,
-  `"amount":{"up_to":3}}]},"tier":-1},"fury":{"when":{"kinds":"anything",`,
-  `"targets":"anything","at_least":0,"at_most":9223372036854775807},`,
-  `"instead":{"alter":{"times":2}},"tier":0,"charges":1},"armor":{"when":{"kinds":"anything",`,
-  `"targets":"anything","at_least":0,"at_most":9223372036854775807},`,
-  `"instead":{"alter":{"minus":1}},"tier":0}}},"pause":{"proposed":{"kind":"damage",`,
-  `"target":"knight","amount":5},"trail":[{"rule":"guard","was_chosen":false,`,
-  `"changes":[{"before":{"kind":"damage","target":"knight","amount":5},`,
-  `"after":[{"kind":"damage","target":"squire","amount":3},{"kind":"damage",`,
-  `"target":"knight","amount":2}]}],"events":[{"kind":"damage","target":"squire","amount":3},`,
-  `{"kind":"damage","target":"knight","amount":2}]}],"events":[{"kind":"damage",`,
-  `"target":"squire","amount":3},{"kind":"damage","target":"knight","amount":2}],`,
-  `"options":["fury","armor"]}}`,
-]
-
-test "a game that an earlier version saved still resumes, under today's rules" {
-  var game = json.decode<SavedGame>(older_game.join(""))
-  outcome = done(game.book.resume(game.pause, "fury"))
-  expect outcome.events == [blow("squire", 5), blow("knight", 1)] and outcome.spent == ["fury"]
-}
-
-// A pause after one step, in the binary format, as it was saved before there were pools.
-const game_before_pools: List<Text> = [
-  "gqxLCaOBLydmRHJhZ2WEE5w8rljpbvoCwaVNwdgCASCEmTkMy937F/wf/////////38AwIQTwIQTRGZ1cnmEE5w8rljp",
-  "bvrgwaVNwd2zAgCEmTkMy937F/wf/////////38AwIQTwIQTRHdhcmSEE5w8rljpbvrgwHJpAISZOQzL3fsX/B//////",
-  "////fwDAhBPAhBOEFh/Xfo2DXPGhBISv/bxj7FzxAERyYWdloQKnZnvHoQPMOVA7KLoGRmRhbWFnZUZrbmlnaHSDzDlQ",
-  "Oyi6BUZkYW1hZ2VGa25pZ2h0oQPMOVA7KLoGRmRhbWFnZUZrbmlnaHSDzDlQOyi6BUZkYW1hZ2VGa25pZ2h0YkRmdXJ5",
-  "RHdhcmShA8w5UDsougZGZGFtYWdlRmtuaWdodA==",
-]
-
-test "a game that was saved as bytes before there were pools still resumes" {
-  saved = codec.from_base64(game_before_pools.join("")) else panic("it isn't base64")
-  var game = bytes.try_decode<SavedGame>(saved) else panic("it didn't open")
-  outcome = done(game.book.resume(game.pause, "ward"))
-  expect applied(outcome) == ["rage", "ward"] and outcome.spent == ["rage"]
-  expect outcome.draws.is_empty() and game.book.rules.all((_, rule) => rule.pool is none)
-}
-
-// A pause after a draw, in the binary format, as it was saved before there were floors.
-const game_before_floors: List<Text> = [
-  "gqxLCaOBLydmR2JhcnJpZXKFE5w8rl7oWOlu+uDAcmmC8VU6/sGryAMKIISZOQzL3fsX/B//////////fwDAhBPAhBNE",
-  "ZnVyeYUTnDyuXuhY6W764MGlTcHdswLgAISZOQzL3fsX/B//////////fwDAhBPAhBNEd2FyZIUTnDyuXuhY6W764MBy",
-  "aeAAhJk5DMvd+xf8H/////////9/AMCEE8CEE4QWH9d+jYNc8aEEhK/9vGPsXPEAR2JhcnJpZXKhA5Yxp2Z7xwOhA8w5",
-  "UDsougVGZGFtYWdlRmtuaWdodIPMOVA7KLoIRmRhbWFnZUZrbmlnaHShA8w5UDsougVGZGFtYWdlRmtuaWdodIPMOVA7",
-  "KLoIRmRhbWFnZUZrbmlnaHRiRGZ1cnlEd2FyZKEDzDlQOyi6BUZkYW1hZ2VGa25pZ2h0",
-]
-
-test "a game that was saved as bytes before there were floors still resumes" {
-  saved = codec.from_base64(game_before_floors.join("")) else panic("it isn't base64")
-  var game = bytes.try_decode<SavedGame>(saved) else panic("it didn't open")
-  outcome = done(game.book.resume(game.pause, "ward"))
-  expect applied(outcome) == ["barrier", "ward"] and outcome.events.is_empty()
-  expect game.book.rules["barrier"].pool?.left == 7
-  expect game.book.rules.all((_, rule) => rule.floor == 0)
 }

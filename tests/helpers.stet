@@ -68,6 +68,14 @@ pub fn book_of(rules: [(Str, Rule<Text, Text>)]) -> Rulebook<Text, Text> {
   book
 }
 
+// Two rules that tie over a blow to the knight, with a charge each.
+pub fn fury_and_armor() -> Rulebook<Text, Text> {
+  book_of([
+    ("fury", charged(on("knight", :alter(:times(2))), 1)),
+    ("armor", charged(on_all(:alter(:minus(2))), 1)),
+  ])
+}
+
 pub fn done<K: Owned + Copy + Equal, T: Owned + Copy + Equal>(
   take progress: Progress<K, T>,
 ) -> Outcome<K, T> {

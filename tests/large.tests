@@ -1,11 +1,45 @@
-// Limits how much work a call takes. A test counts CPU time in steps, so these repeat exactly.
+// Large calls that are within the limits: their answers, their work and their memory.
 
 import random
 import tasks
 
-import ../instead { Effect, Part, Pattern, Problem, Progress, Rule }
-import ./helpers { blast_on, blow, charged, done, floored, on, pooled }
+import ../instead { Effect, Formula, Fraction, Part, Pattern, Problem, Progress, Rule, Rulebook }
+import ./helpers { blast_on, blow, book_of, charged, done, floored, on, on_all, pooled }
 
+test "two thousand redirects in a ring each apply once" {
+  var book = Rulebook<Text, Text> {}
+  for n in 0..2000 {
+    book.add("hop {n}", charged(on("{n}", :redirect("{(n + 1) % 2000}")), 2))
+  }
+
+  outcome = done(book.resolve(blow("0", 5)))
+  expect outcome.events == [blow("0", 5)] and outcome.spent == book.rules.keys()
+  expect book.rules.all((_, rule) => rule.charges == 1)
+}
+
+test "sixty rules that all tie take a choice for all but the last" {
+  var book = Rulebook<Text, Text> {}
+  for n in 0..60 { book.add("rage {n}", on_all(:alter(:plus(1)))) }
+  var progress = book.resolve(blow("knight", 5)), asked = 0
+  while progress is :paused(pause) {
+    progress = book.resume(pause, pause.options[pause.options.size - 1])
+    asked += 1
+  }
+
+  expect asked == 59 and done(progress).events == [blow("knight", 65)]
+}
+
+test "twelve rules that each double the events take twelve steps" {
+  var book = Rulebook<Text, Text> {}
+  for n in 0..12 {
+    book.add("echo {n}", on_all(:replace([Part {}, Part {}]), n))
+  }
+
+  outcome = done(book.resolve(blow("knight", 5)))
+  expect outcome.trail.size == 12 and outcome.events.size == 4096
+}
+
+// A test counts CPU time in steps, so limits on it repeat exactly.
 fn within_cpu(
   limit: Duration,
   work: concurrent fn() -> Progress<Text, Text> fails Problem,
@@ -73,7 +107,7 @@ test "a step that changes one part takes work for each rule and each part, not f
 }
 
 // A rule that's about most of the units, and runs out after a few of them.
-fn draw_ward(edit rng: random.Rng, tier: Int) -> Rule<Text, Text> {
+fn random_ward(edit rng: random.Rng, tier: Int) -> Rule<Text, Text> {
   instead: Effect<Text, Text> = match rng.below(5) {
     0 => :prevent
     1 => :alter(:minus(1))
@@ -90,10 +124,47 @@ fn draw_ward(edit rng: random.Rng, tier: Int) -> Rule<Text, Text> {
 test "an event is checked against each rule about once, however many run out" (seed: u64) {
   var rng = random.new(seed), tiers = List.filled_by(80, n => n), book = blast_on(80)
   rng.shuffle(edit tiers)
-  for tier in tiers { book.add("ward {tier}", draw_ward(edit rng, tier)) }
+  for tier in tiers { book.add("ward {tier}", random_ward(edit rng, tier)) }
 
   trail = done(book.preview(blow("army", 5))).trail
   made = trail.sum(step => step.changes.sum(change => change.after.size))
   work = made * book.rules.size + trail.sum(step => step.events.size)
   expect done(within_cpu(1us * work / 4, () => book.preview(blow("army", 5)))).trail == trail
+}
+
+// Nearly all of these make nothing of a blow of 5.
+fn random_formula(edit rng: random.Rng) -> Formula {
+  if rng.below(200) == 0 { return :up_to(3) }
+  match rng.below(5) {
+    0 => :minus(5)
+    1 => :times(0)
+    2 => :scale(Fraction { numerator: 1, denominator: 6 })
+    3 => :up_to(0)
+    else => :exactly(0)
+  }
+}
+
+test "a call takes memory for its answer, and none for parts that get nothing" (seed: u64) {
+  var rng = random.new(seed), parts = List<Part<Text, Text>>()
+  for _ in 0..400 {
+    parts.push(Part { target: "wall", amount: random_formula(edit rng) })
+  }
+
+  // In a split, a part may also get nothing because those before it have taken everything.
+  if rng.below(2) == 0 { parts[rng.below(400)].amount = :same }
+  effect: Effect<Text, Text> = if rng.below(2) == 0 { :split(parts) } else { :replace(parts) }
+  walls = floored(on_all(effect, 1), rng.below(3))
+
+  // The kind is either short, or so long that no part can afford a copy that it doesn't keep.
+  (units, padding) = if rng.below(2) == 0 { (200, 0) } else { (1, 20_000) }
+  unit = Part<Text, Text> { kind: "damage" + " ".repeat(padding), target: "unit" }
+  book = book_of([
+    ("blast", on("army", :replace(List.filled(units, unit)))),
+    ("walls", if rng.below(2) == 0 { walls } else { pooled(walls, 1000, :up_to(4)) }),
+  ])
+
+  outcome = done(book.preview(blow("army", 5)))
+  events = outcome.trail.sum(step => step.events.size)
+  limits = tasks.Limits { memory: 500_000 + events * (1000 + 8 * padding) }
+  expect done(tasks.isolated(limits, () => book.preview(blow("army", 5)))) == outcome
 }
