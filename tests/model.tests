@@ -80,22 +80,22 @@ fn take_back(edit moved: Events, amount: i128) {
   }
 }
 
-// The effect works on the draw as if that were the whole event, and the rest is then put back. If
-// too little has stayed, it's brought up to the floor.
+// The effect works on the portion as if that were the whole event, and the rest is then put back.
+// If too little has stayed, it's brought up to the floor.
 fn replaced_in_part(
   name: Str,
   effect: Effect<Int, Int>,
   event: Event<Int, Int>,
-  drawn: Amount,
+  portion: Amount,
   floor: Amount,
 ) -> Events {
-  var events = replaced(name, effect, Event { ..event, amount: drawn })
-  var rest: i128 = event.amount - drawn
+  var events = replaced(name, effect, Event { ..event, amount: portion })
+  var rest: i128 = event.amount - portion
 
   // What an alter makes, or a split leaves with the original event, is last if there's any.
   has_kept_some = match effect {
     :alter(_) => not events.is_empty()
-    :split(parts) => parts.sum(part => min(worked_out(part.amount, drawn), drawn)) < drawn
+    :split(parts) => parts.sum(part => min(worked_out(part.amount, portion), portion)) < portion
     :prevent | :redirect(_) | :replace(_) => false
   }
 
@@ -108,6 +108,14 @@ fn replaced_in_part(
   if rest > most { fail Problem.too_large(name) }
   if rest > 0 { events.push(Event { ..event, amount: Amount(rest) }) }
   events
+}
+
+// A rule without a pool draws nothing, and works on the whole event.
+fn changed(name: Str, rule: Rule<Int, Int>, event: Event<Int, Int>) -> Change<Int, Int> {
+  floor = floor_for(rule, event)
+  drawn = rule.pool.map(pool => drawn_from(pool, event, floor))
+  after = replaced_in_part(name, rule.instead, event, drawn else event.amount, floor)
+  Change { before: event, after, drawn: drawn else 0 }
 }
 
 // An event, and the names of the rules that made it.
@@ -149,6 +157,18 @@ fn Model.options(self) -> List<Text> {
   names
 }
 
+fn Model.pay(edit self, name: Str, drawn: Amount) {
+  if edit @book.rules[name].pool is some(pool) {
+    pool.left -= drawn
+    @outcome.draws.push(Draw { rule: name, amount: drawn })
+  }
+
+  if @book.rules[name].charges is some(left) {
+    @book.rules[name].charges = Size(left - 1)
+    @outcome.spent.push(name)
+  }
+}
+
 fn Model.apply(edit self, name: Str, was_chosen: Bool) {
   var changes = List<Change<Int, Int>>()
   for strand in replace(edit @strands, []) {
@@ -157,32 +177,13 @@ fn Model.apply(edit self, name: Str, was_chosen: Bool) {
       continue
     }
 
-    effect = copy @book.rules[name].instead
-    floor = floor_for(@book.rules[name], strand.event)
-    var drawn: Amount = 0
-    if edit @book.rules[name].pool is some(pool) {
-      drawn = drawn_from(pool, strand.event, floor)
-      pool.left -= drawn
-      @outcome.draws.push(Draw { rule: name, amount: drawn })
-    }
-
-    after = if drawn > 0 {
-      replaced_in_part(name, effect, strand.event, drawn, floor)
-    } else if floor > 0 {
-      replaced_in_part(name, effect, strand.event, strand.event.amount, floor)
-    } else {
-      replaced(name, effect, strand.event)
-    }
-
-    for event in after {
+    change = changed(name, @book.rules[name], strand.event)
+    @pay(name, change.drawn)
+    for event in change.after {
       @strands.push(Strand { event, made_by: strand.made_by + [name] })
     }
 
-    changes.push(Change { before: strand.event, after, drawn })
-    if @book.rules[name].charges is some(left) {
-      @book.rules[name].charges = Size(left - 1)
-      @outcome.spent.push(name)
-    }
+    changes.push(change)
   }
 
   @outcome.trail.push(Step { rule: name, was_chosen, changes, events: @events() })
@@ -217,7 +218,7 @@ fn Model.resumed(book: Book, pause: Pause<Int, Int>, choice: Str) -> Model {
 }
 
 // Most picks are from a few values, so that rules often overlap, tie and run out.
-fn draw_filter(edit rng: random.Rng) -> Filter<Int> {
+fn random_filter(edit rng: random.Rng) -> Filter<Int> {
   match rng.below(4) {
     0 => :only([rng.below(3), rng.below(3)])
     1 => :all_but([rng.below(3)])
@@ -226,7 +227,7 @@ fn draw_filter(edit rng: random.Rng) -> Filter<Int> {
 }
 
 // Now and then it's at the edge of what can be added to, or doubled.
-fn draw_amount(edit rng: random.Rng, usually_below: Int) -> Amount {
+fn random_amount(edit rng: random.Rng, usually_below: Int) -> Amount {
   match rng.below(16) {
     0 => most - rng.below(5)
     1 => most / 2 + rng.below(2)
@@ -234,19 +235,19 @@ fn draw_amount(edit rng: random.Rng, usually_below: Int) -> Amount {
   }
 }
 
-fn draw_event(edit rng: random.Rng) -> Event<Int, Int> {
-  Event { kind: rng.below(3), target: rng.below(3), amount: draw_amount(edit rng, 12) }
+fn random_event(edit rng: random.Rng) -> Event<Int, Int> {
+  Event { kind: rng.below(3), target: rng.below(3), amount: random_amount(edit rng, 12) }
 }
 
-fn draw_formula(edit rng: random.Rng) -> Formula {
-  n = draw_amount(edit rng, 5)
+fn random_formula(edit rng: random.Rng) -> Formula {
+  n = random_amount(edit rng, 5)
   match rng.below(7) {
     0 => :same
     1 => :plus(n)
     2 => :minus(n)
     3 => :times(n)
     4 => {
-      denominator = max(1, draw_amount(edit rng, 5))
+      denominator = max(1, random_amount(edit rng, 5))
       :scale(Fraction { numerator: n, denominator, rounds_up: rng.below(2) == 0 })
     }
     5 => :up_to(n)
@@ -254,44 +255,44 @@ fn draw_formula(edit rng: random.Rng) -> Formula {
   }
 }
 
-fn draw_parts(edit rng: random.Rng) -> List<Part<Int, Int>> {
+fn random_parts(edit rng: random.Rng) -> List<Part<Int, Int>> {
   List.filled_by(rng.below(4), _ => Part {
     kind: if rng.below(3) == 0 { rng.below(3) } else { none },
     target: if rng.below(3) > 0 { rng.below(3) } else { none },
-    amount: draw_formula(edit rng),
+    amount: random_formula(edit rng),
   })
 }
 
-fn draw_pool(edit rng: random.Rng) -> Pool {
-  share: Formula = if rng.below(2) == 0 { :same } else { draw_formula(edit rng) }
-  Pool { left: draw_amount(edit rng, 25), share }
+fn random_pool(edit rng: random.Rng) -> Pool {
+  share: Formula = if rng.below(2) == 0 { :same } else { random_formula(edit rng) }
+  Pool { left: random_amount(edit rng, 25), share }
 }
 
-fn draw_rule(edit rng: random.Rng) -> Rule<Int, Int> {
+fn random_rule(edit rng: random.Rng) -> Rule<Int, Int> {
   when = Pattern {
-    kinds: draw_filter(edit rng),
-    targets: draw_filter(edit rng),
-    at_least: draw_amount(edit rng, 4),
+    kinds: random_filter(edit rng),
+    targets: random_filter(edit rng),
+    at_least: random_amount(edit rng, 4),
     at_most: if rng.below(2) == 0 { 3 + rng.below(30) } else { most - rng.below(2) },
   }
 
   instead: Effect<Int, Int> = match rng.below(9) {
     0 => :prevent
-    1..=3 => :alter(draw_formula(edit rng))
+    1..=3 => :alter(random_formula(edit rng))
     4 | 5 => :redirect(rng.below(3))
-    6 | 7 => :split(draw_parts(edit rng))
-    else => :replace(draw_parts(edit rng))
+    6 | 7 => :split(random_parts(edit rng))
+    else => :replace(random_parts(edit rng))
   }
 
   charges: Size? = if rng.below(2) == 0 { rng.below(4) } else { none }
-  pool: Pool? = if rng.below(3) == 0 { draw_pool(edit rng) } else { none }
-  floor: Amount = if rng.below(3) == 0 { draw_amount(edit rng, 8) } else { 0 }
+  pool: Pool? = if rng.below(3) == 0 { random_pool(edit rng) } else { none }
+  floor: Amount = if rng.below(3) == 0 { random_amount(edit rng, 8) } else { 0 }
   Rule { when, instead, tier: rng.below(3) - 1, charges, pool, floor }
 }
 
-fn draw_book(edit rng: random.Rng) -> Book {
+fn random_book(edit rng: random.Rng) -> Book {
   var book = Book {}
-  for n in 0..rng.below(10) { book.add("rule {n}", draw_rule(edit rng)) }
+  for n in 0..rng.below(10) { book.add("rule {n}", random_rule(edit rng)) }
   book
 }
 
@@ -329,13 +330,28 @@ fn compare_resume(edit book: Book, pause: Pause<Int, Int>, choice: Str) -> Answe
 test "a run of events goes as the model says" (seed: u64) {
   var rng = random.new(seed)
   for _ in 0..10 {
-    var book = draw_book(edit rng)
+    var book = random_book(edit rng)
     for _ in 0..5 {
-      var answer = compare_resolve(edit book, draw_event(edit rng))
+      var answer = compare_resolve(edit book, random_event(edit rng))
       while answer is :accepted(:paused(pause)) {
         answer = compare_resume(edit book, pause, pause.options[rng.below(pause.options.size)])
       }
     }
+  }
+}
+
+test "with no pool and a floor of 0, a rule does just what its effect says" (seed: u64) {
+  var rng = random.new(seed)
+  for _ in 0..100 {
+    var book = Book {}
+    book.add("rule", Rule { when: Pattern {}, instead: random_rule(edit rng).instead })
+    event = Event { ..random_event(edit rng), amount: max(1, random_amount(edit rng, 12)) }
+    events = replaced("rule", book.rules["rule"].instead, event) catch problem {
+      expect answer_to(() => book.preview(event)) == :refused(problem)
+      continue
+    }
+
+    expect book.preview(event) is :done(outcome) and outcome.events == events
   }
 }
 
@@ -366,20 +382,20 @@ data Game {
 
 fn change_book(edit book: Book, edit rng: random.Rng) {
   name = "rule {rng.below(10)}"
-  drawn = draw_rule(edit rng)
+  other = random_rule(edit rng)
   if not book.rules.has(name) {
-    book.add(name, drawn)
+    book.add(name, other)
     return
   }
 
   match rng.below(8) {
-    0 => book.rules[name].charges = drawn.charges
-    1 => book.rules[name].tier = drawn.tier
-    2 => book.rules[name].when = drawn.when
-    3 => book.rules[name].instead = drawn.instead
+    0 => book.rules[name].charges = other.charges
+    1 => book.rules[name].tier = other.tier
+    2 => book.rules[name].when = other.when
+    3 => book.rules[name].instead = other.instead
     4 => _ = book.remove(name)
-    5 => book.rules[name].pool = drawn.pool
-    6 => book.rules[name].floor = drawn.floor
+    5 => book.rules[name].pool = other.pool
+    6 => book.rules[name].floor = other.floor
     // This only changes the book's order.
     else => book.add(name, book.remove(name) else panic("the book has this rule"))
   }
@@ -387,8 +403,8 @@ fn change_book(edit book: Book, edit rng: random.Rng) {
 
 fn tamper(edit pause: Pause<Int, Int>, edit rng: random.Rng) {
   match rng.below(9) {
-    0 => pause.proposed = draw_event(edit rng)
-    1 => pause.events.push(draw_event(edit rng))
+    0 => pause.proposed = random_event(edit rng)
+    1 => pause.events.push(random_event(edit rng))
     2 => pause.options.reverse()
     3 => pause.options.truncate(1)
     4 => _ = pause.trail.pop()
@@ -421,14 +437,14 @@ fn Game.take_turn(edit self, edit rng: random.Rng) {
   answer = if rng.below(4) < @waiting.size {
     @resume_one(edit rng)
   } else {
-    compare_resolve(edit @book, draw_event(edit rng))
+    compare_resolve(edit @book, random_event(edit rng))
   }
 
   if answer is :accepted(:paused(pause)) { @waiting.push(Waiting { pause, book: @book }) }
 }
 
 fn played_game(edit rng: random.Rng) -> Game {
-  var game = Game { book: draw_book(edit rng) }
+  var game = Game { book: random_book(edit rng) }
   for _ in 0..100 { game.take_turn(edit rng) }
   game
 }
