@@ -36,6 +36,24 @@ test "a rule that no longer matches spends nothing" {
   expect book.rules["shield"].charges == 1
 }
 
+test "a rule spends its charge even if it leaves the event as it was" {
+  var book = book_of([("cap", charged(on_all(:alter(:up_to(10))), 1))])
+  small = done(book.resolve(blow("knight", 5)))
+  expect small.events == [blow("knight", 5)] and small.spent == ["cap"]
+  expect done(book.resolve(blow("knight", 12))).events == [blow("knight", 12)]
+}
+
+test "a pattern can save the charge for an event that the rule would change" {
+  cap = Rule<Text, Text> { when: Pattern { at_least: 11 }, instead: :alter(:up_to(10)), charges: 1 }
+  var book = book_of([("cap", cap)])
+  small = done(book.resolve(blow("knight", 5)))
+  expect small.events == [blow("knight", 5)] and small.trail.is_empty()
+
+  large = done(book.resolve(blow("knight", 12)))
+  expect large.events == [blow("knight", 10)] and large.spent == ["cap"]
+  expect book.rules["cap"].charges == 0
+}
+
 test "each part of a split costs a charge" {
   var book = book_of([
     ("guard", on_all(:split([Part { target: "squire", amount: :up_to(3) }]))),

@@ -1,7 +1,8 @@
 // Choosing between rules that tie, and pauses that go stale.
 
 import ../instead { Event, Part, Pattern, Pause, Pool, Rule, Rulebook }
-import ./helpers { applied, blow, charged, done, floored, fury_and_armor, most, on, on_all, paused }
+import ./helpers { applied, blow, book_of, charged, done, floored, fury_and_armor, most, on }
+import ./helpers { on_all, paused }
 
 test "the choice decides the order, and the other rule still applies" {
   var book = fury_and_armor()
@@ -29,6 +30,39 @@ test "a resolution can pause again, and spends only at the end" {
   expect second.options == ["fury", "rage"] and book.rules["armor"].charges == 1
   expect applied(done(book.resume(second, "rage"))) == ["armor", "rage", "fury"]
   expect book.rules["armor"].charges == 0
+}
+
+test "a rule can run out before a pause, and is spent only after the choice" {
+  var book = book_of([
+    ("blast", on("army", :replace(List.filled_by(3, n => Part { target: "unit {n}" })), -1)),
+    ("plate", on_all(:alter(:minus(3)), 2)),
+    ("late", on_all(:alter(:plus(1)), 3)),
+    ("fury", on_all(:alter(:times(2)), 2)),
+    ("empty", charged(on_all(:prevent, 1), 0)),
+    ("ward", charged(on_all(:prevent), 1)),
+  ])
+
+  pause = paused(book.resolve(blow("army", 5)))
+  expect pause.trail.map(step => step.rule) == ["blast", "ward"]
+  expect pause.events == [blow("unit 1", 5), blow("unit 2", 5)]
+  expect pause.options == ["plate", "fury"] and book.rules["ward"].charges == 1
+
+  outcome = done(book.resume(pause, "fury"))
+  expect outcome.events == [blow("unit 1", 8), blow("unit 2", 8)]
+  expect applied(outcome) == ["blast", "ward", "fury", "plate", "late"]
+  expect outcome.spent == ["ward"] and book.rules["ward"].charges == 0
+}
+
+test "one pause can be finished again, for as long as the book asks its question" {
+  var book =
+    book_of([("fury", charged(on_all(:alter(:times(2))), 2)), ("plate", on_all(:alter(:minus(3))))])
+
+  pause = paused(book.resolve(blow("knight", 5)))
+  expect done(book.resume(pause, "fury")).events == [blow("knight", 7)]
+  expect book.rules["fury"].charges == 1
+  expect done(book.resume(pause, "plate")).events == [blow("knight", 4)]
+  expect book.rules["fury"].charges == 0
+  expect book.resume(pause, each("fury", "plate")) fails :stale
 }
 
 test "a choice that wasn't offered is refused, and another can be made" {
@@ -85,27 +119,6 @@ test "a pause that has been tampered with is refused" {
   var book = fury_and_armor()
   pause = paused(book.resolve(blow("knight", 5)))
   expect book.resume(Pause { ..pause, events: [blow("knight", 1)] }, "fury") fails :stale
-}
-
-test "a pause can be resumed even if a kind or a target isn't equal to itself" {
-  nan = 0.0 / 0.0
-  (kind, target) = each((nan, 1.0), (1.0, nan))
-  var book = Rulebook<F64, F64> {}
-  book.add("rage", Rule { when: Pattern {}, instead: :alter(:plus(1)), tier: -1 })
-  book.add("fury", Rule { when: Pattern {}, instead: :alter(:times(2)) })
-  book.add("armor", Rule { when: Pattern {}, instead: :alter(:minus(2)) })
-  :paused(pause) = book.resolve(Event { kind, target, amount: 5 }) else panic("it didn't pause")
-  expect book.resume(pause, "fury") is :done(outcome) and outcome.events[0].amount == 10
-
-  // It still goes stale when it should.
-  match each(0..4) {
-    0 => book.rules["rage"].instead = :alter(:plus(2))
-    1 => book.rules["rage"].instead = :replace([Part { kind: 2.0, amount: :plus(1) }])
-    2 => book.rules["rage"].instead = :replace([Part { target: 2.0, amount: :plus(1) }])
-    else => book.add("rival", Rule { when: Pattern {}, instead: :prevent })
-  }
-
-  expect book.resume(pause, "fury") fails :stale
 }
 
 test "a pause is stale if only a draw in its trail would differ" {

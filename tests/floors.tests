@@ -1,7 +1,8 @@
 // A rule's floor always gets through it.
 
 import ../instead { Amount, Change, Draw, Effect, Event, Part, Pattern, Rule }
-import ./helpers { applied, blow, book_of, charged, done, floored, half, most, paused, pooled }
+import ./helpers { applied, blow, book_of, charged, done, floored, half, most, on_all, paused }
+import ./helpers { pooled }
 
 // A rule about damage to the knight.
 fn on_knight(instead: Effect<Text, Text>, tier: Int = 0) -> Rule<Text, Text> {
@@ -69,6 +70,16 @@ test "a redirect moves only what's above the floor, so that it makes no amount" 
   decoy = floored(on_knight(:redirect("squire")), 2)
   expect after(decoy, 7) == [blow("squire", 5), blow("knight", 2)]
   expect after(decoy, most) == [blow("squire", most - 2), blow("knight", 2)]
+}
+
+test "a redirect pays its charge even if its floor leaves nothing to move" {
+  var book = book_of([("decoy", charged(floored(on_all(:redirect("squire")), 2), 2))])
+  whole = done(book.resolve(blow("knight", 2)))
+  expect whole.events == [blow("knight", 2)] and whole.spent == ["decoy"]
+
+  shared = done(book.resolve(blow("knight", 3)))
+  expect shared.events == [blow("squire", 1), blow("knight", 2)] and shared.spent == ["decoy"]
+  expect book.rules["decoy"].charges == 0
 }
 
 test "an event that's no larger than the floor gets through whole, and no larger" {
@@ -160,4 +171,16 @@ test "a step passes over a part that's within the floor, and draws from the next
   outcome = done(book.preview(blow("knight", 6)))
   expect outcome.events == [blow("knight", 2), blow("knight", 2), blow("knight", 5)]
   expect outcome.draws.map(draw => draw.amount) == [4, 1]
+}
+
+test "each part of an earlier split gets its own floor" {
+  barrier = floored(pooled(on_all(:prevent, 1), 100), 1)
+  whole = done(book_of([("barrier", barrier)]).preview(blow("knight", 6)))
+  expect whole.events == [blow("knight", 1)] and whole.draws.map(draw => draw.amount) == [5]
+
+  flurry = on_all(:split([Part { amount: :up_to(1) }, Part { amount: :up_to(2) }]))
+  var book = book_of([("barrier", barrier), ("flurry", flurry)])
+  split = done(book.resolve(blow("knight", 6)))
+  expect split.events == List.filled(3, blow("knight", 1))
+  expect split.draws.map(draw => draw.amount) == [1, 2] and book.rules["barrier"].pool?.left == 97
 }

@@ -5,7 +5,7 @@ import codec
 import json { Json }
 
 import ../instead { Pause, Pool, Rulebook }
-import ./helpers { applied, blow, done, floored, fury_and_armor, on_all, paused, pooled }
+import ./helpers { applied, blow, done, floored, fury_and_armor, most, on_all, paused, pooled }
 
 data SavedGame is Json, Bytes { book: Rulebook<Text, Text>, pause: Pause<Text, Text> }
 
@@ -36,6 +36,26 @@ test "a saved game keeps its floors" {
   var game = json.decode<SavedGame>(json.encode(saved))
   expect game == saved
   expect done(game.book.resume(game.pause, "fury")).events == [blow("knight", 4)]
+}
+
+data SavedBook is Json { book: Rulebook<Text, Text> }
+
+test "a misspelled field widens its rule, unless the book is decoded strictly" {
+  book = `{"rules":{"ward":{"when":{"targets":{"only":["knight"]}},"instead":"prevent"}}}`
+  text = `{"book":` + book + `}`
+  for saved in [json.decode<SavedBook>(text), json.decode_strict<SavedBook>(text)] {
+    expect done(saved.book.preview(blow("squire", 5))).events == [blow("squire", 5)]
+  }
+
+  misspelled = text.replace("targets", "target")
+  expect done(json.decode<SavedBook>(misspelled).book.preview(blow("squire", 5))).events.is_empty()
+  expect json.decode_strict<SavedBook>(misspelled) fails json.Error { .. }
+}
+
+test "a saved book whose default at_most has been rounded doesn't open" {
+  text = json.encode(SavedBook { book: fury_and_armor() })
+  rounded = text.replace("{most}", "9223372036854776000")
+  expect json.decode<SavedBook>(rounded) fails json.Error { .. }
 }
 
 // A pause after a split, as it was saved when one charge covered every part.
