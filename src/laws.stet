@@ -1,49 +1,7 @@
-// The terms that the package's claims are written in. None of this is compiled.
+// The laws of a resolution: whose turn it is, what a step does, and where it stops or is refused.
+// None of this is compiled.
 
 part of instead
-
-spec fn Progress.steps(self) -> [Step<K, T>] {
-  match self {
-    :done(outcome) => outcome.trail
-    :paused(pause) => pause.trail
-  }
-}
-
-// How many events the rule has applied to.
-spec fn uses_of<K: Owned + Copy + Equal, T: Owned + Copy + Equal>(
-  name: Str,
-  trail: [Step<K, T>],
-) -> Int {
-  trail.sum(step => if step.rule == name { step.changes.size } else { 0 })
-}
-
-// How much the rule has drawn.
-spec fn drawn_by<K: Owned + Copy + Equal, T: Owned + Copy + Equal>(
-  name: Str,
-  trail: [Step<K, T>],
-) -> Int {
-  trail.sum(step => if step.rule == name { total_drawn(portions_in(step.changes)) } else { 0 })
-}
-
-spec fn portions_in<K: Owned + Copy + Equal, T: Owned + Copy + Equal>(
-  changes: [Change<K, T>],
-) -> [Portion<K, T>] {
-  changes.map(change => Portion { event: change.before, drawn: change.drawn })
-}
-
-// What would happen if the resolution stopped after this trail.
-spec fn events_after<K: Owned + Copy + Equal, T: Owned + Copy + Equal>(
-  proposed: Event<K, T>,
-  trail: [Step<K, T>],
-) -> [Event<K, T>] {
-  if trail.last() is some(last) {
-    last.events
-  } else if proposed.amount > 0 {
-    [proposed]
-  } else {
-    []
-  }
-}
 
 // An event, and the rules that have applied to it or to any that it was derived from.
 spec data Lineage<K: Owned + Copy + Equal, T: Owned + Copy + Equal> {
@@ -189,11 +147,6 @@ spec fn Rule.explains(self, step: Step<K, T>, trail: [Step<K, T>], parts: [Linea
 // The rule would make too large an amount from one of these events.
 spec fn Rule.overflows(self, portions: [Portion<K, T>]) -> Bool {
   any portion in portions { @instead.overflows(portion.event, portion.drawn) }
-}
-
-// The events that the trail's steps leave, added up.
-spec fn events_in<K: Owned + Copy + Equal, T: Owned + Copy + Equal>(trail: [Step<K, T>]) -> Int {
-  trail.sum(step => step.events.size)
 }
 
 // The rule's step would leave more than 100,000 events, make the trail longer than 100,000 steps,
@@ -346,255 +299,4 @@ spec fn Rulebook.is_stuck(
 // Following the rules and the choices really does run into this problem.
 spec fn Rulebook.runs_into(self, proposed: Event<K, T>, choices: [Text], problem: Problem) -> Bool {
   any trail: List<Step<K, T>> { @is_stuck(proposed, choices, trail, problem) }
-}
-
-spec fn Rulebook.spent_in(self, trail: [Step<K, T>]) -> [Text] {
-  trail.flat_map(step => @spent_by(step))
-}
-
-// The rule's name for each event that it changed, if it has a limit on its charges.
-spec fn Rulebook.spent_by(self, step: Step<K, T>) -> [Text] {
-  if @has_limit(step.rule) { step.changes.map(_ => step.rule) } else { [] }
-}
-
-spec fn Rulebook.has_limit(self, name: Str) -> Bool {
-  @rules.get(name) is some(rule) and rule.charges is not none
-}
-
-// Each of these rules has a charge for each time that it's listed.
-spec fn Rulebook.can_spend(self, names: [Text]) -> Bool {
-  every name in names {
-    @rules.get(name) is some(rule) and rule.charges is some(left) and names.count_of(name) <= left
-  }
-}
-
-spec fn Rulebook.draws_in(self, trail: [Step<K, T>]) -> [Draw] {
-  trail.flat_map(step => @draws_of(step))
-}
-
-// What the rule drew from each event that it changed, if it has a pool.
-spec fn Rulebook.draws_of(self, step: Step<K, T>) -> [Draw] {
-  if not @has_pool(step.rule) { return [] }
-  step.changes.map(change => Draw { rule: step.rule, amount: change.drawn })
-}
-
-spec fn Rulebook.has_pool(self, name: Str) -> Bool {
-  @rules.get(name) is some(rule) and rule.pool is not none
-}
-
-// What these draws take from one rule's pool.
-spec fn total_for(name: Str, draws: [Draw]) -> Int {
-  draws.sum(draw => if draw.rule == name { draw.amount } else { 0 })
-}
-
-// Each of these rules has a pool that's enough for all its draws.
-spec fn Rulebook.can_draw(self, draws: [Draw]) -> Bool {
-  every draw in draws {
-    @rules.get(draw.rule) is some(rule)
-      and rule.pool is some(pool)
-      and total_for(draw.rule, draws) <= pool.left
-  }
-}
-
-// This is the earlier book, with one charge less for each time that a rule is listed, each draw
-// taken from its rule's pool, and no other change.
-spec fn Rulebook.has_spent(self, earlier: Rulebook<K, T>, names: [Text], draws: [Draw]) -> Bool {
-  @rules.size == earlier.rules.size and every at in 0..@rules.size {
-    name = earlier.rules.key_at(at)
-    was = earlier.rules.value_at(at)
-    now = @rules.value_at(at)
-    @rules.key_at(at) == name
-      and identical(now, Rule { ..was, charges: now.charges, pool: now.pool })
-      and (if was.pool is some(before) {
-        now.pool is some(after)
-          and after.share == before.share
-          and after.left == before.left - total_for(name, draws)
-      } else {
-        now.pool is none and total_for(name, draws) == 0
-      })
-      and if was.charges is some(before) {
-        now.charges is some(after) and after == before - names.count_of(name)
-      } else {
-        now.charges is none and not names.has(name)
-      }
-  }
-}
-
-// The rules in the trail that the caller chose.
-spec fn chosen_in<K: Owned + Copy + Equal, T: Owned + Copy + Equal>(trail: [Step<K, T>]) -> [Text] {
-  trail.filter(step => step.was_chosen).map(step => step.rule)
-}
-
-spec fn Rulebook.ignores(self, event: Event<K, T>) -> Bool {
-  every _, rule in @rules { not rule.when.covers(event) }
-}
-
-spec fn Rulebook.only_moves_amounts(self) -> Bool {
-  every _, rule in @rules { rule.instead is :split(_) | :redirect(_) }
-}
-
-spec fn is_never_split<K: Owned + Copy + Equal, T: Owned + Copy + Equal>(
-  trail: [Step<K, T>],
-) -> Bool {
-  every step in trail { step.events.size <= 1 }
-}
-
-// What must never happen to a caller. It uses none of the laws, and of the meanings only which
-// events a rule is about, so that it would catch a mistake that they shared with the code. Each
-// resume makes the trail longer, so the limit on its size also ends a run of pauses.
-spec fn Rulebook.is_harmless(self, proposed: Event<K, T>, progress: Progress<K, T>) -> Bool {
-  events: [Event<K, T>] = match progress {
-    :done(outcome) => outcome.events
-    :paused(pause) => pause.events
-  }
-
-  (every event in events { event.amount > 0 })
-    and (if @only_moves_amounts() { events.sum(event => event.amount) == proposed.amount })
-    and events.size <= 100_000
-    and progress.steps().size <= 100_000
-    and progress.steps().sum(step => step.events.size) <= 10_000_000
-    and (if is_never_split(progress.steps()) {
-      progress.steps().all_distinct(step => step.rule) and progress.steps().size <= @rules.size
-    })
-    and never_comes_back(progress.steps())
-    and @never_picks(progress.steps())
-    and @passes_rests_on(progress.steps())
-    and @keeps_floors(progress.steps())
-    and match progress {
-      :done(outcome) => @charges_fairly(outcome) and @draws_fairly(outcome)
-      :paused(pause) => pause.options.all_distinct(name => name) and @is_worth_asking(pause)
-    }
-}
-
-// Once a rule has changed all the events that there were, everything is derived from its work, so
-// it's never in the trail again.
-spec fn never_comes_back<K: Owned + Copy + Equal, T: Owned + Copy + Equal>(
-  trail: [Step<K, T>],
-) -> Bool {
-  every j in 0..trail.size {
-    every i in 0..j {
-      if changed_all(trail, i) { trail[i].rule != trail[j].rule }
-    }
-  }
-}
-
-spec fn changed_all<K: Owned + Copy + Equal, T: Owned + Copy + Equal>(
-  trail: [Step<K, T>],
-  at: Int,
-) -> Bool {
-  0 <= at < trail.size and (at == 0 or trail[at].changes.size == trail[at - 1].events.size)
-}
-
-// No step takes an event unasked from a rule of the same tier that's yet to have a turn.
-spec fn Rulebook.never_picks(self, trail: [Step<K, T>]) -> Bool {
-  every at, step in trail { step.was_chosen or @robs_no_rule(step, trail[..at]) }
-}
-
-spec fn Rulebook.robs_no_rule(self, step: Step<K, T>, earlier: [Step<K, T>]) -> Bool {
-  @rules.get(step.rule) is some(rule) and every name, other in @rules {
-    name == step.rule
-      or other.tier != rule.tier
-      or other.charges == 0
-      or (other.pool is some(pool) and pool.left == 0)
-      or (any each in earlier { each.rule == name })
-      or every change in step.changes { not other.is_about(change.before) }
-  }
-}
-
-// A rule with a limit is listed as spent once for each change that it made, and had that many
-// charges. No other rule is listed.
-spec fn Rulebook.charges_fairly(self, outcome: Outcome<K, T>) -> Bool {
-  every name, rule in @rules {
-    changes = outcome.trail.sum(step => if step.rule == name { step.changes.size } else { 0 })
-    if rule.charges is some(limit) {
-      outcome.spent.count_of(name) == changes and changes <= limit
-    } else {
-      outcome.spent.count_of(name) == 0
-    }
-  }
-}
-
-// The draws that are listed for a rule add up to what the trail says that it drew, and its pool had
-// that much. No rule without a pool is listed.
-spec fn Rulebook.draws_fairly(self, outcome: Outcome<K, T>) -> Bool {
-  every name, rule in @rules {
-    drawn = outcome.trail.sum(step => {
-      if step.rule == name { step.changes.sum(change => change.drawn) } else { 0 }
-    })
-
-    if rule.pool is some(pool) {
-      total_for(name, outcome.draws) == drawn and drawn <= pool.left
-    } else {
-      every draw in outcome.draws { draw.rule != name }
-    }
-  }
-}
-
-spec fn Rulebook.passes_rests_on(self, trail: [Step<K, T>]) -> Bool {
-  every step in trail {
-    @rules.get(step.rule) is some(rule)
-      and every change in step.changes { rule.passes_rest_on(change) }
-  }
-}
-
-// A rule with a pool draws something, and no more than the event has. What it doesn't draw still
-// reaches the same target as the same kind, and a prevent stops just what it paid for.
-spec fn Rule.passes_rest_on(self, change: Change<K, T>) -> Bool {
-  rest = change.before.amount - change.drawn
-  total = change.after.sum(event => event.amount)
-  (if @instead is :split(_) | :redirect(_) { total == change.before.amount })
-    and if @pool is none {
-      change.drawn == 0
-    } else {
-      0 < change.drawn <= change.before.amount
-        and (if @instead is :prevent { total == rest })
-        and if rest > 0 {
-          change.after.last() is some(last)
-            and identical(last.kind, change.before.kind)
-            and identical(last.target, change.before.target)
-            and if @instead is :alter(_) | :split(_) {
-              last.amount >= rest
-            } else {
-              last.amount == rest
-            }
-        }
-    }
-}
-
-spec fn Rulebook.keeps_floors(self, trail: [Step<K, T>]) -> Bool {
-  every step in trail {
-    @rules.get(step.rule) is some(rule)
-      and every change in step.changes { rule.keeps_floor(change) }
-  }
-}
-
-// The floor, or all of a smaller event, still reaches the same target as the same kind, and no pool
-// pays for it. A floor never makes a prevented event worse than it was.
-spec fn Rule.keeps_floor(self, change: Change<K, T>) -> Bool {
-  least = min(@floor, change.before.amount)
-  total = change.after.sum(event => event.amount)
-  change.drawn + least <= change.before.amount
-    and (if @instead is :prevent {
-      total <= change.before.amount and if @pool is none { total == least }
-    })
-    and if least > 0 {
-      change.after.last() is some(last)
-        and identical(last.kind, change.before.kind)
-        and identical(last.target, change.before.target)
-        and last.amount >= least
-    }
-}
-
-// Each option matches one of the pause's events that another option of its tier matches too.
-spec fn Rulebook.is_worth_asking(self, pause: Pause<K, T>) -> Bool {
-  every name in pause.options {
-    any other in pause.options { other != name and @both_match(name, other, pause.events) }
-  }
-}
-
-spec fn Rulebook.both_match(self, first: Str, second: Str, events: [Event<K, T>]) -> Bool {
-  @rules.get(first) is some(a)
-    and @rules.get(second) is some(b)
-    and a.tier == b.tier
-    and any event in events { a.is_about(event) and b.is_about(event) }
 }
