@@ -8,7 +8,7 @@ proof fn Rulebook.trail_is_harmless(self, proposed: Event<K, T>, trail: [Step<K,
   claim every step in trail { @rules.has(step.rule) }
   claim identical(
     events_after(proposed, trail),
-    @parts_after(proposed, trail).map(part => part.event),
+    @lineages_after(proposed, trail).map(lineage => lineage.event),
   )
   claim events_after(proposed, trail).size <= 100_000 and trail.size <= 100_000
   claim events_in(trail) <= 10_000_000
@@ -24,25 +24,30 @@ proof fn Rulebook.trail_is_harmless(self, proposed: Event<K, T>, trail: [Step<K,
     @rules[step.rule].step_is_harmless(
       step.rule,
       portions_in(step.changes),
-      @parts_after(proposed, earlier),
+      @lineages_after(proposed, earlier),
     )
   }
 }
 
-proof fn Rule.step_is_harmless(self, name: Str, portions: [Portion<K, T>], parts: [Lineage<K, T>]) {
-  require every part in parts { part.event.amount > 0 }
+proof fn Rule.step_is_harmless(
+  self,
+  name: Str,
+  portions: [Portion<K, T>],
+  lineages: [Lineage<K, T>],
+) {
+  require every lineage in lineages { lineage.event.amount > 0 }
 
-  spec after = @applied_to(name, portions, parts)
-  claim every part in after { part.event.amount > 0 }
+  spec after = @applied_to(name, portions, lineages)
+  claim every lineage in after { lineage.event.amount > 0 }
   claim if @instead is :split(_) | :redirect(_) {
-    after.sum(part => part.event.amount) == parts.sum(part => part.event.amount)
+    after.sum(lineage => lineage.event.amount) == lineages.sum(lineage => lineage.event.amount)
   }
 
-  decreases parts.size
+  decreases lineages.size
 
-  if parts.last() is some(last) {
-    @step_is_harmless(name, portions, parts[..parts.size - 1])
-    if portions.get(@fitting(name, parts[..parts.size - 1]).size) is some(portion) {
+  if lineages.last() is some(last) {
+    @step_is_harmless(name, portions, lineages[..lineages.size - 1])
+    if portions.get(@fitting(name, lineages[..lineages.size - 1]).size) is some(portion) {
       @instead.is_harmless(last.event, portion.drawn, @floor)
     }
   }
@@ -92,9 +97,9 @@ proof fn Rulebook.lawful_is_harmless(self, proposed: Event<K, T>, progress: Prog
 proof fn Rulebook.unsplit_has_no_repeats(self, proposed: Event<K, T>, trail: [Step<K, T>]) {
   require @allows(proposed, trail), is_never_split(trail)
 
-  spec parts = @parts_after(proposed, trail)
-  claim parts.size <= 1 and every part in parts {
-    every step in trail { part.applied.has(step.rule) }
+  spec lineages = @lineages_after(proposed, trail)
+  claim lineages.size <= 1 and every lineage in lineages {
+    every step in trail { lineage.applied.has(step.rule) }
   }
 
   claim every j in 0..trail.size {
@@ -123,49 +128,49 @@ proof fn Rule.past_only_grows(
   self,
   name: Str,
   portions: [Portion<K, T>],
-  parts: [Lineage<K, T>],
+  lineages: [Lineage<K, T>],
   other: Text,
 ) {
-  spec after = @applied_to(name, portions, parts)
-  claim if every part in parts { part.applied.has(other) } {
-    every part in after { part.applied.has(other) }
+  spec after = @applied_to(name, portions, lineages)
+  claim if every lineage in lineages { lineage.applied.has(other) } {
+    every lineage in after { lineage.applied.has(other) }
   }
 
-  claim if other != name and every part in parts { not part.applied.has(other) } {
-    every part in after { not part.applied.has(other) }
+  claim if other != name and every lineage in lineages { not lineage.applied.has(other) } {
+    every lineage in after { not lineage.applied.has(other) }
   }
 
-  decreases parts.size
+  decreases lineages.size
 
-  if parts.size > 0 {
-    @past_only_grows(name, portions, parts[..parts.size - 1], other)
+  if lineages.size > 0 {
+    @past_only_grows(name, portions, lineages[..lineages.size - 1], other)
   }
 }
 
-proof fn Rule.marks_all(self, name: Text, portions: [Portion<K, T>], parts: [Lineage<K, T>]) {
-  require portions.size >= parts.size, every part in parts { @fits(name, part) }
-  claim every part in @applied_to(name, portions, parts) { part.applied.has(name) }
-  decreases parts.size
+proof fn Rule.marks_all(self, name: Text, portions: [Portion<K, T>], lineages: [Lineage<K, T>]) {
+  require portions.size >= lineages.size, every lineage in lineages { @fits(name, lineage) }
+  claim every lineage in @applied_to(name, portions, lineages) { lineage.applied.has(name) }
+  decreases lineages.size
 
-  if parts.size > 0 { @marks_all(name, portions, parts[..parts.size - 1]) }
+  if lineages.size > 0 { @marks_all(name, portions, lineages[..lineages.size - 1]) }
 }
 
 proof fn Rulebook.all_carry_its_name(self, proposed: Event<K, T>, trail: [Step<K, T>], at: Int) {
   require @allows(proposed, trail), changed_all(trail, at)
-  claim every part in @parts_after(proposed, trail) { part.applied.has(trail[at].rule) }
+  claim every lineage in @lineages_after(proposed, trail) { lineage.applied.has(trail[at].rule) }
   decreases trail.size
 
   step = trail[trail.size - 1]
   earlier = trail[..trail.size - 1]
-  parts = @parts_after(proposed, earlier)
+  lineages = @lineages_after(proposed, earlier)
   rule = @rules[step.rule]
   if at < earlier.size {
     @all_carry_its_name(proposed, earlier, at)
-    rule.past_only_grows(step.rule, portions_in(step.changes), parts, trail[at].rule)
+    rule.past_only_grows(step.rule, portions_in(step.changes), lineages, trail[at].rule)
   } else {
     @trail_is_harmless(proposed, earlier)
     prove step.changes.size >= 1
-    rule.marks_all(step.rule, portions_in(step.changes), parts)
+    rule.marks_all(step.rule, portions_in(step.changes), lineages)
   }
 }
 
@@ -188,7 +193,7 @@ proof fn Rulebook.trail_never_comes_back(self, proposed: Event<K, T>, trail: [St
 proof fn Rulebook.unused_has_no_past(self, proposed: Event<K, T>, trail: [Step<K, T>], name: Text) {
   require @allows(proposed, trail), every step in trail { step.rule != name }
   claim uses_of(name, trail) == 0 and drawn_by(name, trail) == 0
-  claim every part in @parts_after(proposed, trail) { not part.applied.has(name) }
+  claim every lineage in @lineages_after(proposed, trail) { not lineage.applied.has(name) }
   decreases trail.size
 
   if trail.last() is some(step) {
@@ -197,15 +202,20 @@ proof fn Rulebook.unused_has_no_past(self, proposed: Event<K, T>, trail: [Step<K
     @rules[step.rule].past_only_grows(
       step.rule,
       portions_in(step.changes),
-      @parts_after(proposed, earlier),
+      @lineages_after(proposed, earlier),
       name,
     )
   }
 }
 
-proof fn Rulebook.unasked_is_alone(self, name: Str, trail: [Step<K, T>], parts: [Lineage<K, T>]) {
-  require @may_go_next(name, trail, parts), not @has_rival(name, trail, parts)
-  claim @is_alone(name, trail, parts)
+proof fn Rulebook.unasked_is_alone(
+  self,
+  name: Str,
+  trail: [Step<K, T>],
+  lineages: [Lineage<K, T>],
+) {
+  require @may_go_next(name, trail, lineages), not @has_rival(name, trail, lineages)
+  claim @is_alone(name, trail, lineages)
 }
 
 proof fn Rulebook.step_robs_no_rule(
@@ -214,22 +224,22 @@ proof fn Rulebook.step_robs_no_rule(
   trail: [Step<K, T>],
   step: Step<K, T>,
 ) {
-  spec parts = @parts_after(proposed, trail)
+  spec lineages = @lineages_after(proposed, trail)
 
-  require @allows(proposed, trail), @is_in_turn(step, trail, parts), not step.was_chosen
-  require @rules[step.rule].explains(step, trail, parts)
+  require @allows(proposed, trail), @is_in_turn(step, trail, lineages), not step.was_chosen
+  require @rules[step.rule].explains(step, trail, lineages)
 
   claim @robs_no_rule(step, trail)
 
   rule = @rules[step.rule]
-  @unasked_is_alone(step.rule, trail, parts)
+  @unasked_is_alone(step.rule, trail, lineages)
   prove every i, change in step.changes {
-    identical(change.before, rule.fitting(step.rule, parts)[i])
+    identical(change.before, rule.fitting(step.rule, lineages)[i])
   }
 
   prove every change in step.changes {
-    any part in parts {
-      identical(part.event, change.before) and @is_open(step.rule, trail, part)
+    any lineage in lineages {
+      identical(lineage.event, change.before) and @is_open(step.rule, trail, lineage)
     }
   }
 
@@ -239,8 +249,8 @@ proof fn Rulebook.step_robs_no_rule(
         and other.charges != 0
         and (if other.pool is some(pool) { pool.left > 0 })
         and every each in trail { each.rule != name } {
-      every part in parts {
-        not (@is_open(step.rule, trail, part) and other.is_about(part.event))
+      every lineage in lineages {
+        not (@is_open(step.rule, trail, lineage) and other.is_about(lineage.event))
       }
     }
   } by {
@@ -290,17 +300,17 @@ proof fn Rulebook.pause_is_worth_asking(self, pause: Pause<K, T>) {
   claim @is_worth_asking(pause)
 
   trail = pause.trail
-  parts = @parts_after(pause.proposed, trail)
+  lineages = @lineages_after(pause.proposed, trail)
   @trail_is_harmless(pause.proposed, trail)
 
   // If any rule were alone, only one could go next.
-  prove @may_go_next(pause.options[0], trail, parts)
-    and @may_go_next(pause.options[1], trail, parts)
-  prove every name, _ in @rules { not @is_alone(name, trail, parts) }
+  prove @may_go_next(pause.options[0], trail, lineages)
+    and @may_go_next(pause.options[1], trail, lineages)
+  prove every name, _ in @rules { not @is_alone(name, trail, lineages) }
   prove every name in pause.options {
     any other in pause.options { other != name and @both_match(name, other, pause.events) }
   } by {
-    @contender_has_match(name, pause, parts)
+    @contender_has_match(name, pause, lineages)
   }
 }
 
@@ -308,14 +318,14 @@ proof fn Rulebook.contender_has_match(
   self,
   name: Text,
   pause: Pause<K, T>,
-  parts: [Lineage<K, T>],
+  lineages: [Lineage<K, T>],
 ) {
   spec trail = pause.trail
 
-  require @is_foremost(name, trail, parts), not @is_alone(name, trail, parts)
-  require identical(pause.events, parts.map(part => part.event))
+  require @is_foremost(name, trail, lineages), not @is_alone(name, trail, lineages)
+  require identical(pause.events, lineages.map(lineage => lineage.event))
   require every other, _ in @rules {
-    if @is_foremost(other, trail, parts) { pause.options.has(other) }
+    if @is_foremost(other, trail, lineages) { pause.options.has(other) }
   }
 
   claim any other in pause.options { other != name and @both_match(name, other, pause.events) }

@@ -10,10 +10,11 @@ spec fn Rulebook.halts_at(
   choices: [Text],
   trail: [Step<K, T>],
 ) -> Bool {
-  parts = @parts_after(proposed, trail)
+  lineages = @lineages_after(proposed, trail)
   @leads_to(proposed, choices, trail) and every name, rule in @rules {
     if @is_due(name, proposed, choices, trail) {
-      rule.overflows(rule.reached(name, trail, parts)) or rule.passes_limit(name, trail, parts)
+      rule.overflows(rule.reached(name, trail, lineages))
+        or rule.passes_limit(name, trail, lineages)
     }
   }
 }
@@ -26,10 +27,10 @@ spec fn Rulebook.follows(
   choices: [Text],
   trail: [Step<K, T>],
 ) -> Bool {
-  parts = @parts_after(proposed, trail)
+  lineages = @lineages_after(proposed, trail)
   @is_due(step.rule, proposed, choices, trail)
-    and @is_in_turn(step, trail, parts)
-    and @rules[step.rule].explains(step, trail, parts)
+    and @is_in_turn(step, trail, lineages)
+    and @rules[step.rule].explains(step, trail, lineages)
 }
 
 proof fn Rulebook.each_step_follows(

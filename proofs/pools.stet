@@ -59,12 +59,12 @@ proof fn Rule.step_passes_rests_on(
   self,
   step: Step<K, T>,
   trail: [Step<K, T>],
-  parts: [Lineage<K, T>],
+  lineages: [Lineage<K, T>],
 ) {
-  require @explains(step, trail, parts)
+  require @explains(step, trail, lineages)
   claim every i, change in step.changes { @passes_rest_on(change) } by {
-    @draws_something(@within_charges(step.rule, trail, parts), drawn_by(step.rule, trail))
-    portion = @reached(step.rule, trail, parts)[i]
+    @draws_something(@within_charges(step.rule, trail, lineages), drawn_by(step.rule, trail))
+    portion = @reached(step.rule, trail, lineages)[i]
     prove identical(portion.event, change.before) and portion.drawn == change.drawn
     @effect_passes_rest_on(change)
   }
@@ -78,6 +78,6 @@ proof fn Rulebook.trail_passes_rests_on(self, proposed: Event<K, T>, trail: [Ste
   if trail.last() is some(step) {
     earlier = trail[..trail.size - 1]
     @trail_passes_rests_on(proposed, earlier)
-    @rules[step.rule].step_passes_rests_on(step, earlier, @parts_after(proposed, earlier))
+    @rules[step.rule].step_passes_rests_on(step, earlier, @lineages_after(proposed, earlier))
   }
 }

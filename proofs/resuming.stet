@@ -30,7 +30,7 @@ proof fn Rulebook.passes_pause(
 proof fn Rulebook.choice_is_due(self, pause: Pause<K, T>, choice: Str, choices: [Text]) {
   require @would_ask(pause), choices == chosen_in(pause.trail) + [choice]
   claim every name, _ in @rules {
-    @has_rival(name, pause.trail, @parts_after(pause.proposed, pause.trail))
+    @has_rival(name, pause.trail, @lineages_after(pause.proposed, pause.trail))
       and @is_due(name, pause.proposed, choices, pause.trail)
         == (name == choice and pause.options.has(name))
   }

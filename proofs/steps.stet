@@ -29,15 +29,18 @@ spec fn Portion.size(self) -> Amount { @event.amount - @event.rest_after(@drawn)
 proof fn Rule.fitting_goes_on(self, name: Str, branches: [Branch<K, T>], at: Int) {
   require 0 <= at < branches.size
 
-  spec before = @fitting(name, lineages(branches[..at]))
-  spec after = @fitting(name, lineages(branches[..at + 1]))
+  spec before = @fitting(name, lineages_of(branches[..at]))
+  spec after = @fitting(name, lineages_of(branches[..at + 1]))
   claim identical(
     after,
     if @fits(name, branches[at].lineage()) { before + [branches[at].event] } else { before },
   )
-  claim after.is_prefix_of(@fitting(name, lineages(branches)))
+  claim after.is_prefix_of(@fitting(name, lineages_of(branches)))
 
-  prove identical(lineages(branches), lineages(branches[..at + 1]) + lineages(branches[at + 1..]))
+  prove identical(
+    lineages_of(branches),
+    lineages_of(branches[..at + 1]) + lineages_of(branches[at + 1..]),
+  )
 }
 
 proof fn Rule.applying_goes_on(
@@ -49,33 +52,37 @@ proof fn Rule.applying_goes_on(
 ) {
   require 0 <= at < branches.size
 
-  spec earlier = lineages(branches[..at])
-  spec part = branches[at].lineage()
+  spec earlier = lineages_of(branches[..at])
+  spec lineage = branches[at].lineage()
   claim identical(
-    @applied_to(name, portions, lineages(branches[..at + 1])),
+    @applied_to(name, portions, lineages_of(branches[..at + 1])),
     @applied_to(name, portions, earlier)
-      + if @fits(name, part) and portions.get(@fitting(name, earlier).size) is some(portion) {
-        with_past(@instead.outcome_of(part.event, portion.drawn, @floor), part.applied + [name])
+      + if @fits(name, lineage) and portions.get(@fitting(name, earlier).size) is some(portion) {
+        with_past(
+          @instead.outcome_of(lineage.event, portion.drawn, @floor),
+          lineage.applied + [name],
+        )
       } else {
-        [part]
+        [lineage]
       },
   )
 }
 
 // A step leaves the events that it didn't change, and what it made of the others.
-proof fn Rule.size_after(self, name: Str, portions: [Portion<K, T>], parts: [Lineage<K, T>]) {
-  spec fitting = @fitting(name, parts)
+proof fn Rule.size_after(self, name: Str, portions: [Portion<K, T>], lineages: [Lineage<K, T>]) {
+  spec fitting = @fitting(name, lineages)
   spec changed = portions[..min(portions.size, fitting.size)]
 
   require are_first_of(changed, fitting)
 
-  claim fitting.size <= parts.size
-  claim @applied_to(name, portions, parts).size == parts.size - changed.size + @yield_of(changed)
+  claim fitting.size <= lineages.size
+  claim @applied_to(name, portions, lineages).size
+    == lineages.size - changed.size + @yield_of(changed)
 
-  decreases parts.size
+  decreases lineages.size
 
-  if parts.last() is some(part) {
-    earlier = parts[..parts.size - 1]
+  if lineages.last() is some(lineage) {
+    earlier = lineages[..lineages.size - 1]
     @size_after(name, portions, earlier)
   }
 }
@@ -132,15 +139,15 @@ proof fn Rulebook.trail_goes_on(
   trail: [Step<K, T>],
   step: Step<K, T>,
 ) {
-  spec parts = @parts_after(proposed, trail)
+  spec lineages = @lineages_after(proposed, trail)
 
-  require @allows(proposed, trail), @is_in_turn(step, trail, parts)
-  require @rules[step.rule].explains(step, trail, parts)
+  require @allows(proposed, trail), @is_in_turn(step, trail, lineages)
+  require @rules[step.rule].explains(step, trail, lineages)
 
   claim @allows(proposed, trail + [step])
   claim identical(
-    @parts_after(proposed, trail + [step]),
-    @rules[step.rule].applied_to(step.rule, portions_in(step.changes), parts),
+    @lineages_after(proposed, trail + [step]),
+    @rules[step.rule].applied_to(step.rule, portions_in(step.changes), lineages),
   )
 
   claim @spent_in(trail + [step]) == @spent_in(trail) + @spent_by(step)

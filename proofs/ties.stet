@@ -5,7 +5,7 @@ part of instead
 
 spec fn Branch.lineage(self) -> Lineage<K, T> { Lineage { event: @event, applied: @applied_names } }
 
-spec fn lineages<K: Owned + Copy + Equal, T: Owned + Copy + Equal>(
+spec fn lineages_of<K: Owned + Copy + Equal, T: Owned + Copy + Equal>(
   branches: [Branch<K, T>],
 ) -> [Lineage<K, T>] {
   branches.map(branch => branch.lineage())
@@ -41,9 +41,9 @@ spec fn Rulebook.are_counted(self, used: [Usage], trail: [Step<K, T>]) -> Bool {
 }
 
 // The same as is_open, but by position, as the code keeps it.
-spec fn Rulebook.is_able(self, at: Int, part: Lineage<K, T>, used: [Usage]) -> Bool {
+spec fn Rulebook.is_able(self, at: Int, lineage: Lineage<K, T>, used: [Usage]) -> Bool {
   0 <= at < min(@rules.size, used.size)
-    and @rules.value_at(at).fits(@rules.key_at(at), part)
+    and @rules.value_at(at).fits(@rules.key_at(at), lineage)
     and @rules.value_at(at).charges != used[at].charges
     and if @rules.value_at(at).pool is some(pool) { pool.left != used[at].drawn }
 }
@@ -185,7 +185,7 @@ proof fn Rulebook.ready_by_position(
 ) {
   require @is_tracked(tier, branches, used, trail), at < @rules.size
 
-  spec is_ready = @is_ready(@rules.key_at(at), trail, lineages(branches))
+  spec is_ready = @is_ready(@rules.key_at(at), trail, lineages_of(branches))
   claim if is_ready { tier <= @tier_at(at) }
   claim (is_ready and @tier_at(at) == tier)
     == (@has_alone(at, tier, branches) or @contends(at, tier, branches))
@@ -218,19 +218,19 @@ proof fn Rulebook.foremost_by_position(
 ) {
   require @is_tracked(tier, branches, used, trail)
 
-  spec parts = lineages(branches)
+  spec lineages = lineages_of(branches)
   claim every at in 0..@rules.size {
-    @is_foremost(@rules.key_at(at), trail, parts)
+    @is_foremost(@rules.key_at(at), trail, lineages)
       == (@has_alone(at, tier, branches) or @contends(at, tier, branches))
   }
 
   claim every at in 0..@rules.size {
-    @is_foremost(@rules.key_at(at), trail, parts)
-      == (@is_ready(@rules.key_at(at), trail, parts) and @tier_at(at) == tier)
+    @is_foremost(@rules.key_at(at), trail, lineages)
+      == (@is_ready(@rules.key_at(at), trail, lineages) and @tier_at(at) == tier)
   }
 
   claim every at in 0..@rules.size {
-    if @is_ready(@rules.key_at(at), trail, parts) {
+    if @is_ready(@rules.key_at(at), trail, lineages) {
       any first in 0..@rules.size {
         @has_alone(first, tier, branches) or @contends(first, tier, branches)
       }
@@ -238,7 +238,7 @@ proof fn Rulebook.foremost_by_position(
   }
 
   prove every at in 0..@rules.size {
-    is_ready = @is_ready(@rules.key_at(at), trail, parts)
+    is_ready = @is_ready(@rules.key_at(at), trail, lineages)
     (if is_ready { tier <= @tier_at(at) })
       and (is_ready and @tier_at(at) == tier)
         == (@has_alone(at, tier, branches) or @contends(at, tier, branches))
@@ -262,9 +262,9 @@ proof fn Rulebook.alone_by_position(
 ) {
   require @is_tracked(tier, branches, used, trail), at < @rules.size
 
-  spec parts = lineages(branches)
+  spec lineages = lineages_of(branches)
   spec name = @rules.key_at(at)
-  claim @is_alone(name, trail, parts) == @is_lone(at, tier, branches)
+  claim @is_alone(name, trail, lineages) == @is_lone(at, tier, branches)
 
   @foremost_by_position(tier, branches, used, trail)
 
@@ -275,11 +275,12 @@ proof fn Rulebook.alone_by_position(
     prove @is_up_to_date(branches[i], used)
     prove other != at and other < @rules.size and branches[i].next.has(other)
     @next_is_open(branches[i], tier, used, trail, other)
-  } else if @is_foremost(name, trail, parts) {
+  } else if @is_foremost(name, trail, lineages) {
     prove every other in 0..@rules.size {
-      every i in 0..parts.size {
-        if other != at and @is_foremost(@rules.key_at(other), trail, parts) {
-          not (@is_open(name, trail, parts[i]) and @is_open(@rules.key_at(other), trail, parts[i]))
+      every i in 0..lineages.size {
+        if other != at and @is_foremost(@rules.key_at(other), trail, lineages) {
+          not (@is_open(name, trail, lineages[i])
+            and @is_open(@rules.key_at(other), trail, lineages[i]))
         }
       }
     } by {
@@ -299,26 +300,26 @@ proof fn Rulebook.turn_by_position(
   require @is_tracked(tier, branches, used, trail)
   require @are_positions(tied), @settles(tied, tier, branches)
 
-  spec parts = lineages(branches)
-  claim @is_turn_of(tied, trail, parts)
+  spec lineages = lineages_of(branches)
+  claim @is_turn_of(tied, trail, lineages)
 
   @foremost_by_position(tier, branches, used, trail)
   prove every at in 0..@rules.size {
-    @is_alone(@rules.key_at(at), trail, parts) == @is_lone(at, tier, branches)
+    @is_alone(@rules.key_at(at), trail, lineages) == @is_lone(at, tier, branches)
   } by {
     @alone_by_position(tier, branches, used, trail, at)
   }
 
   if any at in 0..@rules.size { @is_lone(at, tier, branches) } {
-    prove @is_alone(@rules.key_at(tied[0]), trail, parts)
-    prove @may_go_next(@rules.key_at(tied[0]), trail, parts)
+    prove @is_alone(@rules.key_at(tied[0]), trail, lineages)
+    prove @may_go_next(@rules.key_at(tied[0]), trail, lineages)
     prove every at in 0..@rules.size {
-      if @may_go_next(@rules.key_at(at), trail, parts) { at == tied[0] }
+      if @may_go_next(@rules.key_at(at), trail, lineages) { at == tied[0] }
     }
   } else {
-    prove every name, _ in @rules { not @is_alone(name, trail, parts) }
+    prove every name, _ in @rules { not @is_alone(name, trail, lineages) }
     prove every at in 0..@rules.size {
-      @may_go_next(@rules.key_at(at), trail, parts) == tied.has(at)
+      @may_go_next(@rules.key_at(at), trail, lineages) == tied.has(at)
     }
   }
 }
@@ -328,11 +329,11 @@ spec fn Rulebook.is_turn_of(
   self,
   tied: [Size],
   trail: [Step<K, T>],
-  parts: [Lineage<K, T>],
+  lineages: [Lineage<K, T>],
 ) -> Bool {
   every at in 0..@rules.size {
-    @may_go_next(@rules.key_at(at), trail, parts) == tied.has(at)
-      and if tied.is_empty() { not @is_ready(@rules.key_at(at), trail, parts) }
+    @may_go_next(@rules.key_at(at), trail, lineages) == tied.has(at)
+      and if tied.is_empty() { not @is_ready(@rules.key_at(at), trail, lineages) }
   }
 }
 
@@ -348,31 +349,31 @@ proof fn Rulebook.ties_by_name(
     @is_lowest(tier, branches) and @settles(tied, tier, branches)
   }
 
-  spec parts = lineages(branches)
-  claim every at in tied { @may_go_next(@rules.key_at(at), trail, parts) }
+  spec lineages = lineages_of(branches)
+  claim every at in tied { @may_go_next(@rules.key_at(at), trail, lineages) }
   claim every at in 0..@rules.size {
-    if @may_go_next(@rules.key_at(at), trail, parts) { tied.has(at) }
+    if @may_go_next(@rules.key_at(at), trail, lineages) { tied.has(at) }
   }
 
   claim if tied.is_empty() {
-    every name, _ in @rules { not @is_ready(name, trail, parts) }
+    every name, _ in @rules { not @is_ready(name, trail, lineages) }
   }
 
-  claim if tied.size == 1 { not @has_rival(@rules.key_at(tied[0]), trail, parts) }
+  claim if tied.size == 1 { not @has_rival(@rules.key_at(tied[0]), trail, lineages) }
   claim if tied.size > 1 {
-    every name, _ in @rules { @has_rival(name, trail, parts) }
+    every name, _ in @rules { @has_rival(name, trail, lineages) }
   }
 
   prove every tier: Int {
     if @is_lowest(tier, branches) and @settles(tied, tier, branches) {
-      @is_turn_of(tied, trail, parts)
+      @is_turn_of(tied, trail, lineages)
     }
   } by {
     @turn_by_position(tied, tier, branches, used, trail)
   }
 
-  prove @is_turn_of(tied, trail, parts)
+  prove @is_turn_of(tied, trail, lineages)
 
   // The first two are each other's rivals, and one of them is any other rule's.
-  if tied.size > 1 { prove @may_go_next(@rules.key_at(tied[1]), trail, parts) }
+  if tied.size > 1 { prove @may_go_next(@rules.key_at(tied[1]), trail, lineages) }
 }

@@ -41,18 +41,18 @@ fn Rulebook.new_branch(
   require used.size == @rules.size
   proved require @has_same_rules(applied, applied_names)
 
-  spec part = Lineage { event: old event, applied: old applied_names }
-  claim identical(result.lineage(), part) and @is_up_to_date(result, used)
+  spec lineage = Lineage { event: old event, applied: old applied_names }
+  claim identical(result.lineage(), lineage) and @is_up_to_date(result, used)
 
   var next = List<Size>(), lowest_tier = Int.max_value()
   for at in 0..@rules.size {
     invariant is_ascending(next)
     invariant every i in next {
-      i < at and @is_able(i, part, used) and @tier_at(i) == lowest_tier
+      i < at and @is_able(i, lineage, used) and @tier_at(i) == lowest_tier
     }
 
     invariant every i in 0..at {
-      if @is_able(i, part, used) {
+      if @is_able(i, lineage, used) {
         next.size > 0
           and lowest_tier <= @tier_at(i)
           and if lowest_tier == @tier_at(i) { next.has(i) }
@@ -105,9 +105,9 @@ fn Rulebook.next_above(
   require used.size == @rules.size
   proved require @has_same_rules(branch.applied, branch.applied_names) and @is_tier_order(by_tier)
 
-  spec part = branch.lineage()
+  spec lineage = branch.lineage()
   proved require every at in 0..@rules.size {
-    if @is_able(at, part, used) { @tier_at(at) > passed }
+    if @is_able(at, lineage, used) { @tier_at(at) > passed }
   }
 
   claim @is_up_to_date(Branch { ..branch, next: result }, used)
@@ -117,11 +117,11 @@ fn Rulebook.next_above(
   for n in start..by_tier.size {
     invariant is_ascending(next)
     invariant every i in next {
-      by_tier[..n].has(i) and @is_able(i, part, used) and @tier_at(i) == tier
+      by_tier[..n].has(i) and @is_able(i, lineage, used) and @tier_at(i) == tier
     }
 
     invariant every i in by_tier[..n] {
-      if @is_able(i, part, used) { next.has(i) }
+      if @is_able(i, lineage, used) { next.has(i) }
     }
 
     at = by_tier[n]
@@ -219,7 +219,7 @@ fn Rulebook.events_reached(
   proved require @are_up_to_date(branches, used)
   proved require if @rules.value_at(at).charges is some(limit) { used[at].charges <= limit }
 
-  spec fitting = @rules.value_at(at).fitting(@rules.key_at(at), lineages(branches))
+  spec fitting = @rules.value_at(at).fitting(@rules.key_at(at), lineages_of(branches))
   claim if @rules.value_at(at).charges is some(limit) {
     identical(result, fitting[..min(fitting.size, limit - used[at].charges)])
   } else {
@@ -230,7 +230,7 @@ fn Rulebook.events_reached(
   var events = List<Event<K, T>>()
   for done, branch in branches {
     // Until the charges run out, it has every event that the rule fits.
-    invariant identical(events, rule.fitting(@rules.key_at(at), lineages(branches[..done])))
+    invariant identical(events, rule.fitting(@rules.key_at(at), lineages_of(branches[..done])))
 
     proof rule.fitting_goes_on(@rules.key_at(at), branches, done)
     if rule.charges == used[at].charges + events.size { break }
@@ -261,19 +261,22 @@ fn Rulebook.branches_after(
 
   spec portions = portions_in(changes)
   proved require rule.made(changes)
-    and are_first_of(portions, rule.fitting(name, lineages(branches)))
-  proved require changes.size == rule.fitting(name, lineages(branches)).size
+    and are_first_of(portions, rule.fitting(name, lineages_of(branches)))
+  proved require changes.size == rule.fitting(name, lineages_of(branches)).size
     or @has_run_out(at, used)
   proved require by_tier.is_empty() or @is_tier_order(by_tier)
-  claim identical(lineages(result), rule.applied_to(name, portions, lineages(all)))
+  claim identical(lineages_of(result), rule.applied_to(name, portions, lineages_of(all)))
   claim @are_up_to_date(result, used)
   claim by_tier.is_empty() or @is_tier_order(by_tier)
 
   var after = List<Branch<K, T>>(), suited: Size = 0
   after.reserve(branches.size)
   for done, branch in take branches {
-    invariant suited == rule.fitting(name, lineages(all[..done])).size and suited <= done
-    invariant identical(lineages(after), rule.applied_to(name, portions, lineages(all[..done])))
+    invariant suited == rule.fitting(name, lineages_of(all[..done])).size and suited <= done
+    invariant identical(
+      lineages_of(after),
+      rule.applied_to(name, portions, lineages_of(all[..done])),
+    )
 
     proof rule.fitting_goes_on(name, all, done)
     proof rule.applying_goes_on(name, portions, all, done)
@@ -311,7 +314,7 @@ fn Rulebook.add_derived(
   proved require @are_up_to_date(branches, used)
 
   spec names = (old parent).applied_names + [@rules.key_at(at)]
-  claim identical(lineages(branches), lineages(old branches) + with_past(events, names))
+  claim identical(lineages_of(branches), lineages_of(old branches) + with_past(events, names))
   claim @are_up_to_date(branches, used)
 
   var applied = take parent.applied

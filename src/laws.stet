@@ -10,41 +10,45 @@ spec data Lineage<K: Owned + Copy + Equal, T: Owned + Copy + Equal> {
 }
 
 // The events that this trail leaves, each with the rules that made it.
-spec fn Rulebook.parts_after(self, proposed: Event<K, T>, trail: [Step<K, T>]) -> [Lineage<K, T>] {
+spec fn Rulebook.lineages_after(
+  self,
+  proposed: Event<K, T>,
+  trail: [Step<K, T>],
+) -> [Lineage<K, T>] {
   step = trail.last() else {
     return if proposed.amount > 0 { [Lineage { event: proposed, applied: [] }] } else { [] }
   }
 
-  parts = @parts_after(proposed, trail[..trail.size - 1])
-  rule = @rules.get(step.rule) else return parts
-  rule.applied_to(step.rule, portions_in(step.changes), parts)
+  lineages = @lineages_after(proposed, trail[..trail.size - 1])
+  rule = @rules.get(step.rule) else return lineages
+  rule.applied_to(step.rule, portions_in(step.changes), lineages)
 }
 
-// The rule is about the part, and has applied neither to it nor to any that it was derived from.
-spec fn Rule.fits(self, name: Str, part: Lineage<K, T>) -> Bool {
-  @is_about(part.event) and not part.applied.has(name)
+// The rule is about the event, and has applied neither to it nor to any that it was derived from.
+spec fn Rule.fits(self, name: Str, lineage: Lineage<K, T>) -> Bool {
+  @is_about(lineage.event) and not lineage.applied.has(name)
 }
 
-// The rule's effect takes the place of the first parts that it fits, one for each portion and with
+// The rule's effect takes the place of the first events that it fits, one for each portion and with
 // that portion's draw. The others stay.
 spec fn Rule.applied_to(
   self,
   name: Str,
   portions: [Portion<K, T>],
-  parts: [Lineage<K, T>],
+  lineages: [Lineage<K, T>],
 ) -> [Lineage<K, T>] {
-  part = parts.last() else return []
-  earlier = parts[..parts.size - 1]
+  lineage = lineages.last() else return []
+  earlier = lineages[..lineages.size - 1]
   @applied_to(name, portions, earlier)
-    + if @fits(name, part) and portions.get(@fitting(name, earlier).size) is some(portion) {
-      with_past(@instead.outcome_of(part.event, portion.drawn, @floor), part.applied + [name])
+    + if @fits(name, lineage) and portions.get(@fitting(name, earlier).size) is some(portion) {
+      with_past(@instead.outcome_of(lineage.event, portion.drawn, @floor), lineage.applied + [name])
     } else {
-      [part]
+      [lineage]
     }
 }
 
-spec fn Rule.fitting(self, name: Str, parts: [Lineage<K, T>]) -> [Event<K, T>] {
-  parts.filter(part => @fits(name, part)).map(part => part.event)
+spec fn Rule.fitting(self, name: Str, lineages: [Lineage<K, T>]) -> [Event<K, T>] {
+  lineages.filter(lineage => @fits(name, lineage)).map(lineage => lineage.event)
 }
 
 spec fn with_past<K: Owned + Copy + Equal, T: Owned + Copy + Equal>(
@@ -54,42 +58,52 @@ spec fn with_past<K: Owned + Copy + Equal, T: Owned + Copy + Equal>(
   events.map(event => Lineage { event, applied })
 }
 
-// The rule fits the part, and the trail has left it a charge and some of its pool, if it needs
+// The rule fits the event, and the trail has left it a charge and some of its pool, if it needs
 // them.
-spec fn Rulebook.is_open(self, name: Str, trail: [Step<K, T>], part: Lineage<K, T>) -> Bool {
+spec fn Rulebook.is_open(self, name: Str, trail: [Step<K, T>], lineage: Lineage<K, T>) -> Bool {
   @rules.get(name) is some(rule)
-    and rule.fits(name, part)
+    and rule.fits(name, lineage)
     and (if rule.charges is some(limit) { uses_of(name, trail) < limit })
     and if rule.pool is some(pool) { drawn_by(name, trail) < pool.left }
 }
 
-spec fn Rulebook.is_ready(self, name: Str, trail: [Step<K, T>], parts: [Lineage<K, T>]) -> Bool {
-  any part in parts { @is_open(name, trail, part) }
+spec fn Rulebook.is_ready(self, name: Str, trail: [Step<K, T>], lineages: [Lineage<K, T>]) -> Bool {
+  any lineage in lineages { @is_open(name, trail, lineage) }
 }
 
 // The rule is ready, and none in a lower tier is.
-spec fn Rulebook.is_foremost(self, name: Str, trail: [Step<K, T>], parts: [Lineage<K, T>]) -> Bool {
-  @is_ready(name, trail, parts) and every other, rule in @rules {
-    if @is_ready(other, trail, parts) { @rules[name].tier <= rule.tier }
+spec fn Rulebook.is_foremost(
+  self,
+  name: Str,
+  trail: [Step<K, T>],
+  lineages: [Lineage<K, T>],
+) -> Bool {
+  @is_ready(name, trail, lineages) and every other, rule in @rules {
+    if @is_ready(other, trail, lineages) { @rules[name].tier <= rule.tier }
   }
 }
 
 // The rule is foremost, and shares none of its events with another that is.
-spec fn Rulebook.is_alone(self, name: Str, trail: [Step<K, T>], parts: [Lineage<K, T>]) -> Bool {
-  @is_foremost(name, trail, parts) and every other, _ in @rules {
-    if other != name and @is_foremost(other, trail, parts) {
-      every part in parts {
-        not (@is_open(name, trail, part) and @is_open(other, trail, part))
+spec fn Rulebook.is_alone(self, name: Str, trail: [Step<K, T>], lineages: [Lineage<K, T>]) -> Bool {
+  @is_foremost(name, trail, lineages) and every other, _ in @rules {
+    if other != name and @is_foremost(other, trail, lineages) {
+      every lineage in lineages {
+        not (@is_open(name, trail, lineage) and @is_open(other, trail, lineage))
       }
     }
   }
 }
 
 // If any rule is alone, only the earliest such rule may go next. Otherwise each foremost rule may.
-spec fn Rulebook.may_go_next(self, name: Str, trail: [Step<K, T>], parts: [Lineage<K, T>]) -> Bool {
-  @is_foremost(name, trail, parts) and every other, _ in @rules {
-    if @is_alone(other, trail, parts) {
-      @is_alone(name, trail, parts) and not @is_before(other, name)
+spec fn Rulebook.may_go_next(
+  self,
+  name: Str,
+  trail: [Step<K, T>],
+  lineages: [Lineage<K, T>],
+) -> Bool {
+  @is_foremost(name, trail, lineages) and every other, _ in @rules {
+    if @is_alone(other, trail, lineages) {
+      @is_alone(name, trail, lineages) and not @is_before(other, name)
     }
   }
 }
@@ -99,13 +113,19 @@ spec fn Rulebook.is_in_turn(
   self,
   step: Step<K, T>,
   trail: [Step<K, T>],
-  parts: [Lineage<K, T>],
+  lineages: [Lineage<K, T>],
 ) -> Bool {
-  @may_go_next(step.rule, trail, parts) and step.was_chosen == @has_rival(step.rule, trail, parts)
+  @may_go_next(step.rule, trail, lineages)
+    and step.was_chosen == @has_rival(step.rule, trail, lineages)
 }
 
-spec fn Rulebook.has_rival(self, name: Str, trail: [Step<K, T>], parts: [Lineage<K, T>]) -> Bool {
-  any other, _ in @rules { other != name and @may_go_next(other, trail, parts) }
+spec fn Rulebook.has_rival(
+  self,
+  name: Str,
+  trail: [Step<K, T>],
+  lineages: [Lineage<K, T>],
+) -> Bool {
+  any other, _ in @rules { other != name and @may_go_next(other, trail, lineages) }
 }
 
 // The events that the rule fits, in order, as far as the charges that the trail has left it go.
@@ -113,9 +133,9 @@ spec fn Rule.within_charges(
   self,
   name: Str,
   trail: [Step<K, T>],
-  parts: [Lineage<K, T>],
+  lineages: [Lineage<K, T>],
 ) -> [Event<K, T>] {
-  events = @fitting(name, parts)
+  events = @fitting(name, lineages)
   limit = @charges else return events
   events[..max(0, min(events.size, limit - uses_of(name, trail)))]
 }
@@ -125,22 +145,27 @@ spec fn Rule.reached(
   self,
   name: Str,
   trail: [Step<K, T>],
-  parts: [Lineage<K, T>],
+  lineages: [Lineage<K, T>],
 ) -> [Portion<K, T>] {
-  @portions_of(@within_charges(name, trail, parts), drawn_by(name, trail))
+  @portions_of(@within_charges(name, trail, lineages), drawn_by(name, trail))
 }
 
 // The step put the rule's effect in the place of each event that it reached, and kept the others.
-spec fn Rule.explains(self, step: Step<K, T>, trail: [Step<K, T>], parts: [Lineage<K, T>]) -> Bool {
-  not @overflows(@reached(step.rule, trail, parts))
-    and not @passes_limit(step.rule, trail, parts)
-    and identical(portions_in(step.changes), @reached(step.rule, trail, parts))
+spec fn Rule.explains(
+  self,
+  step: Step<K, T>,
+  trail: [Step<K, T>],
+  lineages: [Lineage<K, T>],
+) -> Bool {
+  not @overflows(@reached(step.rule, trail, lineages))
+    and not @passes_limit(step.rule, trail, lineages)
+    and identical(portions_in(step.changes), @reached(step.rule, trail, lineages))
     and (every change in step.changes {
       identical(change.after, @instead.outcome_of(change.before, change.drawn, @floor))
     })
     and identical(
       step.events,
-      @applied_to(step.rule, portions_in(step.changes), parts).map(part => part.event),
+      @applied_to(step.rule, portions_in(step.changes), lineages).map(lineage => lineage.event),
     )
 }
 
@@ -151,8 +176,8 @@ spec fn Rule.overflows(self, portions: [Portion<K, T>]) -> Bool {
 
 // The rule's step would leave more than 100,000 events, make the trail longer than 100,000 steps,
 // or bring the events in it to more than 10,000,000.
-spec fn Rule.passes_limit(self, name: Str, trail: [Step<K, T>], parts: [Lineage<K, T>]) -> Bool {
-  left = @applied_to(name, @reached(name, trail, parts), parts).size
+spec fn Rule.passes_limit(self, name: Str, trail: [Step<K, T>], lineages: [Lineage<K, T>]) -> Bool {
+  left = @applied_to(name, @reached(name, trail, lineages), lineages).size
   left > 100_000 or trail.size + 1 > 100_000 or events_in(trail) + left > 10_000_000
 }
 
@@ -161,13 +186,13 @@ spec fn Rule.is_refused(
   self,
   name: Str,
   trail: [Step<K, T>],
-  parts: [Lineage<K, T>],
+  lineages: [Lineage<K, T>],
   problem: Problem,
 ) -> Bool {
-  if @overflows(@reached(name, trail, parts)) {
+  if @overflows(@reached(name, trail, lineages)) {
     problem is :too_large(rule) and rule == name
   } else {
-    @passes_limit(name, trail, parts) and problem is :too_many(rule) and rule == name
+    @passes_limit(name, trail, lineages) and problem is :too_many(rule) and rule == name
   }
 }
 
@@ -175,28 +200,28 @@ spec fn Rule.is_refused(
 spec fn Rulebook.allows(self, proposed: Event<K, T>, trail: [Step<K, T>]) -> Bool {
   step = trail.last() else return true
   earlier = trail[..trail.size - 1]
-  parts = @parts_after(proposed, earlier)
+  lineages = @lineages_after(proposed, earlier)
   @allows(proposed, earlier)
-    and @is_in_turn(step, earlier, parts)
-    and @rules[step.rule].explains(step, earlier, parts)
+    and @is_in_turn(step, earlier, lineages)
+    and @rules[step.rule].explains(step, earlier, lineages)
 }
 
 // It's done only if no rule is ready, and a pause offers just the rules that may go next.
 spec fn Rulebook.stops_rightly(self, proposed: Event<K, T>, progress: Progress<K, T>) -> Bool {
-  parts = @parts_after(proposed, progress.steps())
+  lineages = @lineages_after(proposed, progress.steps())
   match progress {
     :done(Outcome { events, trail, .. }) => {
       identical(events, events_after(proposed, trail))
-        and every name, _ in @rules { not @is_ready(name, trail, parts) }
+        and every name, _ in @rules { not @is_ready(name, trail, lineages) }
     }
     :paused(Pause { events, trail, options, proposed: kept }) => {
       identical(kept, proposed)
         and identical(events, events_after(proposed, trail))
         and options.size >= 2
         and @is_in_order(options)
-        and (every name in options { @may_go_next(name, trail, parts) })
+        and (every name in options { @may_go_next(name, trail, lineages) })
         and every name, _ in @rules {
-          if @may_go_next(name, trail, parts) { options.has(name) }
+          if @may_go_next(name, trail, lineages) { options.has(name) }
         }
     }
   }
@@ -241,7 +266,7 @@ spec fn Rulebook.carries_on(self, pause: Pause<K, T>, choice: Str, trail: [Step<
     and step.rule == choice
     and step.was_chosen
     and @rules.get(choice) is some(rule)
-    and rule.explains(step, pause.trail, @parts_after(pause.proposed, pause.trail))
+    and rule.explains(step, pause.trail, @lineages_after(pause.proposed, pause.trail))
 }
 
 // A resolution begins with this trail, if its ties are settled by these choices.
@@ -262,9 +287,9 @@ spec fn Rulebook.is_due(
   choices: [Text],
   trail: [Step<K, T>],
 ) -> Bool {
-  parts = @parts_after(proposed, trail)
-  @may_go_next(name, trail, parts)
-    and if @has_rival(name, trail, parts) { is_next_choice(name, choices, trail) }
+  lineages = @lineages_after(proposed, trail)
+  @may_go_next(name, trail, lineages)
+    and if @has_rival(name, trail, lineages) { is_next_choice(name, choices, trail) }
 }
 
 spec fn is_next_choice<K: Owned + Copy + Equal, T: Owned + Copy + Equal>(
@@ -286,7 +311,7 @@ spec fn Rulebook.is_stuck(
   @leads_to(proposed, choices, trail) and match problem {
     :too_large(name) | :too_many(name) => {
       @is_due(name, proposed, choices, trail)
-        and @rules[name].is_refused(name, trail, @parts_after(proposed, trail), problem)
+        and @rules[name].is_refused(name, trail, @lineages_after(proposed, trail), problem)
     }
     :not_offered(choice) => {
       is_next_choice(choice, choices, trail)

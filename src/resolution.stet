@@ -81,7 +81,7 @@ fn Rulebook.play(self, proposed: Event<K, T>, choices: [Text]) -> Progress<K, T>
 
   loop {
     invariant @are_counted(used, trail) and @are_up_to_date(branches, used)
-    invariant identical(lineages(branches), @parts_after(proposed, trail))
+    invariant identical(lineages_of(branches), @lineages_after(proposed, trail))
     invariant identical(branches.map(branch => branch.event), events_after(proposed, trail))
     invariant @allows(proposed, trail)
     invariant answered <= choices.size and chosen_in(trail) == choices[..answered]
@@ -91,14 +91,14 @@ fn Rulebook.play(self, proposed: Event<K, T>, choices: [Text]) -> Progress<K, T>
     invariant by_tier.is_empty() or @is_tier_order(by_tier)
     decreases max_steps - trail.size
 
-    spec parts = @parts_after(proposed, trail)
+    spec lineages = @lineages_after(proposed, trail)
     tied = @next_rules(branches)
     proof @ties_by_name(tied, branches, used, trail)
 
     // The trail so far is the evidence for a refusal, here and below.
     prove @leads_to(proposed, choices, trail)
     prove if tied.size != 1 and choices.get(answered) is some(next) {
-      @may_go_next(next, trail, parts) or @is_stuck(proposed, choices, trail, :not_offered(next))
+      @may_go_next(next, trail, lineages) or @is_stuck(proposed, choices, trail, :not_offered(next))
     }
 
     if tied.is_empty() {
@@ -114,7 +114,7 @@ fn Rulebook.play(self, proposed: Event<K, T>, choices: [Text]) -> Progress<K, T>
         options = tied.map(each => copy @rules.key_at(each))
         prove every at_tied in tied { options.has(@rules.key_at(at_tied)) }
         prove every name, _ in @rules {
-          if @may_go_next(name, trail, parts) { options.has(name) }
+          if @may_go_next(name, trail, lineages) { options.has(name) }
         }
 
         return :paused(Pause { proposed, trail, events, options })
@@ -126,7 +126,7 @@ fn Rulebook.play(self, proposed: Event<K, T>, choices: [Text]) -> Progress<K, T>
 
     prove @is_due(@rules.key_at(at), proposed, choices, trail)
     prove every problem: Problem {
-      if @rules.value_at(at).is_refused(@rules.key_at(at), trail, parts, problem) {
+      if @rules.value_at(at).is_refused(@rules.key_at(at), trail, lineages, problem) {
         @is_stuck(proposed, choices, trail, problem)
       }
     }
@@ -140,7 +140,7 @@ fn Rulebook.play(self, proposed: Event<K, T>, choices: [Text]) -> Progress<K, T>
       trail,
       was_chosen: tied.size > 1,
     )
-    prove @is_in_turn(step, trail, parts)
+    prove @is_in_turn(step, trail, lineages)
     if @rules.value_at(at).charges is not none { spent.grow_by(step.changes.size, step.rule) }
     if @rules.value_at(at).pool is not none {
       draws += step.changes.map(change => Draw { rule: step.rule, amount: change.drawn })
@@ -168,21 +168,21 @@ fn Rulebook.take_step(
   proved require branches.size <= max_events and room == max_trail_events - events_in(trail)
   proved require by_tier.is_empty() or @is_tier_order(by_tier)
 
-  spec parts = lineages(old branches)
+  spec lineages = lineages_of(old branches)
   claim if fails problem {
-    @rules.value_at(at).is_refused(@rules.key_at(at), trail, parts, problem)
+    @rules.value_at(at).is_refused(@rules.key_at(at), trail, lineages, problem)
   }
 
   claim if succeeds {
     result.rule == @rules.key_at(at)
       and result.was_chosen == was_chosen
-      and @rules.value_at(at).explains(result, trail, parts)
+      and @rules.value_at(at).explains(result, trail, lineages)
   }
 
   claim if succeeds {
     identical(
-      lineages(branches),
-      @rules.value_at(at).applied_to(result.rule, portions_in(result.changes), parts),
+      lineages_of(branches),
+      @rules.value_at(at).applied_to(result.rule, portions_in(result.changes), lineages),
     ) and identical(branches.map(branch => branch.event), result.events)
   }
 
@@ -198,8 +198,8 @@ fn Rulebook.take_step(
   reached = rule.draw_from(@events_reached(at, branches, used), edit used[at].drawn)
 
   // The code has reached the events that the laws say, with the same draws.
-  prove identical(reached, rule.reached(name, trail, parts))
-  proof rule.size_after(name, reached, parts)
+  prove identical(reached, rule.reached(name, trail, lineages))
+  proof rule.size_after(name, reached, lineages)
   (changes, total) = rule.changes_to(reached, name, left_alone: branches.size - reached.size)
   if trail.size >= max_steps or total > room { fail :too_many(name) }
 
