@@ -4,8 +4,7 @@ pub module
 
 part src/events, src/effects, src/pools, src/resolution, src/branches, src/comparing
 part src/meanings, src/trails, src/laws, src/spending, src/harms
-part proofs/ties, proofs/steps, proofs/one_way, proofs/resuming, proofs/harms
-part proofs/pools, proofs/floors
+part proofs/ties, proofs/steps, proofs/one_way, proofs/resuming, proofs/harms, proofs/pools
 
 import bitset { BitSet }
 

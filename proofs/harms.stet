@@ -77,8 +77,7 @@ proof fn Rulebook.lawful_is_harmless(self, proposed: Event<K, T>, progress: Prog
   @trail_is_harmless(proposed, progress.steps())
   @trail_never_comes_back(proposed, progress.steps())
   @trail_never_picks(proposed, progress.steps())
-  @trail_passes_rests_on(proposed, progress.steps())
-  @trail_keeps_floors(proposed, progress.steps())
+  @trail_keeps_rests_and_floors(proposed, progress.steps())
   match progress {
     :done(outcome) => {
       @outcome_charges_fairly(proposed, outcome)

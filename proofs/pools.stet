@@ -1,4 +1,5 @@
-// Shows that a lawful resolution takes from each pool just what it drew, and loses no rest.
+// Shows that a lawful resolution takes from each pool just what it drew, and lets each rest and
+// each floor through.
 
 part of instead
 
@@ -46,38 +47,38 @@ proof fn Rule.draws_something(self, events: [Event<K, T>], gone: Int) {
   if events.size > 0 { @draws_something(events[..events.size - 1], gone) }
 }
 
-proof fn Rule.effect_passes_rest_on(self, change: Change<K, T>) {
+proof fn Rule.effect_keeps_rest_and_floor(self, change: Change<K, T>) {
   require identical(change.after, @instead.outcome_of(change.before, change.drawn, @floor))
   require not @instead.overflows(change.before, change.drawn)
   require change.drawn <= change.before.above(@floor), (change.drawn > 0) == (@pool is not none)
-  claim @passes_rest_on(change)
+  claim @passes_rest_on(change) and @keeps_floor(change)
 
   @instead.is_harmless(change.before, change.drawn, @floor)
 }
 
-proof fn Rule.step_passes_rests_on(
+proof fn Rule.step_keeps_rests_and_floor(
   self,
   step: Step<K, T>,
   trail: [Step<K, T>],
   lineages: [Lineage<K, T>],
 ) {
   require @explains(step, trail, lineages)
-  claim every i, change in step.changes { @passes_rest_on(change) } by {
+  claim every i, change in step.changes { @passes_rest_on(change) and @keeps_floor(change) } by {
     @draws_something(@within_charges(step.rule, trail, lineages), drawn_by(step.rule, trail))
     portion = @reached(step.rule, trail, lineages)[i]
     prove identical(portion.event, change.before) and portion.drawn == change.drawn
-    @effect_passes_rest_on(change)
+    @effect_keeps_rest_and_floor(change)
   }
 }
 
-proof fn Rulebook.trail_passes_rests_on(self, proposed: Event<K, T>, trail: [Step<K, T>]) {
+proof fn Rulebook.trail_keeps_rests_and_floors(self, proposed: Event<K, T>, trail: [Step<K, T>]) {
   require @allows(proposed, trail)
-  claim @passes_rests_on(trail)
+  claim @passes_rests_on(trail) and @keeps_floors(trail)
   decreases trail.size
 
   if trail.last() is some(step) {
     earlier = trail[..trail.size - 1]
-    @trail_passes_rests_on(proposed, earlier)
-    @rules[step.rule].step_passes_rests_on(step, earlier, @lineages_after(proposed, earlier))
+    @trail_keeps_rests_and_floors(proposed, earlier)
+    @rules[step.rule].step_keeps_rests_and_floor(step, earlier, @lineages_after(proposed, earlier))
   }
 }
