@@ -48,21 +48,20 @@ proof fn Rule.step_is_harmless(
   if lineages.last() is some(last) {
     @step_is_harmless(name, portions, lineages[..lineages.size - 1])
     if portions.get(@fitting(name, lineages[..lineages.size - 1]).size) is some(portion) {
-      @instead.is_harmless(last.event, portion.drawn, @floor)
+      @effect_is_harmless(last.event, portion.drawn)
     }
   }
 }
 
-proof fn Effect.is_harmless(self, event: Event<K, T>, drawn: Int, floor: Amount) {
-  claim every each in @outcome_of(event, drawn, floor) { each.amount > 0 }
-  claim if self is :split(_) | :redirect(_) {
-    @outcome_of(event, drawn, floor).sum(each => each.amount) == event.amount
+proof fn Rule.effect_is_harmless(self, event: Event<K, T>, drawn: Amount) {
+  claim every each in @outcome_of(event, drawn) { each.amount > 0 }
+  claim if @instead is :split(_) | :redirect(_) {
+    @outcome_of(event, drawn).sum(each => each.amount) == event.amount
   }
 
-  if self is :split(parts) {
-    rest = event.rest_after(drawn)
-    shared = event.resized(event.amount - rest)
-    shared.shares_add_up(parts, min(shared.amount, event.above(floor)))
+  if @instead is :split(parts) {
+    shared = event.resized(event.amount - @rest_of(event, drawn))
+    shared.shares_add_up(parts, min(shared.amount, event.above(@floor)))
   }
 }
 

@@ -48,12 +48,12 @@ proof fn Rule.draws_something(self, events: [Event<K, T>], gone: Int) {
 }
 
 proof fn Rule.effect_keeps_rest_and_floor(self, change: Change<K, T>) {
-  require identical(change.after, @instead.outcome_of(change.before, change.drawn, @floor))
-  require not @instead.overflows(change.before, change.drawn)
+  require identical(change.after, @outcome_of(change.before, change.drawn))
+  require not @overflows_on(change.before, change.drawn)
   require change.drawn <= change.before.above(@floor), (change.drawn > 0) == (@pool is not none)
   claim @passes_rest_on(change) and @keeps_floor(change)
 
-  @instead.is_harmless(change.before, change.drawn, @floor)
+  @effect_is_harmless(change.before, change.drawn)
 }
 
 proof fn Rule.step_keeps_rests_and_floor(

@@ -5,7 +5,7 @@ part of instead
 // Each change is the rule's effect on its event.
 spec fn Rule.made(self, changes: [Change<K, T>]) -> Bool {
   every change in changes {
-    identical(change.after, @instead.outcome_of(change.before, change.drawn, @floor))
+    identical(change.after, @outcome_of(change.before, change.drawn))
   }
 }
 
@@ -20,11 +20,8 @@ spec fn are_first_of<K: Owned + Copy + Equal, T: Owned + Copy + Equal>(
 
 // How many events the rule makes of these.
 spec fn Rule.yield_of(self, portions: [Portion<K, T>]) -> Int {
-  portions.sum(portion => @instead.outcome_of(portion.event, portion.drawn, @floor).size)
+  portions.sum(portion => @outcome_of(portion.event, portion.drawn).size)
 }
-
-// The amount that an effect works on.
-spec fn Portion.size(self) -> Amount { @event.amount - @event.rest_after(@drawn) }
 
 proof fn Rule.fitting_goes_on(self, name: Str, branches: [Branch<K, T>], at: Int) {
   require 0 <= at < branches.size
@@ -58,10 +55,7 @@ proof fn Rule.applying_goes_on(
     @applied_to(name, portions, lineages_of(branches[..at + 1])),
     @applied_to(name, portions, earlier)
       + if @fits(name, lineage) and portions.get(@fitting(name, earlier).size) is some(portion) {
-        with_past(
-          @instead.outcome_of(lineage.event, portion.drawn, @floor),
-          lineage.applied + [name],
-        )
+        with_past(@outcome_of(lineage.event, portion.drawn), lineage.applied + [name])
       } else {
         [lineage]
       },

@@ -286,7 +286,7 @@ fn Rulebook.branches_after(
     }
 
     if changes.get(suited) is some(change) {
-      prove identical(change.after, rule.instead.outcome_of(branch.event, change.drawn, rule.floor))
+      prove identical(change.after, rule.outcome_of(branch.event, change.drawn))
       @add_derived(edit after, at, branch, change.after, used)
     } else {
       var unreached = branch

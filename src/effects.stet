@@ -43,14 +43,6 @@ pub data Part<K: Owned + Copy + Equal, T: Owned + Copy + Equal> {
   amount: Formula = :same,
 }
 
-// This is never called for a part that gets nothing. The trail keeps each list of derived events,
-// and would keep the room for any that were dropped from it later.
-fn Part.derive(self, event: Event<K, T>, amount: Amount) -> Event<K, T> {
-  proved require amount > 0
-
-  Event { kind: @kind else event.kind, target: @target else event.target, amount }
-}
-
 pub type Effect<K: Owned + Copy + Equal, T: Owned + Copy + Equal> =
   | prevent
   | alter(Formula)
@@ -62,105 +54,114 @@ pub type Effect<K: Owned + Copy + Equal, T: Owned + Copy + Equal> =
   // These happen in the event's place, and needn't add up to it.
   | replace(List<Part<K, T>>)
 
+// An event that a step changes, and what its rule draws from it, which is nothing without a pool.
+data Portion<K: Owned + Copy + Equal, T: Owned + Copy + Equal> { event: Event<K, T>, drawn: Amount }
+
 // Returns the events that take this one's place, or none if an amount would be too large to hold.
-// What the effect doesn't work on is the rest, which is passed on.
-fn Effect.apply(self, event: Event<K, T>, drawn: Amount, floor: Amount) -> List<Event<K, T>>? {
-  proved require drawn <= event.amount
-  claim (result is none) == @overflows(event, drawn)
-  claim if result is some(derived) { identical(derived, @outcome_of(event, drawn, floor)) }
+fn Rule.apply(self, portion: Portion<K, T>) -> List<Event<K, T>>? {
+  proved require portion.drawn <= portion.event.amount
+
+  spec whole = portion.event
+  claim (result is none) == @overflows_on(whole, portion.drawn)
+  claim if result is some(derived) { identical(derived, @outcome_of(whole, portion.drawn)) }
 
   // A split or a redirect is never refused, and neither makes nor loses any of the amount.
-  claim if self is :split(_) | :redirect(_) {
-    result is some(derived) and derived.sum(each => each.amount) == event.amount
+  claim if @instead is :split(_) | :redirect(_) {
+    result is some(derived) and derived.sum(each => each.amount) == whole.amount
   }
 
-  claim if self is :prevent {
-    through = max(event.rest_after(drawn), min(floor, event.amount))
+  claim if @instead is :prevent {
+    through = max(@rest_of(whole, portion.drawn), min(@floor, whole.amount))
     result is some(derived)
       and if through > 0 {
-        identical(derived, [Event { ..event, amount: through }])
+        identical(derived, [Event { ..whole, amount: through }])
       } else {
         derived.is_empty()
       }
   }
 
-  amount = event.amount_worked_on(drawn)
-  rest: Amount = event.amount - amount
+  event = portion.event
+  amount = @amount_worked_on(portion)
 
-  // This much stays with the original event, whatever the effect. A redirect or a split moves only
-  // what's over it, since neither may add to the amount.
-  kept: Amount = max(rest, min(floor, event.amount))
-  var events: List<Event<K, T>> = match self {
-    :prevent => []
-    :alter(formula) => [
-      Event { ..event, amount: try Amount.of(max(formula.of(amount) + rest, kept)) },
-    ]
-    :redirect(target) => [Event { ..event, target, amount: event.amount - kept }]
-    :split(parts) => event.split(parts, amount, kept)
-    :replace(parts) => try event.replace(parts, amount)
+  // Each effect makes some new events, and leaves an amount with the original one.
+  var (events, left): (List<Event<K, T>>, i128) = match @instead {
+    :prevent => ([], 0)
+    :alter(formula) => ([], formula.of(amount))
+    :redirect(target) => @redirect(portion, target)
+    :split(parts) => @split(portion, parts)
+    :replace(parts) => (try event.replace(parts, amount), 0)
   }
 
-  // An alter or a split has left that in the original event, so later rules meet one blow.
-  if kept > 0 and self is :prevent | :redirect(_) | :replace(_) {
-    events.push(Event { ..event, amount: kept })
-  }
-
-  prove identical(happening(events), @outcome_of(event, drawn, floor)) by {
-    cases self
-    unfold @outcome_of(event, drawn, floor)
-  }
-
-  // Dropping the events of amount 0 leaves the total alone.
-  proof filter_sum(events, derived => derived.amount > 0, derived => derived.amount)
-  events.retain(derived => derived.amount > 0)
+  // Whatever the effect, the original event also keeps what wasn't drawn, and at least the floor.
+  staying = try Amount.of(max(left + (event.amount - amount), min(@floor, event.amount)))
+  event.add_derived(edit events, staying)
   events
 }
 
-// A rule with a pool works on just what it has drawn. One without draws 0, and works on the whole.
-fn Event.amount_worked_on(self, drawn: Amount) -> Amount {
-  if drawn > 0 { drawn } else { @amount }
+fn Rule.amount_worked_on(self, portion: Portion<K, T>) -> Amount {
+  if @pool is none { portion.event.amount } else { portion.drawn }
 }
 
-// Works out each part's share from this much of the event. What's kept is out of their reach, and
-// stays with the original, along with all that no part takes.
-fn Event.split(self, parts: [Part<K, T>], amount: Amount, kept: Amount) -> List<Event<K, T>> {
-  proved require kept <= @amount
+// A redirect or a split may not add to the amount, so it has to leave the floor where it is.
+fn Rule.amount_free_to_move(self, portion: Portion<K, T>) -> Amount {
+  min(@amount_worked_on(portion), portion.event.amount_above(@floor))
+}
 
-  spec shared = @resized(amount)
-  spec spare = @amount - kept
-  claim result.sum(share => share.amount) == @amount
-  claim identical(
-    happening(result),
-    happening(shared.shares(parts, spare) + [@resized(shared.left_after(parts, spare) + kept)]),
-  )
+// Returns the event that's moved, if any, and what that leaves of the portion.
+fn Rule.redirect(self, portion: Portion<K, T>, target: T) -> (List<Event<K, T>>, Amount) {
+  var moved = List<Event<K, T>>()
+  portion.event.add_derived(edit moved, @amount_free_to_move(portion), target: target)
+  (moved, @amount_worked_on(portion) - @amount_free_to_move(portion))
+}
 
-  var shares = List<Event<K, T>>(), left: Amount = @amount - kept
+// Returns the parts' shares of the portion, and what they leave of it.
+fn Rule.split(self, portion: Portion<K, T>, parts: [Part<K, T>]) -> (List<Event<K, T>>, Amount) {
+  spec shared = portion.event.resized(@amount_worked_on(portion))
+  spec spare = @amount_free_to_move(portion)
+  claim identical(result.0, happening(shared.shares(parts, spare)))
+  claim result.1 == shared.amount - spare + shared.left_after(parts, spare)
+  claim result.0.sum(share => share.amount) + result.1 == shared.amount
+
+  amount = @amount_worked_on(portion)
+  var shares = List<Event<K, T>>(), free = @amount_free_to_move(portion)
   for at, part in parts {
-    invariant identical(happening(shares), happening(shared.shares(parts[..at], spare)))
-      and left == shared.left_after(parts[..at], spare)
+    invariant identical(shares, happening(shared.shares(parts[..at], spare)))
+    invariant free == shared.left_after(parts[..at], spare)
+    invariant shares.sum(share => share.amount) == spare - free
 
-    share = Amount(min(part.amount.of(amount), left))
-    if share > 0 { shares.push(part.derive(self, share)) }
-    left -= share
+    share = Amount(min(part.amount.of(amount), free))
+    free -= share
+    portion.event.add_derived(edit shares, share, part.kind, part.target)
   }
 
-  shares.push(Event { ..self, amount: kept + left })
-  shares
+  (shares, amount - @amount_free_to_move(portion) + free)
 }
 
 // Returns what the parts make of this much of the event.
 fn Event.replace(self, parts: [Part<K, T>], amount: Amount) -> List<Event<K, T>>? {
   claim (result is none) == any part in parts { part.amount.value_at(amount) > Int.max_value() }
   claim if result is some(derived) {
-    made = parts.map(part => @recast(part, part.amount.value_at(amount)))
-    identical(happening(derived), happening(made))
+    identical(derived, happening(parts.map(part => @recast(part, part.amount.value_at(amount)))))
   }
 
   var events = List<Event<K, T>>()
   for part in parts {
-    size = try Amount.of(part.amount.of(amount))
-    if size > 0 { events.push(part.derive(self, size)) }
+    @add_derived(edit events, try Amount.of(part.amount.of(amount)), part.kind, part.target)
   }
 
   events
+}
+
+// Adds an event like this one, but with this amount and any kind or target that's given. An amount
+// of 0 is no event, and is never added, since the trail keeps the list and all the room in it.
+inline fn Event.add_derived(
+  self,
+  edit events: List<Event<K, T>>,
+  amount: Amount,
+  kind: read K? = none,
+  target: read T? = none,
+) {
+  if amount > 0 {
+    events.push(Event { kind: kind else @kind, target: target else @target, amount })
+  }
 }

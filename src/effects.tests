@@ -1,7 +1,7 @@
-import ../tests/helpers { blow, half, most }
+import ../tests/helpers { blow, half, most, on_all, pooled }
 
 fn after(effect: Effect<Text, Text>, amount: Amount) -> List<Event<Text, Text>>? {
-  effect.apply(blow("knight", amount), drawn: 0, floor: 0)
+  on_all(effect).apply(Portion { event: blow("knight", amount), drawn: 0 })
 }
 
 test "an event can be prevented or redirected" {
@@ -71,7 +71,7 @@ fn after_drawing(
   drawn: Amount,
   amount: Amount,
 ) -> List<Event<Text, Text>>? {
-  effect.apply(blow("knight", amount), drawn, floor: 0)
+  pooled(on_all(effect), drawn).apply(Portion { event: blow("knight", amount), drawn })
 }
 
 test "the rest follows what a prevent, a redirect or a replacement makes of the draw" {

@@ -15,6 +15,8 @@ pub data Event<K: Owned + Copy + Equal, T: Owned + Copy + Equal> {
   amount: Amount = 1,
 }
 
+fn Event.amount_above(self, floor: Amount) -> Amount { max(@amount - floor, 0) }
+
 // A set of kinds, or of targets.
 pub type Filter<V: Owned + Copy + Equal> = anything | only(List<V>) | all_but(List<V>)
 

@@ -41,7 +41,7 @@ spec fn Rule.applied_to(
   earlier = lineages[..lineages.size - 1]
   @applied_to(name, portions, earlier)
     + if @fits(name, lineage) and portions.get(@fitting(name, earlier).size) is some(portion) {
-      with_past(@instead.outcome_of(lineage.event, portion.drawn, @floor), lineage.applied + [name])
+      with_past(@outcome_of(lineage.event, portion.drawn), lineage.applied + [name])
     } else {
       [lineage]
     }
@@ -161,7 +161,7 @@ spec fn Rule.explains(
     and not @passes_limit(step.rule, trail, lineages)
     and identical(portions_in(step.changes), @reached(step.rule, trail, lineages))
     and (every change in step.changes {
-      identical(change.after, @instead.outcome_of(change.before, change.drawn, @floor))
+      identical(change.after, @outcome_of(change.before, change.drawn))
     })
     and identical(
       step.events,
@@ -171,7 +171,7 @@ spec fn Rule.explains(
 
 // The rule would make too large an amount from one of these events.
 spec fn Rule.overflows(self, portions: [Portion<K, T>]) -> Bool {
-  any portion in portions { @instead.overflows(portion.event, portion.drawn) }
+  any portion in portions { @overflows_on(portion.event, portion.drawn) }
 }
 
 // The rule's step would leave more than 100,000 events, make the trail longer than 100,000 steps,

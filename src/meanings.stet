@@ -77,19 +77,18 @@ spec fn total_drawn<K: Owned + Copy + Equal, T: Owned + Copy + Equal>(
   portions.sum(portion => portion.drawn)
 }
 
-// The part of the event that the effect doesn't work on. Only a rule without a pool draws 0, and it
-// works on the whole event.
-spec fn Event.rest_after(self, drawn: Int) -> Amount {
-  if 0 < drawn <= @amount { @amount - drawn } else { 0 }
+// How much of the event the effect doesn't work on. A rule without a pool works on all of it.
+spec fn Rule.rest_of(self, event: Event<K, T>, drawn: Amount) -> Amount {
+  if @pool is not none and drawn <= event.amount { event.amount - drawn } else { 0 }
 }
 
 // The effect would make an amount that doesn't fit in an Int.
-spec fn Effect.overflows(self, event: Event<K, T>, drawn: Int) -> Bool {
+spec fn Rule.overflows_on(self, event: Event<K, T>, drawn: Amount) -> Bool {
   opaque
 
-  rest = event.rest_after(drawn)
+  rest = @rest_of(event, drawn)
   amount: Amount = event.amount - rest
-  match self {
+  match @instead {
     :prevent | :redirect(_) | :split(_) => false
     :alter(formula) => formula.value_at(amount) + rest > Int.max_value()
     :replace(parts) => any part in parts { part.amount.value_at(amount) > Int.max_value() }
@@ -97,26 +96,26 @@ spec fn Effect.overflows(self, event: Event<K, T>, drawn: Int) -> Bool {
 }
 
 // The events that take this one's place, unless the effect overflows.
-spec fn Effect.outcome_of(self, event: Event<K, T>, drawn: Int, floor: Amount) -> [Event<K, T>] {
+spec fn Rule.outcome_of(self, event: Event<K, T>, drawn: Amount) -> [Event<K, T>] {
   opaque
 
-  rest = event.rest_after(drawn)
+  rest = @rest_of(event, drawn)
   amount: Amount = event.amount - rest
-  spare: Amount = min(amount, event.above(floor))
-  made: [Event<K, T>] = match self {
-    :prevent => [event.staying(rest, floor)]
-    :alter(formula) => [event.staying(formula.value_at(amount) + rest, floor)]
+  spare: Amount = min(amount, event.above(@floor))
+  made: [Event<K, T>] = match @instead {
+    :prevent => [event.staying(rest, @floor)]
+    :alter(formula) => [event.staying(formula.value_at(amount) + rest, @floor)]
     :redirect(target) => [
       Event { kind: event.kind, target, amount: spare },
-      event.staying(rest, floor),
+      event.staying(rest, @floor),
     ]
     :split(parts) => {
       shared = event.resized(amount)
-      shared.shares(parts, spare) + [event.staying(shared.left_after(parts, amount) + rest, floor)]
+      shared.shares(parts, spare) + [event.staying(shared.left_after(parts, amount) + rest, @floor)]
     }
     :replace(parts) => {
       parts.map(part => event.recast(part, part.amount.value_at(amount)))
-        + [event.staying(rest, floor)]
+        + [event.staying(rest, @floor)]
     }
   }
 

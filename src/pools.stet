@@ -14,9 +14,6 @@ fn Pool.wants(self, amount: Amount, floor: Amount) -> Amount {
   Amount(min(@share.of(amount), max(amount - floor, 0)))
 }
 
-// An event that a step changes, and what its rule draws from it, which is 0 without a pool.
-data Portion<K: Owned + Copy + Equal, T: Owned + Copy + Equal> { event: Event<K, T>, drawn: Amount }
-
 // Draws from each event in turn, and leaves out those that come after the pool has run out. `gone`
 // is what the rule has drawn so far in the resolution.
 fn Rule.draw_from(self, take events: List<Event<K, T>>, edit gone: Amount) -> List<Portion<K, T>> {

@@ -242,7 +242,7 @@ fn Rule.changes_to(
     // An alter makes at most one event of each, so it never gets as far as `overflows_any`.
     invariant if @instead is :alter(_) { total <= left_alone + done }
 
-    after = @instead.apply(portion.event, portion.drawn, @floor) else fail :too_large(name)
+    after = @apply(portion) else fail :too_large(name)
     total += after.size
 
     // The step could go on to make billions of events, so it stops here.
@@ -266,12 +266,12 @@ fn Rule.overflows_any(self, portions: [Portion<K, T>]) -> Bool {
 
   prove every a in portions {
     every b in portions {
-      if a.size() <= b.size() and @instead.overflows(a.event, a.drawn) {
-        @instead.overflows(b.event, b.drawn)
+      if @amount_worked_on(a) <= @amount_worked_on(b) and @overflows_on(a.event, a.drawn) {
+        @overflows_on(b.event, b.drawn)
       }
     }
   }
 
-  portions.max_by(portion => portion.event.amount_worked_on(portion.drawn)) is some(largest)
-    and @instead.apply(largest.event, largest.drawn, @floor) is none
+  portions.max_by(portion => @amount_worked_on(portion)) is some(largest)
+    and @apply(largest) is none
 }
