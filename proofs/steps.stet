@@ -97,7 +97,7 @@ proof fn Rulebook.others_stay_up_to_date(
   after: [Usage],
 ) {
   require at < @rules.size, before.size == @rules.size, after.size == @rules.size
-  require @are_up_to_date(branches, before)
+  require @are_up_to_date(branches, before), @is_awaited(at, branches)
   require every i in 0..@rules.size { i == at or before[i] == after[i] }
   claim every branch in branches {
     @rules.value_at(at).fits(@rules.key_at(at), branch.lineage()) or @is_up_to_date(branch, after)

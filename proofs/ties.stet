@@ -1,5 +1,6 @@
 // The code knows rules by their positions, and keeps each event's next rules. The claims know them
 // by name, and ask afresh which are open. This shows that they agree on whose turn it is.
+// A term whose name ends in `_at` takes a position, where its namesake in the laws takes a name.
 
 part of instead
 
@@ -40,111 +41,133 @@ spec fn Rulebook.are_counted(self, used: [Usage], trail: [Step<K, T>]) -> Bool {
   }
 }
 
-// The same as is_open, but by position, as the code keeps it.
-spec fn Rulebook.is_able(self, at: Int, lineage: Lineage<K, T>, used: [Usage]) -> Bool {
-  0 <= at < min(@rules.size, used.size)
-    and @rules.value_at(at).fits(@rules.key_at(at), lineage)
-    and @rules.value_at(at).charges != used[at].charges
-    and if @rules.value_at(at).pool is some(pool) { pool.left != used[at].drawn }
+spec fn Rule.has_run_out(self, used: Usage) -> Bool {
+  (@charges is some(limit) and used.charges >= limit)
+    or (@pool is some(pool) and used.drawn >= pool.left)
 }
 
-// The branch's next rules are all the able ones in the lowest tier that has any, in order.
-spec fn Rulebook.is_up_to_date(self, branch: Branch<K, T>, used: [Usage]) -> Bool {
-  tier = @tier_of(branch)
+spec fn Rulebook.is_open_at(self, at: Int, lineage: Lineage<K, T>, used: [Usage]) -> Bool {
+  0 <= at < min(@rules.size, used.size)
+    and @rules.value_at(at).fits(@rules.key_at(at), lineage)
+    and not @rules.value_at(at).has_run_out(used[at])
+}
+
+// The branch's next rules are in the book's order, and its tier is theirs.
+spec fn Rulebook.is_in_form(self, branch: Branch<K, T>) -> Bool {
+  @are_positions(branch.next)
+    and (every at in branch.next { @tier_at(at) == branch.tier })
+    and (branch.next.size > 0 or branch.tier == Int.max_value())
+}
+
+// No rule that's open to the branch is in a lower tier than its next rules, and any in their tier
+// is one of them.
+spec fn Rulebook.misses_no_rule(self, branch: Branch<K, T>, used: [Usage]) -> Bool {
   @has_same_rules(branch.applied, branch.applied_names)
-    and @are_positions(branch.next)
-    and (every at in branch.next {
-      @is_able(at, branch.lineage(), used) and @tier_at(at) == tier
-    })
+    and @is_in_form(branch)
     and every at in 0..@rules.size {
-      if @is_able(at, branch.lineage(), used) {
-        branch.next.size > 0
-          and tier <= @tier_at(at)
-          and if tier == @tier_at(at) { branch.next.has(at) }
+      if @is_open_at(at, branch.lineage(), used) {
+        branch.tier <= @tier_at(at) and if branch.tier == @tier_at(at) { branch.next.has(at) }
       }
     }
 }
 
-// The branch would be up to date if this one rule were still as able as it was.
+// The branch's next rules are all the open ones in the lowest tier that has any.
+spec fn Rulebook.is_up_to_date(self, branch: Branch<K, T>, used: [Usage]) -> Bool {
+  @misses_no_rule(branch, used)
+    and every at in branch.next { @is_open_at(at, branch.lineage(), used) }
+}
+
+// The same, except that this one of its next rules may have run out.
 spec fn Rulebook.is_up_to_date_but_for(
   self,
   but: Int,
   branch: Branch<K, T>,
   used: [Usage],
 ) -> Bool {
-  tier = @tier_of(branch)
-  @has_same_rules(branch.applied, branch.applied_names)
-    and @are_positions(branch.next)
-    and (every at in branch.next {
-      (at == but or @is_able(at, branch.lineage(), used)) and @tier_at(at) == tier
-    })
-    and every at in 0..@rules.size {
-      if at != but and @is_able(at, branch.lineage(), used) {
-        branch.next.size > 0
-          and tier <= @tier_at(at)
-          and if tier == @tier_at(at) { branch.next.has(at) }
-      }
-    }
-}
-
-spec fn Rulebook.has_run_out(self, at: Int, used: [Usage]) -> Bool {
-  0 <= at < min(@rules.size, used.size)
-    and (@rules.value_at(at).charges == used[at].charges
-      or (@rules.value_at(at).pool is some(pool) and pool.left == used[at].drawn))
-}
-
-// These are the positions of all the rules, by tier and then in the book's order.
-spec fn Rulebook.is_tier_order(self, positions: [Size]) -> Bool {
-  (every at in positions { at < @rules.size })
-    and (every at in 0..@rules.size { positions.has(at) })
-    and every j in 0..positions.size {
-      every i in 0..j {
-        @tier_at(positions[i]) < @tier_at(positions[j])
-          or (@tier_at(positions[i]) == @tier_at(positions[j]) and positions[i] < positions[j])
-      }
-    }
+  @misses_no_rule(branch, used)
+    and every at in branch.next { at == but or @is_open_at(at, branch.lineage(), used) }
 }
 
 spec fn Rulebook.are_up_to_date(self, branches: [Branch<K, T>], used: [Usage]) -> Bool {
   every branch in branches { @is_up_to_date(branch, used) }
 }
 
-spec fn Rulebook.tier_of(self, branch: Branch<K, T>) -> Int {
-  if branch.next.size > 0 { @tier_at(branch.next[0]) } else { Int.max_value() }
+// The rule is next for every branch that it fits, and for no other.
+spec fn Rulebook.is_awaited(self, at: Int, branches: [Branch<K, T>]) -> Bool {
+  0 <= at < @rules.size and every branch in branches {
+    branch.next.has(at) == @rules.value_at(at).fits(@rules.key_at(at), branch.lineage())
+  }
+}
+
+// These are positions of rules, by tier and then in the book's order.
+spec fn Rulebook.are_by_tier(self, positions: [Size]) -> Bool {
+  (every at in positions { at < @rules.size }) and every j in 0..positions.size {
+    every i in 0..j {
+      @tier_at(positions[i]) < @tier_at(positions[j])
+        or (@tier_at(positions[i]) == @tier_at(positions[j]) and positions[i] < positions[j])
+    }
+  }
+}
+
+spec fn Rulebook.is_tier_order(self, positions: [Size]) -> Bool {
+  @are_by_tier(positions) and every at in 0..@rules.size { positions.has(at) }
+}
+
+// The rule is one of the first `count` candidates.
+spec fn Candidates.has_before(self, count: Int, at: Int) -> Bool {
+  match self {
+    :whole_book => at < count
+    :by_tier(positions) => any n in 0..min(count, positions.size) { positions[n] == at }
+  }
 }
 
 // No branch's next rules are in a lower tier, and if any has next rules, one has them in this tier.
-spec fn Rulebook.is_lowest(self, tier: Int, branches: [Branch<K, T>]) -> Bool {
-  (every branch in branches { tier <= @tier_of(branch) })
-    and (tier == Int.max_value() or any branch in branches { @tier_of(branch) == tier })
+spec fn is_lowest<K: Owned + Copy + Equal, T: Owned + Copy + Equal>(
+  tier: Int,
+  branches: [Branch<K, T>],
+) -> Bool {
+  (every branch in branches { tier <= branch.tier })
+    and (tier == Int.max_value() or any branch in branches { branch.tier == tier })
 }
 
-// The rule is the only next rule of a branch in this tier.
-spec fn Rulebook.has_alone(self, at: Int, tier: Int, branches: [Branch<K, T>]) -> Bool {
+// The rule is next for a branch in this tier, which is the lowest.
+spec fn is_foremost_at<K: Owned + Copy + Equal, T: Owned + Copy + Equal>(
+  at: Int,
+  tier: Int,
+  branches: [Branch<K, T>],
+) -> Bool {
   any branch in branches {
-    @tier_of(branch) == tier and branch.next.size == 1 and branch.next[0] == at
+    branch.tier == tier and any each in branch.next { each == at }
   }
 }
 
-// The rule is one of several next rules of a branch in this tier.
-spec fn Rulebook.contends(self, at: Int, tier: Int, branches: [Branch<K, T>]) -> Bool {
+// The rule is one of several that are next for a branch in this tier.
+spec fn contends_at<K: Owned + Copy + Equal, T: Owned + Copy + Equal>(
+  at: Int,
+  tier: Int,
+  branches: [Branch<K, T>],
+) -> Bool {
   any branch in branches {
-    @tier_of(branch) == tier and branch.next.size > 1 and any each in branch.next { each == at }
+    branch.tier == tier and branch.next.size > 1 and any each in branch.next { each == at }
   }
 }
 
-spec fn Rulebook.is_lone(self, at: Int, tier: Int, branches: [Branch<K, T>]) -> Bool {
-  @has_alone(at, tier, branches) and not @contends(at, tier, branches)
+spec fn is_alone_at<K: Owned + Copy + Equal, T: Owned + Copy + Equal>(
+  at: Int,
+  tier: Int,
+  branches: [Branch<K, T>],
+) -> Bool {
+  is_foremost_at(at, tier, branches) and not contends_at(at, tier, branches)
 }
 
-// `tied` is the first lone rule, or all that contend if none is lone.
+// `tied` is the first rule that's alone, or all that contend if none is.
 spec fn Rulebook.settles(self, tied: [Size], tier: Int, branches: [Branch<K, T>]) -> Bool {
-  if any at in 0..@rules.size { @is_lone(at, tier, branches) } {
+  if any at in 0..@rules.size { is_alone_at(at, tier, branches) } {
     tied.size == 1
-      and @is_lone(tied[0], tier, branches)
-      and every at in 0..tied[0] { not @is_lone(at, tier, branches) }
+      and is_alone_at(tied[0], tier, branches)
+      and every at in 0..tied[0] { not is_alone_at(at, tier, branches) }
   } else {
-    every at in 0..@rules.size { tied.has(at) == @contends(at, tier, branches) }
+    every at in 0..@rules.size { tied.has(at) == contends_at(at, tier, branches) }
   }
 }
 
@@ -158,11 +181,11 @@ proof fn Rulebook.next_is_open(
   at: Size,
 ) {
   require @are_counted(used, trail), @is_up_to_date(branch, used)
-  require tier <= @tier_of(branch), at < @rules.size
+  require tier <= branch.tier, at < @rules.size
 
   spec is_open = @is_open(@rules.key_at(at), trail, branch.lineage())
   claim if is_open { tier <= @tier_at(at) and branch.next.size > 0 }
-  claim (is_open and @tier_at(at) == tier) == (@tier_of(branch) == tier and branch.next.has(at))
+  claim (is_open and @tier_at(at) == tier) == (branch.tier == tier and branch.next.has(at))
 }
 
 spec fn Rulebook.is_tracked(
@@ -172,7 +195,7 @@ spec fn Rulebook.is_tracked(
   used: [Usage],
   trail: [Step<K, T>],
 ) -> Bool {
-  @are_counted(used, trail) and @are_up_to_date(branches, used) and @is_lowest(tier, branches)
+  @are_counted(used, trail) and @are_up_to_date(branches, used) and is_lowest(tier, branches)
 }
 
 proof fn Rulebook.ready_by_position(
@@ -187,24 +210,21 @@ proof fn Rulebook.ready_by_position(
 
   spec is_ready = @is_ready(@rules.key_at(at), trail, lineages_of(branches))
   claim if is_ready { tier <= @tier_at(at) }
-  claim (is_ready and @tier_at(at) == tier)
-    == (@has_alone(at, tier, branches) or @contends(at, tier, branches))
+  claim (is_ready and @tier_at(at) == tier) == is_foremost_at(at, tier, branches)
   claim if is_ready {
-    any first in 0..@rules.size {
-      @has_alone(first, tier, branches) or @contends(first, tier, branches)
-    }
+    any first in 0..@rules.size { is_foremost_at(first, tier, branches) }
   }
 
   prove every branch in branches {
     is_open = @is_open(@rules.key_at(at), trail, branch.lineage())
     (if is_open { tier <= @tier_at(at) and branch.next.size > 0 })
-      and (is_open and @tier_at(at) == tier) == (@tier_of(branch) == tier and branch.next.has(at))
+      and (is_open and @tier_at(at) == tier) == (branch.tier == tier and branch.next.has(at))
   }
 
   if is_ready {
-    if branches.first_where(branch => @tier_of(branch) == tier and branch.next.size > 0)
+    if branches.first_where(branch => branch.tier == tier and branch.next.size > 0)
         is some(branch) {
-      prove @has_alone(branch.next[0], tier, branches) or @contends(branch.next[0], tier, branches)
+      prove is_foremost_at(branch.next[0], tier, branches)
     }
   }
 }
@@ -220,8 +240,7 @@ proof fn Rulebook.foremost_by_position(
 
   spec lineages = lineages_of(branches)
   claim every at in 0..@rules.size {
-    @is_foremost(@rules.key_at(at), trail, lineages)
-      == (@has_alone(at, tier, branches) or @contends(at, tier, branches))
+    @is_foremost(@rules.key_at(at), trail, lineages) == is_foremost_at(at, tier, branches)
   }
 
   claim every at in 0..@rules.size {
@@ -231,21 +250,16 @@ proof fn Rulebook.foremost_by_position(
 
   claim every at in 0..@rules.size {
     if @is_ready(@rules.key_at(at), trail, lineages) {
-      any first in 0..@rules.size {
-        @has_alone(first, tier, branches) or @contends(first, tier, branches)
-      }
+      any first in 0..@rules.size { is_foremost_at(first, tier, branches) }
     }
   }
 
   prove every at in 0..@rules.size {
     is_ready = @is_ready(@rules.key_at(at), trail, lineages)
     (if is_ready { tier <= @tier_at(at) })
-      and (is_ready and @tier_at(at) == tier)
-        == (@has_alone(at, tier, branches) or @contends(at, tier, branches))
+      and (is_ready and @tier_at(at) == tier) == is_foremost_at(at, tier, branches)
       and if is_ready {
-        any first in 0..@rules.size {
-          @has_alone(first, tier, branches) or @contends(first, tier, branches)
-        }
+        any first in 0..@rules.size { is_foremost_at(first, tier, branches) }
       }
   } by {
     @ready_by_position(tier, branches, used, trail, at)
@@ -264,13 +278,12 @@ proof fn Rulebook.alone_by_position(
 
   spec lineages = lineages_of(branches)
   spec name = @rules.key_at(at)
-  claim @is_alone(name, trail, lineages) == @is_lone(at, tier, branches)
+  claim @is_alone(name, trail, lineages) == is_alone_at(at, tier, branches)
 
   @foremost_by_position(tier, branches, used, trail)
 
   // A rule that contends for a branch shares it with one of that branch's first two rules.
-  if branches.find_where(b => @tier_of(b) == tier and b.next.size > 1 and b.next.has(at))
-      is some(i) {
+  if branches.find_where(b => b.tier == tier and b.next.size > 1 and b.next.has(at)) is some(i) {
     other = if branches[i].next[0] == at { branches[i].next[1] } else { branches[i].next[0] }
     prove @is_up_to_date(branches[i], used)
     prove other != at and other < @rules.size and branches[i].next.has(other)
@@ -305,12 +318,12 @@ proof fn Rulebook.turn_by_position(
 
   @foremost_by_position(tier, branches, used, trail)
   prove every at in 0..@rules.size {
-    @is_alone(@rules.key_at(at), trail, lineages) == @is_lone(at, tier, branches)
+    @is_alone(@rules.key_at(at), trail, lineages) == is_alone_at(at, tier, branches)
   } by {
     @alone_by_position(tier, branches, used, trail, at)
   }
 
-  if any at in 0..@rules.size { @is_lone(at, tier, branches) } {
+  if any at in 0..@rules.size { is_alone_at(at, tier, branches) } {
     prove @is_alone(@rules.key_at(tied[0]), trail, lineages)
     prove @may_go_next(@rules.key_at(tied[0]), trail, lineages)
     prove every at in 0..@rules.size {
@@ -345,9 +358,7 @@ proof fn Rulebook.ties_by_name(
   trail: [Step<K, T>],
 ) {
   require @are_counted(used, trail), @are_up_to_date(branches, used), @are_positions(tied)
-  require any tier: Int {
-    @is_lowest(tier, branches) and @settles(tied, tier, branches)
-  }
+  require any tier: Int { is_lowest(tier, branches) and @settles(tied, tier, branches) }
 
   spec lineages = lineages_of(branches)
   claim every at in tied { @may_go_next(@rules.key_at(at), trail, lineages) }
@@ -365,7 +376,7 @@ proof fn Rulebook.ties_by_name(
   }
 
   prove every tier: Int {
-    if @is_lowest(tier, branches) and @settles(tied, tier, branches) {
+    if is_lowest(tier, branches) and @settles(tied, tier, branches) {
       @is_turn_of(tied, trail, lineages)
     }
   } by {
@@ -376,4 +387,24 @@ proof fn Rulebook.ties_by_name(
 
   // The first two are each other's rivals, and one of them is any other rule's.
   if tied.size > 1 { prove @may_go_next(@rules.key_at(tied[1]), trail, lineages) }
+}
+
+// A rule whose turn has come is in the lowest tier of every branch that it fits.
+proof fn Rulebook.foremost_is_awaited(
+  self,
+  at: Size,
+  branches: [Branch<K, T>],
+  used: [Usage],
+  trail: [Step<K, T>],
+) {
+  require @are_counted(used, trail), @are_up_to_date(branches, used), at < @rules.size
+  require @is_foremost(@rules.key_at(at), trail, lineages_of(branches))
+  claim @is_awaited(at, branches)
+
+  prove every branch in branches { @tier_at(at) <= branch.tier } by {
+    if branch.next.first() is some(first) {
+      prove @is_open(@rules.key_at(first), trail, branch.lineage())
+      prove @is_ready(@rules.key_at(first), trail, lineages_of(branches))
+    }
+  }
 }

@@ -7,17 +7,14 @@ part of instead
 // How many of a rule's charges are gone, and how much of its pool.
 data Usage { charges: Size = 0, drawn: Amount = 0 }
 
-// Whether the rule would change this event, as long as it hasn't run out. It's inline because every
-// rule is asked about every new event.
-inline fn Rule.wants(self, event: Event<K, T>) -> Bool {
-  claim result == @is_about(event)
+// Whether the rule is open to an event that it hasn't applied to. It's inline because every rule is
+// asked about every new event.
+inline fn Rule.is_open_to(self, event: Event<K, T>, used: Usage) -> Bool {
+  claim result == (@is_about(event) and not @has_run_out(used))
 
-  @when.matches(event) and (@pool is not some(pool) or pool.wants(event.amount, @floor) > 0)
-}
-
-// Whether the rule would change this event, and hasn't run out.
-inline fn Rule.can_take(self, event: Event<K, T>, used: Usage) -> Bool {
-  @charges != used.charges and @wants(event) and @pool?.left != used.drawn
+  (@charges is not some(limit) or used.charges < limit)
+    and @when.matches(event)
+    and (@pool is not some(pool) or pool.draw(event, @floor, used.drawn) > 0)
 }
 
 // One of the events that would happen if the resolution stopped now.
@@ -26,9 +23,74 @@ type Branch<K: Owned + Copy + Equal, T: Owned + Copy + Equal> {
   // The rules that have applied to this event, or to any that it was derived from.
   applied: BitSet,
   applied_names: ProofOnly<List<Text>>,
-  // The rules that are open to it, in the lowest tier that has any. A step may change one part
-  // among hundreds, and it would be slow to check every rule against them all again.
-  next: List<Size>,
+  // The rules that are open to it, in the lowest tier that has any, in the book's order. A step may
+  // change one event among hundreds, and it would be slow to check every rule against them all
+  // again.
+  next: List<Size> = [],
+  // That tier, or the highest that there can be if no rule is open to it.
+  tier: Int = Int.max_value(),
+}
+
+// Whether the rule, which is in this tier, is one of the branch's next rules. When a rule's turn
+// comes, those are just the branches that it's open to.
+inline fn Branch.waits_for(self, at: Size, tier: Int) -> Bool {
+  proved require is_ascending(@next)
+  claim result == (@tier == tier and @next.has(at))
+
+  @tier == tier and @next.get(@next.partition_point(each => each < at)) == at
+}
+
+// Where to look for a branch's next rules. A search by tier can stop early, but needs a sort first.
+type Candidates = whole_book | by_tier([Size])
+
+// Sets the branch's next rules and their tier. It's inline so that each kind of candidates gets a
+// loop of its own.
+inline fn Rulebook.find_next(self, edit branch: Branch<K, T>, among: Candidates, used: [Usage]) {
+  require used.size == @rules.size
+  proved require @has_same_rules(branch.applied, branch.applied_names)
+
+  spec lineage = (old branch).lineage()
+  proved require if among is :by_tier(positions) {
+    @are_by_tier(positions) and every at in 0..@rules.size {
+      if @is_open_at(at, branch.lineage(), used) { positions.has(at) }
+    }
+  }
+
+  claim identical(branch.lineage(), lineage) and @is_up_to_date(branch, used)
+
+  count = if among is :by_tier(positions) { positions.size } else { @rules.size }
+  var next = List<Size>(), lowest_tier = Int.max_value()
+  for n in 0..count {
+    invariant is_ascending(next)
+    invariant every i in next {
+      among.has_before(n, i) and @is_open_at(i, lineage, used) and @tier_at(i) == lowest_tier
+    }
+
+    invariant every i in 0..@rules.size {
+      if among.has_before(n, i) and @is_open_at(i, lineage, used) {
+        next.size > 0
+          and lowest_tier <= @tier_at(i)
+          and if lowest_tier == @tier_at(i) { next.has(i) }
+      }
+    }
+
+    invariant next.size > 0 or lowest_tier == Int.max_value()
+
+    at: Size = if among is :by_tier(positions) { positions[n] } else { n }
+    rule = @rules.value_at(at)
+    if rule.tier > lowest_tier {
+      if among is :by_tier(_) { break }
+      continue
+    }
+
+    if branch.applied.has(at) or not rule.is_open_to(branch.event, used[at]) { continue }
+    if rule.tier < lowest_tier { next.clear() }
+    lowest_tier = rule.tier
+    next.push(at)
+  }
+
+  branch.next = next
+  branch.tier = lowest_tier
 }
 
 fn Rulebook.new_branch(
@@ -44,31 +106,9 @@ fn Rulebook.new_branch(
   spec lineage = Lineage { event: old event, applied: old applied_names }
   claim identical(result.lineage(), lineage) and @is_up_to_date(result, used)
 
-  var next = List<Size>(), lowest_tier = Int.max_value()
-  for at in 0..@rules.size {
-    invariant is_ascending(next)
-    invariant every i in next {
-      i < at and @is_able(i, lineage, used) and @tier_at(i) == lowest_tier
-    }
-
-    invariant every i in 0..at {
-      if @is_able(i, lineage, used) {
-        next.size > 0
-          and lowest_tier <= @tier_at(i)
-          and if lowest_tier == @tier_at(i) { next.has(i) }
-      }
-    }
-
-    invariant next.size > 0 or lowest_tier == Int.max_value()
-
-    rule = @rules.value_at(at)
-    if rule.tier > lowest_tier or applied.has(at) or not rule.can_take(event, used[at]) { continue }
-    if rule.tier < lowest_tier { next.clear() }
-    lowest_tier = rule.tier
-    next.push(at)
-  }
-
-  Branch { event, applied, applied_names, next }
+  var branch = Branch { event, applied, applied_names }
+  @find_next(edit branch, :whole_book, used)
+  branch
 }
 
 // Takes a rule that has run out off the branch's next rules. A rule that isn't open to a branch
@@ -81,7 +121,8 @@ fn Rulebook.drop_rule(
   edit by_tier: List<Size>,
 ) {
   require at < @rules.size, used.size == @rules.size
-  proved require @has_run_out(at, used) and @is_up_to_date_but_for(at, branch, used)
+  proved require @rules.value_at(at).has_run_out(used[at])
+    and @is_up_to_date_but_for(at, branch, used)
   proved require by_tier.is_empty() or @is_tier_order(by_tier)
   claim identical(branch.lineage(), (old branch).lineage()) and @is_up_to_date(branch, used)
   claim by_tier.is_empty() or @is_tier_order(by_tier)
@@ -91,48 +132,8 @@ fn Rulebook.drop_rule(
 
   // Few calls get here, so the others don't pay for the sort.
   if by_tier.is_empty() { by_tier = @positions_by_tier() }
-  branch.next = @next_above(@rules.value_at(at).tier, branch, used, by_tier)
-}
-
-// Returns the rules that are open to the branch, in the lowest tier above this one that has any.
-fn Rulebook.next_above(
-  self,
-  passed: Int,
-  branch: Branch<K, T>,
-  used: [Usage],
-  by_tier: [Size],
-) -> List<Size> {
-  require used.size == @rules.size
-  proved require @has_same_rules(branch.applied, branch.applied_names) and @is_tier_order(by_tier)
-
-  spec lineage = branch.lineage()
-  proved require every at in 0..@rules.size {
-    if @is_able(at, lineage, used) { @tier_at(at) > passed }
-  }
-
-  claim @is_up_to_date(Branch { ..branch, next: result }, used)
-
-  var next = List<Size>(), tier = passed
-  start = by_tier.partition_point(at => @rules.value_at(at).tier <= passed)
-  for n in start..by_tier.size {
-    invariant is_ascending(next)
-    invariant every i in next {
-      by_tier[..n].has(i) and @is_able(i, lineage, used) and @tier_at(i) == tier
-    }
-
-    invariant every i in by_tier[..n] {
-      if @is_able(i, lineage, used) { next.has(i) }
-    }
-
-    at = by_tier[n]
-    rule = @rules.value_at(at)
-    if rule.tier > tier and not next.is_empty() { break }
-    if branch.applied.has(at) or not rule.can_take(branch.event, used[at]) { continue }
-    tier = rule.tier
-    next.push(at)
-  }
-
-  next
+  above = by_tier.partition_point(each => @rules.value_at(each).tier <= branch.tier)
+  @find_next(edit branch, :by_tier(by_tier[above..]), used)
 }
 
 // Lists the rules from the lowest tier up, and those of one tier in the book's order.
@@ -144,51 +145,40 @@ fn Rulebook.positions_by_tier(self) -> List<Size> {
   pairs.map(pair => pair.1)
 }
 
-// Whether the rule is open to this branch, as long as it hasn't run out.
-fn Rulebook.suits(self, at: Size, branch: Branch<K, T>) -> Bool {
-  require at < @rules.size
-  proved require @has_same_rules(branch.applied, branch.applied_names)
-  claim result == @rules.value_at(at).fits(@rules.key_at(at), branch.lineage())
-
-  not branch.applied.has(at) and @rules.value_at(at).wants(branch.event)
-}
-
 // Takes the rules that are open to some event, in the lowest tier that has any. Returns the first
 // that shares no event with another of them, or all of them if there's no such rule.
 fn Rulebook.next_rules(self, branches: [Branch<K, T>]) -> List<Size> {
-  proved require every branch in branches { @are_positions(branch.next) }
+  proved require every branch in branches { @is_in_form(branch) }
   claim @are_positions(result)
   claim any tier: Int {
-    @is_lowest(tier, branches) and @settles(result, tier, branches)
+    is_lowest(tier, branches) and @settles(result, tier, branches)
   }
 
   if branches is [only] {
-    prove @is_lowest(@tier_of(only), branches) and @settles(only.next, @tier_of(only), branches)
+    prove is_lowest(only.tier, branches) and @settles(only.next, only.tier, branches)
     return only.next
   }
 
-  var lone = BitSet.new(), contending = BitSet.new(), lowest_tier = Int.max_value()
+  var unshared = BitSet.new(), contending = BitSet.new(), lowest_tier = Int.max_value()
   for done, branch in branches {
-    invariant @is_lowest(lowest_tier, branches[..done])
+    invariant is_lowest(lowest_tier, branches[..done])
     invariant every at: Int {
-      lone.has(at) == @has_alone(at, lowest_tier, branches[..done])
+      (unshared.has(at) or contending.has(at)) == is_foremost_at(at, lowest_tier, branches[..done])
     }
 
     invariant every at: Int {
-      contending.has(at) == @contends(at, lowest_tier, branches[..done])
+      contending.has(at) == contends_at(at, lowest_tier, branches[..done])
     }
 
-    first = branch.next.first() else continue
-    tier = @rules.value_at(first).tier
-    if tier > lowest_tier { continue }
-    if tier < lowest_tier {
-      lone.clear()
+    if branch.tier > lowest_tier { continue }
+    if branch.tier < lowest_tier {
+      unshared.clear()
       contending.clear()
     }
 
-    lowest_tier = tier
-    if branch.next.size == 1 {
-      lone.add(first)
+    lowest_tier = branch.tier
+    if branch.next is [only] {
+      unshared.add(only)
     } else {
       spec before = contending
       for added, at in branch.next {
@@ -202,9 +192,9 @@ fn Rulebook.next_rules(self, branches: [Branch<K, T>]) -> List<Size> {
   }
 
   // A rule that has one event to itself may still contend for another.
-  lone.remove_all(contending)
-  tied: List<Size> = if lone.first_from(0) is some(at) { [at] } else { contending.list() }
-  prove @is_lowest(lowest_tier, branches) and @settles(tied, lowest_tier, branches)
+  unshared.remove_all(contending)
+  tied: List<Size> = if unshared.first_from(0) is some(at) { [at] } else { contending.list() }
+  prove is_lowest(lowest_tier, branches) and @settles(tied, lowest_tier, branches)
   tied
 }
 
@@ -216,7 +206,7 @@ fn Rulebook.events_reached(
   used: [Usage],
 ) -> List<Event<K, T>> {
   require at < @rules.size, used.size == @rules.size
-  proved require @are_up_to_date(branches, used)
+  proved require @are_up_to_date(branches, used) and @is_awaited(at, branches)
   proved require if @rules.value_at(at).charges is some(limit) { used[at].charges <= limit }
 
   spec fitting = @rules.value_at(at).fitting(@rules.key_at(at), lineages_of(branches))
@@ -233,8 +223,8 @@ fn Rulebook.events_reached(
     invariant identical(events, rule.fitting(@rules.key_at(at), lineages_of(branches[..done])))
 
     proof rule.fitting_goes_on(@rules.key_at(at), branches, done)
-    if rule.charges == used[at].charges + events.size { break }
-    if @suits(at, branch) { events.push(branch.event) }
+    if rule.charges is some(limit) and used[at].charges + events.size >= limit { break }
+    if branch.waits_for(at, rule.tier) { events.push(branch.event) }
   }
 
   events
@@ -254,6 +244,7 @@ fn Rulebook.branches_after(
   spec name = @rules.key_at(at)
   spec rule = @rules.value_at(at)
   spec all = old branches
+  proved require @is_awaited(at, branches)
   proved require every branch in branches {
     @is_up_to_date_but_for(at, branch, used)
       and (rule.fits(name, branch.lineage()) or @is_up_to_date(branch, used))
@@ -263,16 +254,17 @@ fn Rulebook.branches_after(
   proved require rule.made(changes)
     and are_first_of(portions, rule.fitting(name, lineages_of(branches)))
   proved require changes.size == rule.fitting(name, lineages_of(branches)).size
-    or @has_run_out(at, used)
+    or rule.has_run_out(used[at])
   proved require by_tier.is_empty() or @is_tier_order(by_tier)
   claim identical(lineages_of(result), rule.applied_to(name, portions, lineages_of(all)))
   claim @are_up_to_date(result, used)
   claim by_tier.is_empty() or @is_tier_order(by_tier)
 
-  var after = List<Branch<K, T>>(), suited: Size = 0
+  tier = @rules.value_at(at).tier
+  var after = List<Branch<K, T>>(), waiting: Size = 0
   after.reserve(branches.size)
   for done, branch in take branches {
-    invariant suited == rule.fitting(name, lineages_of(all[..done])).size and suited <= done
+    invariant waiting == rule.fitting(name, lineages_of(all[..done])).size and waiting <= done
     invariant identical(
       lineages_of(after),
       rule.applied_to(name, portions, lineages_of(all[..done])),
@@ -280,12 +272,12 @@ fn Rulebook.branches_after(
 
     proof rule.fitting_goes_on(name, all, done)
     proof rule.applying_goes_on(name, portions, all, done)
-    if not @suits(at, branch) {
+    if not branch.waits_for(at, tier) {
       after.push(branch)
       continue
     }
 
-    if changes.get(suited) is some(change) {
+    if changes.get(waiting) is some(change) {
       prove identical(change.after, rule.outcome_of(branch.event, change.drawn))
       @add_derived(edit after, at, branch, change.after, used)
     } else {
@@ -294,7 +286,7 @@ fn Rulebook.branches_after(
       after.push(unreached)
     }
 
-    suited += 1
+    waiting += 1
   }
 
   after

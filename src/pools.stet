@@ -9,9 +9,14 @@ pub data Pool { left: Amount, share: Formula = :same }
 // What a rule drew from its pool for one event.
 pub data Draw { rule: Text, amount: Amount }
 
-// What the pool would draw from an event of this amount, if it had enough left.
-fn Pool.wants(self, amount: Amount, floor: Amount) -> Amount {
-  Amount(min(@share.of(amount), max(amount - floor, 0)))
+// What the pool would draw from the event, if `gone` was drawn earlier in the resolution.
+inline fn Pool.draw<K: Owned + Copy + Equal, T: Owned + Copy + Equal>(
+  self,
+  event: Event<K, T>,
+  floor: Amount,
+  gone: Amount,
+) -> Amount {
+  Amount(min(@share.of(event.amount), min(event.amount_above(floor), max(@left - gone, 0))))
 }
 
 // Draws from each event in turn, and leaves out those that come after the pool has run out. `gone`
@@ -29,7 +34,7 @@ fn Rule.draw_from(self, take events: List<Event<K, T>>, edit gone: Amount) -> Li
     var drawn: Amount = 0
     if @pool is some(pool) {
       if gone >= pool.left { break }
-      drawn = min(pool.wants(event.amount, @floor), pool.left - gone)
+      drawn = pool.draw(event, @floor, gone)
     }
 
     gone += drawn

@@ -131,6 +131,7 @@ fn Rulebook.play(self, proposed: Event<K, T>, choices: [Text]) -> Progress<K, T>
       }
     }
 
+    proof @foremost_is_awaited(at, branches, used, trail)
     step = @take_step(
       at,
       edit branches,
@@ -165,6 +166,7 @@ fn Rulebook.take_step(
 ) -> Step<K, T> fails Problem {
   require at < @rules.size, used.size == @rules.size
   proved require @are_counted(used, trail) and @are_up_to_date(branches, used)
+  proved require @is_awaited(at, branches)
   proved require branches.size <= max_events and room == max_trail_events - events_in(trail)
   proved require by_tier.is_empty() or @is_tier_order(by_tier)
 
