@@ -2,7 +2,8 @@
 
 pub module
 
-part src/events, src/effects, src/pools, src/resolution, src/branches, src/comparing
+part src/events, src/effects, src/pools, src/resolution, src/limits, src/ledger
+part src/branches, src/comparing
 part src/meanings, src/trails, src/laws, src/spending, src/harms
 part proofs/ties, proofs/steps, proofs/one_way, proofs/resuming, proofs/harms, proofs/pools
 

@@ -2,6 +2,19 @@
 
 part of instead
 
+// What holds between steps. The trail is lawful so far, and all else that's kept agrees with it.
+spec fn Resolution.is_sound(self) -> Bool {
+  @book.allows(@proposed, @trail)
+    and @trail.size <= max_steps
+    and @trail_events == events_in(@trail)
+    and identical(lineages_of(@branches), @book.lineages_after(@proposed, @trail))
+    and identical(@branches.map(branch => branch.event), events_after(@proposed, @trail))
+    and @book.are_up_to_date(@branches, @ledger.used)
+    and @book.are_counted(@ledger.used, @trail)
+    and @ledger.spent == @book.spent_in(@trail)
+    and @ledger.draws == @book.draws_in(@trail)
+}
+
 // Each change is the rule's effect on its event.
 spec fn Rule.made(self, changes: [Change<K, T>]) -> Bool {
   every change in changes {
@@ -87,8 +100,7 @@ proof fn Rulebook.same_rules_go_on(self, before: BitSet, after: BitSet, names: [
   claim @has_same_rules(after, names + [@rules.key_at(at)])
 }
 
-// Using a rule's charges or its pool makes no difference to a branch that it doesn't fit, or to
-// any other rule.
+// Using a rule's charges or its pool makes no difference to any other rule.
 proof fn Rulebook.others_stay_up_to_date(
   self,
   at: Size,
@@ -99,10 +111,6 @@ proof fn Rulebook.others_stay_up_to_date(
   require at < @rules.size, before.size == @rules.size, after.size == @rules.size
   require @are_up_to_date(branches, before), @is_awaited(at, branches)
   require every i in 0..@rules.size { i == at or before[i] == after[i] }
-  claim every branch in branches {
-    @rules.value_at(at).fits(@rules.key_at(at), branch.lineage()) or @is_up_to_date(branch, after)
-  }
-
   claim every branch in branches { @is_up_to_date_but_for(at, branch, after) }
 }
 

@@ -109,8 +109,11 @@ spec fn Rulebook.are_by_tier(self, positions: [Size]) -> Bool {
   }
 }
 
-spec fn Rulebook.is_tier_order(self, positions: [Size]) -> Bool {
-  @are_by_tier(positions) and every at in 0..@rules.size { positions.has(at) }
+spec fn Rulebook.is_tier_order(self, order: TierOrder) -> Bool {
+  @are_by_tier(order.positions)
+    and (every at in 0..@rules.size { order.positions.has(at) })
+    and order.tiers.size == order.positions.size
+    and every n, at in order.positions { order.tiers[n] == @tier_at(at) }
 }
 
 // The rule is one of the first `count` candidates.
@@ -361,6 +364,7 @@ proof fn Rulebook.ties_by_name(
   require any tier: Int { is_lowest(tier, branches) and @settles(tied, tier, branches) }
 
   spec lineages = lineages_of(branches)
+  claim @is_turn_of(tied, trail, lineages)
   claim every at in tied { @may_go_next(@rules.key_at(at), trail, lineages) }
   claim every at in 0..@rules.size {
     if @may_go_next(@rules.key_at(at), trail, lineages) { tied.has(at) }

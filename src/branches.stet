@@ -1,11 +1,7 @@
 // Keeps track of which rules are open to each event. A rule is known here by its position in the
-// book, and `used` has what each has used so far in the resolution. `by_tier` has all the positions
-// in the order of their tiers, and is empty until that's first needed.
+// book, and `used` has what each has used so far in the resolution.
 
 part of instead
-
-// How many of a rule's charges are gone, and how much of its pool.
-data Usage { charges: Size = 0, drawn: Amount = 0 }
 
 // Whether the rule is open to an event that it hasn't applied to. It's inline because every rule is
 // asked about every new event.
@@ -23,9 +19,8 @@ type Branch<K: Owned + Copy + Equal, T: Owned + Copy + Equal> {
   // The rules that have applied to this event, or to any that it was derived from.
   applied: BitSet,
   applied_names: ProofOnly<List<Text>>,
-  // The rules that are open to it, in the lowest tier that has any, in the book's order. A step may
-  // change one event among hundreds, and it would be slow to check every rule against them all
-  // again.
+  // The rules that are open to it, in the lowest tier that has any, in the book's order. They're
+  // kept because a step may change one event among hundreds, and the others needn't be checked.
   next: List<Size> = [],
   // That tier, or the highest that there can be if no rule is open to it.
   tier: Int = Int.max_value(),
@@ -78,12 +73,13 @@ inline fn Rulebook.find_next(self, edit branch: Branch<K, T>, among: Candidates,
 
     at: Size = if among is :by_tier(positions) { positions[n] } else { n }
     rule = @rules.value_at(at)
-    if rule.tier > lowest_tier {
-      if among is :by_tier(_) { break }
+    if rule.tier > lowest_tier and among is :by_tier(_) { break }
+    if rule.tier > lowest_tier
+        or branch.applied.has(at)
+        or not rule.is_open_to(branch.event, used[at]) {
       continue
     }
 
-    if branch.applied.has(at) or not rule.is_open_to(branch.event, used[at]) { continue }
     if rule.tier < lowest_tier { next.clear() }
     lowest_tier = rule.tier
     next.push(at)
@@ -93,7 +89,7 @@ inline fn Rulebook.find_next(self, edit branch: Branch<K, T>, among: Candidates,
   branch.tier = lowest_tier
 }
 
-fn Rulebook.new_branch(
+inline fn Rulebook.new_branch(
   self,
   take event: Event<K, T>,
   take applied: BitSet,
@@ -113,36 +109,41 @@ fn Rulebook.new_branch(
 
 // Takes a rule that has run out off the branch's next rules. A rule that isn't open to a branch
 // never will be, so if none is left, the search only has to go on from the tier above.
-fn Rulebook.drop_rule(
-  self,
-  at: Size,
-  edit branch: Branch<K, T>,
-  used: [Usage],
-  edit by_tier: List<Size>,
-) {
-  require at < @rules.size, used.size == @rules.size
-  proved require @rules.value_at(at).has_run_out(used[at])
-    and @is_up_to_date_but_for(at, branch, used)
-  proved require by_tier.is_empty() or @is_tier_order(by_tier)
-  claim identical(branch.lineage(), (old branch).lineage()) and @is_up_to_date(branch, used)
-  claim by_tier.is_empty() or @is_tier_order(by_tier)
+fn Resolution.drop_rule(edit self, at: Size, edit branch: Branch<K, T>) {
+  require at < @book.rules.size, @ledger.used.size == @book.rules.size
+  proved require @book.rules.value_at(at).has_run_out(@ledger.used[at])
+  proved require branch.next.has(at) and @book.is_up_to_date_but_for(at, branch, @ledger.used)
+  claim identical(branch.lineage(), (old branch).lineage())
+  claim @book.is_up_to_date(branch, @ledger.used)
 
-  branch.next.retain(each => each != at)
+  branch.next.remove(branch.next.find(at) else panic("the branch was waiting for this rule"))
   if not branch.next.is_empty() { return }
 
-  // Few calls get here, so the others don't pay for the sort.
-  if by_tier.is_empty() { by_tier = @positions_by_tier() }
-  above = by_tier.partition_point(each => @rules.value_at(each).tier <= branch.tier)
-  @find_next(edit branch, :by_tier(by_tier[above..]), used)
+  if @tier_order is none { @tier_order = @book.sorted_by_tier() }
+  order = @tier_order else panic("it has just been set")
+  @book.find_next(edit branch, :by_tier(order.above(branch.tier)), @ledger.used)
 }
 
-// Lists the rules from the lowest tier up, and those of one tier in the book's order.
-fn Rulebook.positions_by_tier(self) -> List<Size> {
+// A book's rules from the lowest tier up, with those of one tier in the book's order.
+type TierOrder {
+  positions: List<Size>,
+  // The tier of each, since a search would be slow if it had to look them up.
+  tiers: List<Int>,
+}
+
+fn Rulebook.sorted_by_tier(self) -> TierOrder {
   claim @is_tier_order(result)
 
   var pairs = List<(Int, Size)>.filled_by(@rules.size, at => (@rules.value_at(at).tier, at))
   pairs.sort_by_int(pair => pair.0)
-  pairs.map(pair => pair.1)
+  TierOrder { positions: pairs.map(pair => pair.1), tiers: pairs.map(pair => pair.0) }
+}
+
+// Returns the positions of the rules in higher tiers.
+fn TierOrder.above(self, tier: Int) -> [Size] {
+  require @tiers.size == @positions.size
+
+  @positions[@tiers.partition_point(each => each <= tier)..]
 }
 
 // Takes the rules that are open to some event, in the lowest tier that has any. Returns the first
@@ -199,76 +200,58 @@ fn Rulebook.next_rules(self, branches: [Branch<K, T>]) -> List<Size> {
 }
 
 // Returns the events that the rule is open to, in order, as far as its charges go.
-fn Rulebook.events_reached(
-  self,
-  at: Size,
-  branches: [Branch<K, T>],
-  used: [Usage],
-) -> List<Event<K, T>> {
-  require at < @rules.size, used.size == @rules.size
-  proved require @are_up_to_date(branches, used) and @is_awaited(at, branches)
-  proved require if @rules.value_at(at).charges is some(limit) { used[at].charges <= limit }
+fn Resolution.events_reached(self, at: Size) -> List<Event<K, T>> {
+  require at < @book.rules.size, @ledger.used.size == @book.rules.size
 
-  spec fitting = @rules.value_at(at).fitting(@rules.key_at(at), lineages_of(branches))
-  claim if @rules.value_at(at).charges is some(limit) {
-    identical(result, fitting[..min(fitting.size, limit - used[at].charges)])
-  } else {
-    identical(result, fitting)
-  }
+  spec name = @book.rules.key_at(at)
+  proved require @is_sound() and @book.is_awaited(at, @branches)
+  claim identical(
+    result,
+    @book.rules.value_at(at).within_charges(name, @trail, lineages_of(@branches)),
+  )
 
-  rule = @rules.value_at(at)
+  rule = @book.rules.value_at(at)
+  used = @ledger.used[at]
   var events = List<Event<K, T>>()
-  for done, branch in branches {
+  for done, branch in @branches {
     // Until the charges run out, it has every event that the rule fits.
-    invariant identical(events, rule.fitting(@rules.key_at(at), lineages_of(branches[..done])))
+    invariant identical(events, rule.fitting(name, lineages_of(@branches[..done])))
 
-    proof rule.fitting_goes_on(@rules.key_at(at), branches, done)
-    if rule.charges is some(limit) and used[at].charges + events.size >= limit { break }
+    proof rule.fitting_goes_on(name, @branches, done)
+    if rule.charges is some(limit) and used.charges + events.size >= limit { break }
     if branch.waits_for(at, rule.tier) { events.push(branch.event) }
   }
 
   events
 }
 
-// Returns the branches that are left once the rule has made these changes, and `used` counts them.
-fn Rulebook.branches_after(
-  self,
-  at: Size,
-  changes: [Change<K, T>],
-  take branches: List<Branch<K, T>>,
-  used: [Usage],
-  edit by_tier: List<Size>,
-) -> List<Branch<K, T>> {
-  require at < @rules.size, used.size == @rules.size
+// Brings the branches up to date with the rule's changes, which the ledger has already recorded.
+fn Resolution.replace_branches(edit self, at: Size, changes: [Change<K, T>]) {
+  require at < @book.rules.size, @ledger.used.size == @book.rules.size
 
-  spec name = @rules.key_at(at)
-  spec rule = @rules.value_at(at)
-  spec all = old branches
-  proved require @is_awaited(at, branches)
-  proved require every branch in branches {
-    @is_up_to_date_but_for(at, branch, used)
-      and (rule.fits(name, branch.lineage()) or @is_up_to_date(branch, used))
-  }
+  spec name = (old @book).rules.key_at(at)
+  spec rule = (old @book).rules.value_at(at)
+  spec all = old @branches
+  proved require @book.is_awaited(at, @branches)
+  proved require every branch in @branches { @book.is_up_to_date_but_for(at, branch, @ledger.used) }
 
   spec portions = portions_in(changes)
-  proved require rule.made(changes)
-    and are_first_of(portions, rule.fitting(name, lineages_of(branches)))
-  proved require changes.size == rule.fitting(name, lineages_of(branches)).size
-    or rule.has_run_out(used[at])
-  proved require by_tier.is_empty() or @is_tier_order(by_tier)
-  claim identical(lineages_of(result), rule.applied_to(name, portions, lineages_of(all)))
-  claim @are_up_to_date(result, used)
-  claim by_tier.is_empty() or @is_tier_order(by_tier)
+  spec fitting = rule.fitting(name, lineages_of(all))
+  proved require rule.made(changes) and are_first_of(portions, fitting)
+  proved require changes.size == fitting.size or rule.has_run_out(@ledger.used[at])
+  claim identical(lineages_of(@branches), rule.applied_to(name, portions, lineages_of(all)))
+  claim @book.are_up_to_date(@branches, @ledger.used)
 
-  tier = @rules.value_at(at).tier
+  tier = @book.rules.value_at(at).tier
   var after = List<Branch<K, T>>(), waiting: Size = 0
-  after.reserve(branches.size)
-  for done, branch in take branches {
+  after.reserve(@branches.size)
+  for done, branch in take @branches.take() {
     invariant waiting == rule.fitting(name, lineages_of(all[..done])).size and waiting <= done
     invariant identical(
       lineages_of(after),
       rule.applied_to(name, portions, lineages_of(all[..done])),
     )
+    invariant @book.are_up_to_date(after, @ledger.used)
 
     proof rule.fitting_goes_on(name, all, done)
     proof rule.applying_goes_on(name, portions, all, done)
@@ -279,21 +262,21 @@ fn Rulebook.branches_after(
 
     if changes.get(waiting) is some(change) {
       prove identical(change.after, rule.outcome_of(branch.event, change.drawn))
-      @add_derived(edit after, at, branch, change.after, used)
+      @book.add_branches(edit after, at, branch, change.after, @ledger.used)
     } else {
       var unreached = branch
-      @drop_rule(at, edit unreached, used, edit by_tier)
+      @drop_rule(at, edit unreached)
       after.push(unreached)
     }
 
     waiting += 1
   }
 
-  after
+  @branches = after
 }
 
 // Adds a branch for each of the events that the rule made from this one.
-fn Rulebook.add_derived(
+fn Rulebook.add_branches(
   self,
   edit branches: List<Branch<K, T>>,
   at: Size,

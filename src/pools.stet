@@ -21,23 +21,22 @@ inline fn Pool.draw<K: Owned + Copy + Equal, T: Owned + Copy + Equal>(
 
 // Draws from each event in turn, and leaves out those that come after the pool has run out. `gone`
 // is what the rule has drawn so far in the resolution.
-fn Rule.draw_from(self, take events: List<Event<K, T>>, edit gone: Amount) -> List<Portion<K, T>> {
-  claim identical(result, @portions_of(old events, old gone))
-  claim gone == old gone + total_drawn(result)
+fn Rule.draw_from(self, take events: List<Event<K, T>>, gone: Amount) -> List<Portion<K, T>> {
+  claim identical(result, @portions_of(old events, gone))
 
-  var portions = List<Portion<K, T>>()
+  var portions = List<Portion<K, T>>(), total = gone
   portions.reserve(events.size)
   for done, event in take events {
-    invariant identical(portions, @portions_of((old events)[..done], old gone))
-    invariant gone == old gone + total_drawn(portions)
+    invariant identical(portions, @portions_of((old events)[..done], gone))
+    invariant total == gone + total_drawn(portions)
 
     var drawn: Amount = 0
     if @pool is some(pool) {
-      if gone >= pool.left { break }
-      drawn = pool.draw(event, @floor, gone)
+      if total >= pool.left { break }
+      drawn = pool.draw(event, @floor, total)
     }
 
-    gone += drawn
+    total += drawn
     portions.push(Portion { event, drawn })
   }
 

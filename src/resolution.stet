@@ -2,12 +2,6 @@
 
 part of instead
 
-const max_events = 100_000
-const max_steps = 100_000
-
-// Each step keeps all the events that it leaves, so this is what limits a trail's memory.
-const max_trail_events = 10_000_000
-
 // What a rule did to one event.
 pub data Change<K: Owned + Copy + Equal, T: Owned + Copy + Equal> {
   before: Event<K, T>,
@@ -57,6 +51,22 @@ fn Pause.choices(self) -> List<Text> {
   @trail.filter(step => step.was_chosen).map(step => step.rule)
 }
 
+// A resolution that's under way. It knows a rule by its position in the book, and `is_sound` says
+// what holds of it between steps. Some of its methods are inline for the sake of the smallest
+// calls.
+type Resolution<K: Owned + Copy + Equal, T: Owned + Copy + Equal> {
+  book: read Rulebook<K, T>,
+  proposed: read Event<K, T>,
+  trail: List<Step<K, T>> = [],
+  // The events that the trail's steps leave, added up.
+  trail_events: Size = 0,
+  branches: List<Branch<K, T>> = [],
+  ledger: Ledger,
+  // Few calls need this, so it's none until one does, and the others don't pay for the sort.
+  tier_order: TierOrder? = none,
+}
+  claim if @tier_order is some(order) { @book.is_tier_order(order) }
+
 // Resolves an event from the start. Each tie takes the next of the choices, and it pauses at the
 // first tie that has none. A choice that's left over is refused.
 fn Rulebook.play(self, proposed: Event<K, T>, choices: [Text]) -> Progress<K, T> fails Problem {
@@ -71,29 +81,17 @@ fn Rulebook.play(self, proposed: Event<K, T>, choices: [Text]) -> Progress<K, T>
 
   claim if fails problem { @runs_into(proposed, choices, problem) }
 
-  var answered: Size = 0, room: Size = max_trail_events
-  var trail = List<Step<K, T>>(), spent = List<Text>(), draws = List<Draw>()
-  var branches = List<Branch<K, T>>(), used = List.filled(@rules.size, Usage {})
-  var by_tier = List<Size>()
-  if proposed.amount > 0 {
-    branches.push(@new_branch(proposed, BitSet.new(), proof_only([]), used))
-  }
-
+  var resolution = Resolution(self, proposed), answered: Size = 0
   loop {
-    invariant @are_counted(used, trail) and @are_up_to_date(branches, used)
-    invariant identical(lineages_of(branches), @lineages_after(proposed, trail))
-    invariant identical(branches.map(branch => branch.event), events_after(proposed, trail))
-    invariant @allows(proposed, trail)
-    invariant answered <= choices.size and chosen_in(trail) == choices[..answered]
-    invariant spent == @spent_in(trail) and draws == @draws_in(trail)
-    invariant branches.size <= max_events and trail.size <= max_steps
-    invariant room == max_trail_events - events_in(trail)
-    invariant by_tier.is_empty() or @is_tier_order(by_tier)
-    decreases max_steps - trail.size
+    invariant resolution.is_sound()
+    invariant identical(resolution.book, self) and identical(resolution.proposed, proposed)
+    invariant answered <= choices.size and chosen_in(resolution.trail) == choices[..answered]
+    decreases max_steps - resolution.trail.size
 
+    spec trail = resolution.trail
     spec lineages = @lineages_after(proposed, trail)
-    tied = @next_rules(branches)
-    proof @ties_by_name(tied, branches, used, trail)
+    tied = @next_rules(resolution.branches)
+    proof @ties_by_name(tied, resolution.branches, resolution.ledger.used, trail)
 
     // The trail so far is the evidence for a refusal, here and below.
     prove @leads_to(proposed, choices, trail)
@@ -101,27 +99,12 @@ fn Rulebook.play(self, proposed: Event<K, T>, choices: [Text]) -> Progress<K, T>
       @may_go_next(next, trail, lineages) or @is_stuck(proposed, choices, trail, :not_offered(next))
     }
 
-    if tied.is_empty() {
-      if choices.get(answered) is some(extra) { fail :not_offered(extra) }
-      proof @counted_can_be_spent(used, trail)
-      return :done(Outcome { events: branches.map(branch => branch.event), spent, trail, draws })
-    }
-
-    var at = tied[0]
-    if tied.size > 1 {
-      choice = choices.get(answered) else {
-        events = branches.map(branch => branch.event)
-        options = tied.map(each => copy @rules.key_at(each))
-        prove every at_tied in tied { options.has(@rules.key_at(at_tied)) }
-        prove every name, _ in @rules {
-          if @may_go_next(name, trail, lineages) { options.has(name) }
-        }
-
-        return :paused(Pause { proposed, trail, events, options })
-      }
-
-      at = tied.first_where(each => @rules.key_at(each) == choice) else fail :not_offered(choice)
+    at = if tied is [only] {
+      only
+    } else {
+      choice = choices.get(answered) else return resolution.into_progress(tied)
       answered += 1
+      tied.first_where(each => @rules.key_at(each) == choice) else fail :not_offered(choice)
     }
 
     prove @is_due(@rules.key_at(at), proposed, choices, trail)
@@ -131,149 +114,85 @@ fn Rulebook.play(self, proposed: Event<K, T>, choices: [Text]) -> Progress<K, T>
       }
     }
 
-    proof @foremost_is_awaited(at, branches, used, trail)
-    step = @take_step(
-      at,
-      edit branches,
-      edit used,
-      edit by_tier,
-      edit room,
-      trail,
-      was_chosen: tied.size > 1,
-    )
-    prove @is_in_turn(step, trail, lineages)
-    if @rules.value_at(at).charges is not none { spent.grow_by(step.changes.size, step.rule) }
-    if @rules.value_at(at).pool is not none {
-      draws += step.changes.map(change => Draw { rule: step.rule, amount: change.drawn })
-    }
-
-    proof @trail_goes_on(proposed, trail, step)
-    trail.push(step)
+    resolution.take_step(at, was_chosen: tied.size > 1)
   }
 }
 
-// Applies a rule to the events that it's open to, and returns the step that follows the trail.
-// `room` is how many more events the trail can hold.
-fn Rulebook.take_step(
-  self,
-  at: Size,
-  edit branches: List<Branch<K, T>>,
-  edit used: [Usage],
-  edit by_tier: List<Size>,
-  edit room: Size,
-  trail: [Step<K, T>],
-  was_chosen: Bool,
-) -> Step<K, T> fails Problem {
-  require at < @rules.size, used.size == @rules.size
-  proved require @are_counted(used, trail) and @are_up_to_date(branches, used)
-  proved require @is_awaited(at, branches)
-  proved require branches.size <= max_events and room == max_trail_events - events_in(trail)
-  proved require by_tier.is_empty() or @is_tier_order(by_tier)
+inline fn Resolution.new(book: Rulebook<K, T>, proposed: Event<K, T>) -> Resolution<K, T> {
+  claim result.is_sound() and result.trail.is_empty()
+  claim identical(result.book, book) and identical(result.proposed, proposed)
 
-  spec lineages = lineages_of(old branches)
+  ledger = Ledger { used: List.filled(book.rules.size, Usage {}) }
+  var branches = List<Branch<K, T>>()
+  if proposed.amount > 0 {
+    branches.push(book.new_branch(proposed, BitSet.new(), proof_only([]), ledger.used))
+  }
+
+  Resolution { book, proposed, branches, ledger }
+}
+
+// What would happen if the resolution stopped now.
+inline fn Resolution.events(self) -> List<Event<K, T>> { @branches.map(branch => branch.event) }
+
+// Applies the rule whose turn it is to the events that it's open to, and adds that to the trail.
+fn Resolution.take_step(edit self, at: Size, was_chosen: Bool) fails Problem {
+  require at < @book.rules.size
+  proved require @is_sound()
+
+  spec trail = old @trail
+  spec lineages = (old @book).lineages_after(old @proposed, trail)
+  proved require @book.may_go_next(@book.rules.key_at(at), trail, lineages)
+  proved require was_chosen == @book.has_rival(@book.rules.key_at(at), trail, lineages)
   claim if fails problem {
-    @rules.value_at(at).is_refused(@rules.key_at(at), trail, lineages, problem)
+    @book.rules.value_at(at).is_refused(@book.rules.key_at(at), trail, lineages, problem)
   }
 
   claim if succeeds {
-    result.rule == @rules.key_at(at)
-      and result.was_chosen == was_chosen
-      and @rules.value_at(at).explains(result, trail, lineages)
+    @is_sound()
+      and @trail.size == trail.size + 1
+      and chosen_in(@trail)
+        == chosen_in(trail) + if was_chosen { [@book.rules.key_at(at)] } else { [] }
   }
 
-  claim if succeeds {
-    identical(
-      lineages_of(branches),
-      @rules.value_at(at).applied_to(result.rule, portions_in(result.changes), lineages),
-    ) and identical(branches.map(branch => branch.event), result.events)
-  }
-
-  claim if succeeds {
-    @are_counted(used, trail + [result])
-      and @are_up_to_date(branches, used)
-      and (by_tier.is_empty() or @is_tier_order(by_tier))
-      and room == old room - result.events.size
-  }
-
-  name = @rules.key_at(at)
-  rule = @rules.value_at(at)
-  reached = rule.draw_from(@events_reached(at, branches, used), edit used[at].drawn)
+  name = @book.rules.key_at(at)
+  rule = @book.rules.value_at(at)
+  proof @book.foremost_is_awaited(at, @branches, @ledger.used, trail)
+  portions = rule.draw_from(@events_reached(at), gone: @ledger.used[at].drawn)
 
   // The code has reached the events that the laws say, with the same draws.
-  prove identical(reached, rule.reached(name, trail, lineages))
-  proof rule.size_after(name, reached, lineages)
-  (changes, total) = rule.changes_to(reached, name, left_alone: branches.size - reached.size)
-  if trail.size >= max_steps or total > room { fail :too_many(name) }
+  prove identical(portions, rule.reached(name, trail, lineages))
+  proof rule.size_after(name, portions, lineages)
+  changes = @changes_to(portions, name, rule)
+  @ledger.record(at, name, rule, changes)
 
-  room -= total
-  if rule.charges is not none { used[at].charges += changes.size }
+  proof @book.others_stay_up_to_date(at, @branches, old @ledger.used, @ledger.used)
+  @replace_branches(at, changes)
 
-  // Only the branches that this rule fits need their next rules found again.
-  proof @others_stay_up_to_date(at, branches, old used, used)
-  branches = @branches_after(at, changes, branches, used, edit by_tier)
-  step = Step { rule: name, was_chosen, changes, events: branches.map(branch => branch.event) }
-  proof @counting_goes_on(old used, used, trail, step, at)
-  step
+  step = Step { rule: name, was_chosen, changes, events: @events() }
+  proof @book.counting_goes_on(old @ledger.used, @ledger.used, trail, step, at)
+  proof @book.trail_goes_on(@proposed, trail, step)
+  @trail_events += step.events.size
+  @trail.push(step)
 }
 
-// Returns what the rule makes of each event, and how many events the step leaves in all.
-// `left_alone` counts the others that it keeps.
-fn Rule.changes_to(
-  self,
-  portions: [Portion<K, T>],
-  name: Str,
-  left_alone: Size,
-) -> (List<Change<K, T>>, Int) fails Problem {
-  proved require left_alone + portions.size <= max_events
-  proved require every portion in portions { portion.drawn <= portion.event.amount }
-  claim if @overflows(portions) {
-    fails :too_large(rule) and rule == name
-  } else if left_alone + @yield_of(portions) > max_events {
-    fails :too_many(rule) and rule == name
-  } else {
-    succeeds
-      and identical(portions_in(result.0), portions)
-      and @made(result.0)
-      and result.1 == left_alone + @yield_of(portions)
+// The resolution is done if no rule is tied for the next turn, and otherwise pauses to offer them.
+inline fn Resolution.into_progress(take self, tied: [Size]) -> Progress<K, T> {
+  proved require @is_sound() and @book.are_positions(tied) and tied.size != 1
+  proved require @book.is_turn_of(tied, @trail, @book.lineages_after(@proposed, @trail))
+
+  spec book = old @book
+  claim book.is_lawful(old @proposed, result) and identical(result.steps(), old @trail)
+  claim if result is :done(outcome) {
+    book.can_spend(outcome.spent) and book.can_draw(outcome.draws)
   }
 
-  var changes = List<Change<K, T>>(), total: Int = left_alone
-  for done, portion in portions {
-    invariant total == left_alone + @yield_of(portions[..done]) and 0 <= total <= max_events
-
-    // An alter makes at most one event of each, so it never gets as far as `overflows_any`.
-    invariant if @instead is :alter(_) { total <= left_alone + done }
-
-    after = @apply(portion) else fail :too_large(name)
-    total += after.size
-
-    // The step could go on to make billions of events, so it stops here.
-    if total > max_events {
-      if @overflows_any(portions) { fail :too_large(name) }
-      fail :too_many(name)
-    }
-
-    changes.push(Change { before: portion.event, after, drawn: portion.drawn })
+  events = @events()
+  if tied.is_empty() {
+    proof book.counted_can_be_spent(@ledger.used, @trail)
+    return :done(Outcome { events, spent: @ledger.spent, trail: @trail, draws: @ledger.draws })
   }
 
-  (changes, total)
-}
-
-// No formula makes less of a larger amount, so only the largest has to be tried. That wouldn't do
-// for an alter, which adds the rest, but an alter never makes too many events.
-fn Rule.overflows_any(self, portions: [Portion<K, T>]) -> Bool {
-  proved require @instead is not :alter(_)
-  proved require every portion in portions { portion.drawn <= portion.event.amount }
-  claim result == @overflows(portions)
-
-  prove every a in portions {
-    every b in portions {
-      if @amount_worked_on(a) <= @amount_worked_on(b) and @overflows_on(a.event, a.drawn) {
-        @overflows_on(b.event, b.drawn)
-      }
-    }
-  }
-
-  portions.max_by(portion => @amount_worked_on(portion)) is some(largest)
-    and @apply(largest) is none
+  options = tied.map(at => copy @book.rules.key_at(at))
+  prove every at in tied { options.has(book.rules.key_at(at)) }
+  :paused(Pause { proposed: @proposed, trail: @trail, events, options })
 }
