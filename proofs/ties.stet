@@ -387,8 +387,6 @@ proof fn Rulebook.ties_by_name(
     @turn_by_position(tied, tier, branches, used, trail)
   }
 
-  prove @is_turn_of(tied, trail, lineages)
-
   // The first two are each other's rivals, and one of them is any other rule's.
   if tied.size > 1 { prove @may_go_next(@rules.key_at(tied[1]), trail, lineages) }
 }
@@ -408,7 +406,6 @@ proof fn Rulebook.foremost_is_awaited(
   prove every branch in branches { @tier_at(at) <= branch.tier } by {
     if branch.next.first() is some(first) {
       prove @is_open(@rules.key_at(first), trail, branch.lineage())
-      prove @is_ready(@rules.key_at(first), trail, lineages_of(branches))
     }
   }
 }
