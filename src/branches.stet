@@ -89,7 +89,7 @@ inline fn Rulebook.find_next(self, edit branch: Branch<K, T>, among: Candidates,
   branch.tier = lowest_tier
 }
 
-inline fn Rulebook.new_branch(
+fn Rulebook.new_branch(
   self,
   take event: Event<K, T>,
   take applied: BitSet,
