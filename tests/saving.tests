@@ -4,8 +4,9 @@ import bytes { Bytes }
 import codec
 import json { Json }
 
-import ../instead { Pause, Pool, Rulebook }
-import ./helpers { applied, blow, done, floored, fury_and_armor, most, on_all, paused, pooled }
+import ../instead { Part, Pause, Pool, Rulebook }
+import ./helpers { applied, blow, book_of, charged, done, floored, fury_and_armor, most, on }
+import ./helpers { on_all, paused, pooled }
 
 data SavedGame is Json, Bytes { book: Rulebook<Text, Text>, pause: Pause<Text, Text> }
 
@@ -50,6 +51,25 @@ test "a misspelled field widens its rule, unless the book is decoded strictly" {
   misspelled = text.replace("targets", "target")
   expect done(json.decode<SavedBook>(misspelled).book.preview(blow("squire", 5))).events.is_empty()
   expect json.decode_strict<SavedBook>(misspelled) fails json.Error { .. }
+}
+
+test "sorting a saved book's rules can change an answer, with no pause" {
+  parts: List<Part<Text, Text>> = [
+    Part { target: "page" },
+    Part { target: "knight", amount: :times(2) },
+  ]
+  book = book_of([
+    ("blast", on("army", :replace(parts))),
+    ("lure", on("page", :redirect("horse"))),
+    ("decoy", on("knight", :redirect("horse"))),
+    ("barding", charged(on("horse", :prevent, -1), 1)),
+  ])
+
+  rules = Map.of(book.rules.keys().sorted(), name => (name, book.rules[name]))
+  sorted = json.decode<SavedBook>(json.encode(SavedBook { book: Rulebook { rules } })).book
+  expect sorted == book
+  expect done(book.preview(blow("army", 5))).events == [blow("horse", 10)]
+  expect done(sorted.preview(blow("army", 5))).events == [blow("horse", 5)]
 }
 
 test "a saved book whose default at_most has been rounded doesn't open" {
