@@ -1,11 +1,19 @@
 # instead
 
-A Stet package for rules of the form "if this would happen, do that instead". You propose an event,
-and it applies your rules by tier, checks them again after each change, and pauses when someone has
-to choose the order. It returns the events that actually happen, the charges spent, the draws from
-pools and the trail.
+This is a Stet package for rules of the form "if this would happen, do that instead". Games,
+simulations and automation tools are full of them: a shield takes 3 off a blow, a guard steps in
+front of the knight, and a curse turns healing into damage.
 
-Add it to your program with `stet add DIR games/instead`, where DIR is this folder.
+You put your rules in a *book*, and propose an *event*, such as 5 damage to the knight. The package
+passes the event through the rules, and returns the events that actually happen, what the rules
+spent, and a *trail* that shows each step. If two rules could both go next on the same event, it
+pauses so that you can choose the order. No rule applies twice to an event, or to anything that's
+derived from it, so rules that feed each other can't loop.
+
+## Resolving an event
+
+Add the package to your program with `stet add DIR games/instead`, where DIR is this folder. Then
+put this in src/main.stet, and run it with `stet run`.
 
 ```stet
 import games/instead { Event, Pattern, Rule, Rulebook }
@@ -29,12 +37,20 @@ fn main() {
 }
 ```
 
+It prints:
+
 ```
 Which goes first: fury or shield?
 4 damage to knight
 Spent: shield
 ```
 
+Both rules match the blow, so `resolve` pauses and offers their names. The program answers by
+calling `resume` with the shield, which takes the 5 down to 2. Fury is then the only rule left, so
+it goes unasked and doubles that to 4. The shield's one charge is taken from the book when the
+resolution is done.
+
+In `Rulebook<Text, Text>`, the two types are those of an event's kind and its target.
 [demo/main.stet](demo/main.stet) goes further. It has its own types for kinds and targets, splits an
 event, previews each option before it chooses, and prints the trail.
 
@@ -63,6 +79,35 @@ one panics.
 
 A `Part` may give a new `kind`, a new `target` and a formula for its `amount`. So
 `:split([Part { target: "squire", amount: :up_to(3) }])` has the squire take the first 3.
+
+## How an event resolves
+
+A resolution keeps a list of the events that would happen, which starts as just the one that you
+proposed. Each *step* applies one rule to that list, and then all the rules are checked again.
+
+**A rule applies only to the events that it's open to.** A rule is *open* to an event if all of
+these are true:
+- Its pattern matches the event.
+- It has a charge left, if it needs one.
+- It would draw more than 0 from the event, if it has a [pool](#pools).
+- It has applied neither to that event nor to any that the event was derived from.
+
+A resolution is done when no rule is open to any event.
+
+**Each part of a split is an event of its own.** Derived events take their original's place in the
+list. So a rule may be in a trail several times, for different parts.
+
+**Each event costs a charge.** A step's rule changes the events that it's open to, in the list's
+order, and leaves the others alone once its charges or its pool run out. What it used earlier in the
+resolution counts as gone. `outcome.spent` names a rule once for each charge, in order.
+
+**Rules tie only over the same event.** Take the rules that are open to some event, in the lowest
+tier that has any. The earliest in the book that shares none of its events with another of them goes
+next, unasked. If each shares an event with another, there's a pause, which offers them all in the
+order that they were added.
+
+So where charges or a pool won't stretch to all the parts, the order of the book and of the list can
+decide who gets them.
 
 ## Pools
 
@@ -158,26 +203,7 @@ the floor, so it isn't open to an event that's no larger than the floor. A rule 
 and pays its charge even if the floor leaves the event as it was.
 
 **A floor binds only its own rule,** so a later rule may take the event lower. What gets through is
-derived from the event, is in the change's `after`, and counts toward the limit on events.
-
-## How an event resolves
-
-**Each part of a split is an event of its own.** A rule is *open* to an event if it matches it, has
-a charge left if it needs one, would draw more than 0 if it has a pool, and has applied neither to
-that event nor to any that it was derived from. So a rule may be in a trail several times, for
-different parts. A resolution is done when no rule is open to any event.
-
-**Each event costs a charge.** A step is one rule. It changes the events that it's open to, in the
-list's order, and leaves the others alone once its charges or its pool run out. Charges and draws
-from earlier in the resolution count as gone. `outcome.spent` names a rule once for each charge, in
-order.
-
-**Rules tie only over the same event.** Take the rules that are open to some event, in the lowest
-tier that has any. The earliest in the book that shares none of its events with another of them goes
-next, unasked. If each shares an event with another, there's a pause, which offers them all.
-
-So where charges or a pool won't stretch to all the parts, the order of the book and of the list can
-decide who gets them.
+derived from the event, is in the change's `after`, and counts toward the [limits](#limits).
 
 ## Calls
 
@@ -188,8 +214,22 @@ decide who gets them.
 | `book.resume(pause, name)` | Carries on with that rule next, and returns the same way. It fails with `:not_offered` for a name that isn't in `pause.options`. |
 | `book.preview(event)`, `book.preview_choice(pause, name)` | Return what `resolve` and `resume` would, and never spend. |
 
-The last four fail with `:too_large` if an amount wouldn't fit in an Int. They fail with `:too_many`
-if a step would pass one of three limits:
+A call that fails has changed nothing.
+
+## Pauses
+
+A pause reserves nothing, so you can drop it, or resolve other events while it waits. If the book
+has changed so that the pause's trail (with its draws), events or options would now differ, resuming
+fails with `:stale`. You then resolve `pause.proposed` again.
+
+The book doesn't remember pauses, so finishing one twice is like proposing its event twice. A pause
+that's forged or edited is accepted if the book could have led to it, so keep pauses where a player
+can't change them.
+
+## Limits
+
+A resolve, a resume or a preview fails with `:too_large` if an amount wouldn't fit in an Int. It
+fails with `:too_many` if a step would pass one of three limits:
 - A step may leave 100,000 events.
 - A trail may have 100,000 steps.
 - The events that a trail's steps leave may add up to 10,000,000. Each step counts all that it
@@ -197,35 +237,56 @@ if a step would pass one of three limits:
 
 Both problems name the step's rule, and a step that has both is `:too_large`.
 
-A book and a pause are plain data, which you can copy or save. A pause reserves nothing, so you
-can drop it, or resolve other events while it waits. If the book has changed so that it would no
-longer ask the same question, resuming fails with `:stale`, and you resolve `pause.proposed` again.
-A change to a pool only does that if the pause's trail (with its draws), events or options would
-now differ. The book doesn't remember pauses, so finishing one twice is like proposing its event
-twice.
+## Saving
 
-Keep the rules in order when you save a book. Two books that differ only in their order are `==`,
-but they list a tie's options differently, so a pause from one can be stale in the other.
+A book and a pause are plain data, which you can copy or save. To save them as JSON or as bytes, put
+them in a type of your own, such as `data Game is Json { book: Rulebook<Text, Text> }`. Saved JSON
+needs care in three ways.
+
+**A tool that reorders the rules can change an answer, with no pause.** Some formatters and
+databases sort an object's keys, and the book's order can decide which event gets a last charge. The
+reordered book is still `==` to the original. It also lists a tie's options differently, so a pause
+from one can be stale in the other.
+
+**A misspelled field widens its rule, unless it's decoded strictly.** `json.decode` skips a name
+that it doesn't know, so a ward with `"target"` in place of `"targets"` protects everyone. Read a
+book that a person has edited with `json.decode_strict`, which refuses it.
+
+**A reader that rounds large numbers makes the default `at_most` unreadable.** It's saved as
+9223372036854775807. JavaScript's `JSON.parse` rounds that up to a number that doesn't fit in an
+Int, and the book that it writes back is refused. Pass a saved book through such a tool as text.
+
+## Time
 
 Each step checks every rule against the events that it made, and keeps a copy of all the events.
-Each choice replays the steps before it. So these take about:
+Each choice replays the steps before it. These times are from a built program with short Texts as
+kinds and targets, and a slower machine can take three or four times as long.
 
-| Resolving | Time |
+| Work | Time |
 |-|-|
 | Five steps among 10,000 rules | 0.2 ms |
-| Every choice among 100 rules that tie, or 1,000 | 4 ms, or 2 s |
-| 400 parts that each have their own rule, or 1,000, or 2,000 | 5 ms, or 70 ms, or 0.2 to 0.4 s |
-| Every choice for 100 parts that each have two rules that tie, or 400 | 0.1 s, or 10 s |
-| Every choice among 100 rules that tie, and each change all of 100 parts | 0.5 s |
-| 1,000 rules in different tiers that each change all of 1,000 parts | 1 s |
-| 4,000 parts, and 4,000 rules in different tiers that match them all and have one charge | 2 s |
-| 16 rules that each double every event, to 65,536 | 30 ms |
-| A trail of 100,000 steps, with few events at a time | 0.1 s |
+| Every choice among 100 rules that tie, or 1,000 | 5 ms, or 2.3 s |
+| 400 parts that each have their own rule, or 1,000, or 2,000 | 5 ms, or 30 ms, or 0.15 s |
+| Every choice for 100 parts that each have two rules that tie, or 400 | 0.1 s, or 8 s |
+| Every choice among 100 rules that tie, and each change all of 100 parts | 0.4 s |
+| Every choice among 400 rules that tie over 400 parts, and each have one charge | 16 s |
+| 1,000 rules in different tiers that each change all of 1,000 parts | 0.8 s |
+| 4,000 parts, and 4,000 rules in different tiers that match them all and have one charge | 0.5 s |
+| 16 rules that each double every event, to 65,536 | 15 ms |
+| A trail of 100,000 steps, in a book of 18 rules and with few events at a time | 60 ms |
+| A trail of 20,000 steps, through a ring of 20,000 redirects | 0.8 s |
+| A pattern that lists 30,000 targets, on as many events | 0.2 s |
+| Removing 20,000 rules one by one | 2.5 s |
+
+The last three grow with the square of their size. To remove many rules, call `book.rules.retain`
+once, which takes 1 ms for those 20,000.
+
+## Memory
 
 Most of a large call's memory is its trail, so the third limit decides how much it can take. With
-short Texts as kinds and targets, that's about:
+short Texts as kinds and targets, a call with 10,000,000 events in its trail takes about this much:
 
-| A call with 10,000,000 events in its trail | Memory |
+| The call | Memory |
 |-|-|
 | If each step changes few of them, as when 3,161 parts each have their own rule | 1 GB |
 | If each step changes them all | 4 GB |
@@ -239,7 +300,18 @@ limits on memory and time.
 
 ## What's proved
 
-These hold for every book, event, pause and choice, with or without pools and floors.
+Stet proves these for every book, event, pause and choice, with or without pools and floors:
+- **Every resolution ends,** and without a panic. No rule applies twice to an event, or to anything
+  that's derived from it.
+- **Rules pay for just what they do.** A rule spends one charge for each event that it applies to,
+  its pool loses what it drew, and neither is ever overdrawn.
+- **Only a finished resolution spends.** A call that previews, pauses or fails changes nothing, and
+  a preview shows just what resolving would do.
+- **Lower tiers go first, and ties are yours.** The package never picks between rules of one tier
+  that want the same event.
+- **A split or a redirect neither makes nor loses any of the amount.**
+
+The rest of this section gives them in full, and ends with where the proofs stop.
 
 **What a call returns**
 - Every call ends, without a panic, and leaves at most 100,000 events. Each resume makes the trail
@@ -301,27 +373,27 @@ These hold for every book, event, pause and choice, with or without pools and fl
   with a NaN or a unit that's compared by its id, it isn't proved when its resume is refused, or
   that it keeps the pause's trail.
 - A program whose own proofs reach these calls has the claims proved again for its types, which adds
-  some 10 s to a release. That fails if a type's own `equals` could panic. Such a caller can
+  some 15 s to a release. That fails if a type's own `equals` could panic. Such a caller can
   `claim never panics`, but Stet doesn't accept `must not panic` over a resolve or a resume.
 - They rely on the claims of Stet's own `bitset` library.
 - They assume that memory doesn't run out, and say nothing of how long a call takes. A book that's
   within the three limits can still take gigabytes or minutes.
-- They take a pause's word for the event that was proposed, and for the choices so far. A pause
-  that's forged or edited is accepted if the book could have led to it, so keep pauses where a
-  player can't change them.
+- They take a pause's word for the event that was proposed, and for the choices so far.
 
 ## What's only tested
 
-- Other types of kind and target, and resuming a pause that holds a NaN.
-- That a program which imports the package can be released, for over a dozen types of kind and
-  target.
-- Saving a book or a pause, opening one that an earlier version saved, and the wording of a problem.
-- That a book whose floors are all 0 resolves as it did before there were floors.
-- Large cases: 2,000 redirects in a ring, 60 rules that tie, 100,000 events, draws or steps, and
-  10,000,000 events in a trail.
-- How much work a call takes when a hundred or a thousand parts each have their own rules, when
-  thousands of rules run out, and when it refuses a step that would make billions of events.
-- How much memory a call takes when most parts get nothing, and when a trail gets too full.
+These have tests, and no proof:
+- The calls work for other types of kind and target, and a pause that holds a NaN can be resumed.
+- A program that imports the package can be released. That's tried for over a dozen types of kind
+  and target.
+- A book or a pause can be saved, and one that an earlier version saved still opens. The three
+  warnings about JSON are tested too.
+- Each problem is worded as it should be.
+- Large calls give the right answers: 2,000 redirects in a ring, 60 rules that tie, 100,000 events,
+  draws or steps, and 10,000,000 events in a trail.
+- A call's work stays within a bound when a hundred or a thousand parts each have their own rules,
+  when thousands of rules run out, and when it refuses a step that would make billions of events.
+- A call's memory stays within a bound when most parts get nothing, and when a trail gets too full.
 
 Beside the examples, the tests run random books, events and choices against a separate, plain model.
 Several pauses wait at once while the book changes, some are tampered with, some choices weren't
